@@ -1,0 +1,48 @@
+// Ranges of whole numbers and of fractions, with no rounding error and no overflow.
+import big { Integer }
+
+// The whole numbers from `first` to `last`. It's empty if `first` is the larger.
+pub data Span { first: Integer, last: Integer }
+
+pub spec fn Span.has(self, number: Int) -> Bool { @first.value() <= number <= @last.value() }
+
+pub fn Span.is_empty(self) -> Bool {
+  claim result == (@first.value() > @last.value())
+
+  @first.compare(@last) > 0
+}
+
+// The fractions between `low / denominator` and `high / denominator`.
+pub data Fractions { low: Integer, high: Integer, denominator: Integer, includes_ends: Bool }
+
+pub spec fn Fractions.has(self, numerator: Int, divisor: Int) -> Bool {
+  scaled = numerator * @denominator.value()
+  if @includes_ends {
+    @low.value() * divisor <= scaled <= @high.value() * divisor
+  } else {
+    @low.value() * divisor < scaled < @high.value() * divisor
+  }
+}
+
+// Returns the whole numbers that land in this range when they're divided by `divisor`.
+pub fn Fractions.numerators_over(self, divisor: Integer) -> Span {
+  proved require @denominator.value() > 0
+  claim every numerator: Integer {
+    result.has(numerator.value()) == @has(numerator.value(), divisor.value())
+  }
+
+  // Among whole numbers, "more than x" is the same as "at least x + 1".
+  inset = if @includes_ends { 0 } else { 1 }
+  Span {
+    first: floor_div(@low.mul(divisor).add_int(inset - 1), @denominator).add_int(1),
+    last: floor_div(@high.mul(divisor).sub_int(inset), @denominator),
+  }
+}
+
+pub fn floor_div(dividend: Integer, divisor: Integer) -> Integer {
+  proved require divisor.value() > 0
+  claim 0 <= dividend.value() - result.value() * divisor.value() < divisor.value()
+
+  division = dividend.div_rem_floor(divisor) else panic("the divisor is positive")
+  division.quotient
+}

@@ -1,0 +1,84 @@
+// A number as a manuscript prints it, and the values that it could stand for.
+import big { Integer }
+import decimal
+import ./exact { Fractions, Span }
+
+// These keep a figure's square within a float's range, and its denominator quick to work with.
+const max_whole_digits = 100
+const max_places = 5000
+
+// The ways in which authors are permitted to have rounded.
+pub type Rounding =
+  | nearest  // to the nearest, with a tie going either way
+  | any      // up or down, which covers cutting digits off
+
+// The printed value is `numerator / denominator`, and its last digit is worth `step / denominator`.
+// The fraction is never reduced, which is how 3.50 says more than 3.5.
+pub type Figure {
+  pub readonly printed: Text,
+  pub readonly places: Size,
+  pub readonly numerator: Integer,
+  pub readonly step: Integer,
+  pub readonly denominator: Integer,
+}
+  claim @step.value() > 0 and @denominator.value() > 0
+
+pub Figure is Shown {
+  fn text(self) -> Text { @printed }
+}
+
+// Reads a figure such as 3.50, .05, -12 or 2.2e-16.
+pub fn Figure.read(text: Str) -> Figure? {
+  written = try decimal.split(text)
+  digits = written.digits()
+  scale = written.scale()
+  if scale < -max_places or digits.size + scale > max_whole_digits { return none }
+
+  places = max(-scale, 0)
+  step = power_of_ten(max(scale, 0))
+  size = (try Integer.parse_decimal(digits)).mul(step)
+  numerator = if written.is_negative { size.neg() } else { size }
+  Figure { printed: text, places, numerator, step, denominator: power_of_ten(places) }
+}
+
+fn power_of_ten(exponent: Size) -> Integer {
+  claim result.value() > 0
+
+  Integer.from_int(10).pow(exponent)
+}
+
+// Whether `total / count` may be printed as this figure: it's no more than half of the last digit
+// away, or under any rounding, less than a whole one.
+pub spec fn Figure.stands_for(self, total: Int, count: Int, rounding: Rounding) -> Bool {
+  distance = total * @denominator.value() - @numerator.value() * count
+  last_digit = @step.value() * count
+  match rounding {
+    :nearest => -last_digit <= 2 * distance <= last_digit
+    :any => -last_digit < distance < last_digit
+  }
+}
+
+// Returns all the values that may be printed as this figure.
+pub fn Figure.values(self, rounding: Rounding) -> Fractions {
+  half_steps = match rounding {
+    :nearest => 1
+    :any => 2
+  }
+
+  reach = @step.mul_int(half_steps)
+  Fractions {
+    low: @numerator.mul_int(2).sub(reach),
+    high: @numerator.mul_int(2).add(reach),
+    denominator: @denominator.mul_int(2),
+    includes_ends: rounding is :nearest,
+  }
+}
+
+// Returns the whole totals whose average over `count` may be printed as this figure.
+pub fn Figure.totals(self, count: Integer, rounding: Rounding) -> Span {
+  claim every total: Integer {
+    result.has(total.value()) == @stands_for(total.value(), count.value(), rounding)
+  }
+
+  @values(rounding).numerators_over(count)
+}
