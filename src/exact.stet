@@ -12,6 +12,10 @@ pub fn Span.is_empty(self) -> Bool {
   @first.compare(@last) > 0
 }
 
+pub fn Span.overlap(self, other: Span) -> Span {
+  Span { first: larger(@first, other.first), last: smaller(@last, other.last) }
+}
+
 // The fractions between `low / denominator` and `high / denominator`.
 pub data Fractions { low: Integer, high: Integer, denominator: Integer, includes_ends: Bool }
 
@@ -45,4 +49,12 @@ pub fn floor_div(dividend: Integer, divisor: Integer) -> Integer {
 
   division = dividend.div_rem_floor(divisor) else panic("the divisor is positive")
   division.quotient
+}
+
+pub fn larger(a: Integer, b: Integer) -> Integer {
+  if a.compare(b) >= 0 { a } else { b }
+}
+
+pub fn smaller(a: Integer, b: Integer) -> Integer {
+  if a.compare(b) <= 0 { a } else { b }
 }

@@ -1,0 +1,37 @@
+// Which whole totals could lie behind a mean of whole-number answers, or behind a percentage.
+import big { Integer }
+import ./exact { Fractions, Span }
+import ./figure { Figure, Rounding }
+
+// The lowest and the highest answer that a question allows.
+pub data Scale { lowest: Int, highest: Int } where lowest < highest
+
+// Returns every total of `count` whole-number answers whose average may be printed as `mean`.
+pub fn totals_behind(mean: Figure, count: Integer, scale: Scale?, rounding: Rounding) -> Span {
+  claim every total: Integer {
+    result.has(total.value())
+      == (mean.stands_for(total.value(), count.value(), rounding)
+        and can_add_up_to(total.value(), count.value(), scale))
+  }
+
+  totals = mean.totals(count, rounding)
+  ends = scale else return totals
+  totals.overlap(Span { first: count.mul_int(ends.lowest), last: count.mul_int(ends.highest) })
+}
+
+pub spec fn can_add_up_to(total: Int, count: Int, scale: Scale?) -> Bool {
+  if scale is some(ends) { count * ends.lowest <= total <= count * ends.highest } else { true }
+}
+
+// Returns every number of cases out of `size` whose share may be printed as `percent`.
+pub fn counts_behind(percent: Figure, size: Int, rounding: Rounding) -> Span {
+  claim every count: Integer {
+    result.has(count.value())
+      == (0 <= count.value() <= size and percent.stands_for(100 * count.value(), size, rounding))
+  }
+
+  everyone = Integer.from_int(size)
+  percentages = percent.values(rounding)
+  shares = Fractions { ..percentages, denominator: percentages.denominator.mul_int(100) }
+  shares.numerators_over(everyone).overlap(Span { first: Integer.from_int(0), last: everyone })
+}
