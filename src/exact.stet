@@ -43,12 +43,29 @@ pub fn Fractions.numerators_over(self, divisor: Integer) -> Span {
   }
 }
 
+// Returns the squares of this range's values. The square of a negative value is given a minus
+// sign, so that the order is kept.
+pub fn Fractions.signed_squares(self) -> Fractions {
+  Fractions {
+    low: @low.mul(@low.abs()),
+    high: @high.mul(@high.abs()),
+    denominator: @denominator.mul(@denominator),
+    includes_ends: @includes_ends,
+  }
+}
+
 pub fn floor_div(dividend: Integer, divisor: Integer) -> Integer {
   proved require divisor.value() > 0
   claim 0 <= dividend.value() - result.value() * divisor.value() < divisor.value()
 
   division = dividend.div_rem_floor(divisor) else panic("the divisor is positive")
   division.quotient
+}
+
+pub fn floor_mod(dividend: Integer, divisor: Integer) -> Integer {
+  proved require divisor.value() > 0
+
+  dividend.sub(floor_div(dividend, divisor).mul(divisor))
 }
 
 pub fn larger(a: Integer, b: Integer) -> Integer {
