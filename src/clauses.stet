@@ -1,0 +1,131 @@
+// Splits a line such as "Control: n = 28, M = 5.19" into its label and its clauses.
+import unicode
+
+// Why a line can't be read, in words for the editor.
+pub data Mistake { message: Text }
+
+// What a clause can be about. Its spellings are in lower case, and `title` is for messages.
+pub table Field | title: Str     | spellings: Str {
+  size          | "n"            | "n"
+  mean          | "M"            | "m mean"
+  deviation     | "SD"           | "sd"
+  whole         | "whole"        | "whole"
+  items         | "items"        | "items"
+  percent       | "a percentage" | "percent"
+  count         | "count"        | "count"
+}
+
+// A longer symbol comes before any that it starts with.
+pub table Relation | symbol: Str {
+  at_most          | "<="
+  at_least         | ">="
+  below            | "<"
+  above            | ">"
+  equals           | "="
+}
+
+// In "t(28) = 2.20", the arguments are "28" and the value is "2.20".
+pub data Clause { arguments: Text?, relation: Relation?, value: Text }
+
+pub data Line { label: Text, clauses: Map<Field, Clause> }
+
+// Characters that come with text copied from a typeset paper, and what's read in their place.
+const plain_forms: List<(Text, Text)> = [
+  ("−", "-"),
+  ("–", "-"),
+  ("≤", "<="),
+  ("≥", ">="),
+  ("²", "2"),
+]
+
+const name_ends = ascii_set(" (<>=")
+
+pub fn Line.read(text: Str) -> Line {
+  (before, after) = text.cut(':')
+  label = if after is none { "" } else { unicode.trim(before) }
+  if label.has('=') {
+    fail Mistake { message: "figures go after the colon, not in the label" }
+  }
+
+  var clauses = Map<Field, Clause>()
+  for piece in split_clauses(plain(after else before)) {
+    (field, clause) = read_clause(piece)
+    if clauses.has(field) { fail Mistake { message: "{field.title} is given twice" } }
+    clauses[field] = clause
+  }
+
+  if clauses.is_empty() {
+    fail Mistake { message: "there are no figures. Begin a comment with #" }
+  }
+
+  Line { label, clauses }
+}
+
+fn plain(text: Str) -> Text {
+  var output = ""
+  for char in text.chars {
+    output.push_char(if char.is_space() { ' ' } else { char })
+  }
+
+  for (typeset, typed) in plain_forms { output = output.replace(typeset, typed) }
+  output
+}
+
+// Splits at the commas and semicolons that are outside parentheses.
+fn split_clauses(text: Str) -> List<Text> {
+  var pieces = List<Text>(), start = 0, is_inside = false
+  for at, byte in text.bytes {
+    if byte is '(' | ')' { is_inside = byte == '(' }
+    if byte is ',' | ';' and not is_inside {
+      pieces.push(text[start..at].trim())
+      start = at + 1
+    }
+  }
+
+  pieces.push(text[start..].trim())
+  pieces.filter(piece => not piece.is_empty())
+}
+
+fn read_clause(text: Str) -> (Field, Clause) {
+  name = text[..text.find_in(name_ends) else text.size]
+  var rest = text[name.size..].trim()
+  field = field_named(name) else {
+    number = text.strip_suffix("%") else fail unknown_clause(text)
+    return (:percent, Clause { arguments: none, relation: :equals, value: number.trim() })
+  }
+
+  var arguments: Text? = none
+  if rest.strip_prefix("(") is some(opened) {
+    (inside, some(after)) = opened.cut(')') else fail Mistake { message: "a ( isn't closed" }
+    arguments = inside
+    rest = after.trim()
+  }
+
+  for relation in Relation.all {
+    if rest.strip_prefix(relation.symbol) is some(value) {
+      return (field, Clause { arguments, relation, value: value.trim() })
+    }
+  }
+
+  (field, Clause { arguments, relation: none, value: rest })
+}
+
+fn field_named(name: Str) -> Field? {
+  lowered = unicode.lower(name)
+  Field.all.first_where(field => field.spellings.words().has(lowered))
+}
+
+fn unknown_clause(text: Str) -> Mistake {
+  hint = if text[0].is_digit() { ". Write numbers without commas" } else { "" }
+  Mistake { message: "can't read \"{text}\"{hint}" }
+}
+
+// Returns what follows the = in a field's clause, or none if the line has no such clause.
+pub fn Line.value(self, field: Field) -> Text? {
+  clause = try @clauses.get(field)
+  if clause.arguments is not none or clause.relation != :equals {
+    fail Mistake { message: "{field.title} has to be followed by =" }
+  }
+
+  clause.value
+}

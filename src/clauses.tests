@@ -1,0 +1,35 @@
+test "a line has a label and clauses" {
+  line = Line.read("Study 1 control, week 2 : N=28;  Mean = 5.19, 12.5 %,")
+  expect line.label == "Study 1 control, week 2"
+  expect line.value(:size) == "28"
+  expect line.value(:mean) == "5.19"
+  expect line.value(:percent) == "12.5"
+  expect line.value(:deviation) is none
+}
+
+test "the label may be left out" { expect Line.read("n = 28").label == "" }
+
+test "typeset spaces and minus signs read as plain ones" {
+  expect Line.read("M\u{a0}=\u{2009}−1.5").value(:mean) == "-1.5"
+}
+
+test "a comma inside parentheses doesn't end a clause" {
+  expect Line.read("M(1, 2) ≤ 3").clauses.get(:mean)
+    == Clause { arguments: "1, 2", relation: :at_most, value: "3" }
+}
+
+fn mistake_in(text: Str) -> Text {
+  _ = Line.read(text).value(:size) catch mistake { return mistake.message }
+  "none"
+}
+
+test "a clause that can't be read is a mistake" {
+  expect mistake_in("n = 1,200") == "can't read \"200\". Write numbers without commas"
+  expect mistake_in("SE = 0.2") == "can't read \"SE = 0.2\""
+  expect mistake_in("n = 1, N = 2") == "n is given twice"
+  expect mistake_in(each("n < 5", "n 5", "n(1) = 5")) == "n has to be followed by ="
+  expect mistake_in("n(1 = 5") == "a ( isn't closed"
+  expect mistake_in("A (n = 28): M = 5.19") == "figures go after the colon, not in the label"
+  expect mistake_in("A: n = 28; B: n = 30") == "can't read \"B: n = 30\""
+  expect mistake_in("Study 1:") == "there are no figures. Begin a comment with #"
+}
