@@ -4,6 +4,10 @@ import unicode
 // Why a line can't be read, in words for the editor.
 pub data Mistake { message: Text }
 
+pub fn Mistake.expected(subject: Str, wanted: Str, found: Str) -> Mistake {
+  Mistake { message: "{subject} has to be {wanted}, not \"{found}\"" }
+}
+
 // What a clause can be about. Its spellings are in lower case, and `title` is for messages.
 pub table Field | title: Str     | spellings: Str {
   size          | "n"            | "n"
@@ -129,3 +133,13 @@ pub fn Line.value(self, field: Field) -> Text? {
 
   clause.value
 }
+
+// Fails if the line has `field` without `other`, so that no clause is silently ignored.
+pub fn Line.needs(self, field: Field, other: Field) {
+  if @clauses.has(field) and not @clauses.has(other) {
+    fail Mistake { message: "{field.title} needs {other.title} on the same line" }
+  }
+}
+
+// Whether the clause's name is followed by neither parentheses nor a sign such as =.
+pub fn Clause.is_bare(self) -> Bool { @arguments is none and @relation is none }

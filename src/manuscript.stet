@@ -1,0 +1,35 @@
+// Reads the file in which an editor has entered a manuscript's figures, one result on each line.
+import unicode
+import ./clauses { Line }
+import ./summary { Summary }
+
+pub data Entry { line_number: Int, label: Text, summary: Summary }
+
+pub data BadLine { line_number: Int, message: Text }
+
+// Holds every line that can't be read, so that the editor can mend them all at once.
+pub data Unreadable { lines: List<BadLine> }
+
+pub fn read_entries(text: Str) -> List<Entry> {
+  var entries = List<Entry>(), bad_lines = List<BadLine>()
+  for index, untrimmed in text.trim_prefix("\u{feff}").lines() {
+    line_number = index + 1
+    line = unicode.trim(untrimmed)
+    if line.is_empty() or line.starts_with("#") { continue }
+
+    entry = read_entry(line_number, line) catch mistake {
+      bad_lines.push(BadLine { line_number, message: mistake.message })
+      continue
+    }
+
+    entries.push(entry)
+  }
+
+  if not bad_lines.is_empty() { fail Unreadable { lines: bad_lines } }
+  entries
+}
+
+fn read_entry(line_number: Int, text: Str) -> Entry {
+  line = Line.read(text)
+  Entry { line_number, label: line.label, summary: Summary.read(line) }
+}

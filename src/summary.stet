@@ -1,0 +1,82 @@
+// What a manuscript reports about one sample.
+import ./averages { Scale }
+import ./clauses { Field, Line, Mistake }
+import ./figure { Figure }
+
+// Beyond this, p-values can't be computed accurately.
+const max_count = 10_000_000_000
+
+pub type Count = Int where 0 <= it <= max_count
+pub type PositiveCount = Int where 1 <= it <= max_count
+
+// Each person's score is the average of `items` whole-number answers.
+pub data WholeAnswers { items: PositiveCount, scale: Scale? }
+
+pub data Summary {
+  size: PositiveCount?,
+  mean: Figure?,
+  deviation: Figure?,
+  answers: WholeAnswers?,
+  percent: Figure?,
+  count: Count?,  // the number of cases that the percentage is said to be
+}
+
+pub fn Summary.read(line: Line) -> Summary {
+  line.needs(:items, :whole)
+  line.needs(:count, :percent)
+  Summary {
+    size: read_size(line.value(:size) else ""),
+    mean: read_figure(line, :mean),
+    deviation: read_figure(line, :deviation),
+    answers: read_answers(line),
+    percent: read_figure(line, :percent),
+    count: if line.value(:count) is some(text) { read_count(text) } else { none },
+  }
+}
+
+// Returns none if the text says that the manuscript gives no sample size.
+pub fn read_size(text: Str) -> PositiveCount? {
+  if text.lower_ascii() is "" | "?" | "-" | "na" | "n/a" | "nr" | "unknown" | "missing"
+      | "not reported" {
+    return none
+  }
+
+  read_positive_count(:size, text)
+}
+
+fn read_positive_count(field: Field, text: Str) -> PositiveCount {
+  if text.to_int() is some(number) and PositiveCount.of(number) is some(count) { return count }
+  fail Mistake.expected(field.title, "a whole number from 1 to {max_count}", text)
+}
+
+pub fn read_count(text: Str) -> Count {
+  if text.to_int() is some(number) and Count.of(number) is some(count) { return count }
+  fail Mistake.expected("a count", "a whole number from 0 to {max_count}", text)
+}
+
+fn read_figure(line: Line, field: Field) -> Figure? {
+  text = try line.value(field)
+  figure = Figure.read(text) else fail Mistake.expected(field.title, "a number", text)
+  if field is :deviation and figure.numerator.negative {
+    fail Mistake.expected(field.title, "0 or more", text)
+  }
+
+  figure
+}
+
+// Reads "whole" or "whole 1 to 7", with the number of items if there is one.
+fn read_answers(line: Line) -> WholeAnswers? {
+  clause = try line.clauses.get(:whole)
+  scale = read_scale(clause.value)
+  if not clause.is_bare() or (scale is none and clause.value != "") {
+    fail Mistake { message: "write \"whole\" alone, or with a scale, as in \"whole 1 to 7\"" }
+  }
+
+  WholeAnswers { items: read_positive_count(:items, line.value(:items) else "1"), scale }
+}
+
+fn read_scale(text: Str) -> Scale? {
+  [first, "to", last] = text.words().list() else return none
+  (lowest, highest) = (try first.to_int(), try last.to_int())
+  if lowest < highest { Scale { lowest, highest } } else { none }
+}

@@ -1,0 +1,44 @@
+import ./helpers { printed }
+
+fn summary_of(text: Str) -> Summary { Summary.read(Line.read(text)) }
+
+fn mistake_in(text: Str) -> Text {
+  _ = summary_of(text) catch mistake { return mistake.message }
+  "none"
+}
+
+test "every part of a summary" {
+  expect summary_of("n = 28, M = -0.50, SD = 1.3, whole -3 to 3, items = 2, 25%, count = 7")
+    == Summary {
+      size: 28,
+      mean: printed("-0.50"),
+      deviation: printed("1.3"),
+      answers: WholeAnswers { items: 2, scale: Scale { lowest: -3, highest: 3 } },
+      percent: printed("25"),
+      count: 7,
+    }
+}
+
+test "answers are whole only if the editor says so" {
+  expect summary_of("M = 3").answers is none
+  expect summary_of("M = 3, whole").answers == WholeAnswers { items: 1, scale: none }
+}
+
+test "a missing sample size isn't a mistake" {
+  size = each("", "n =", "n = ?", "N = NR", "n = n/a", "n = not reported")
+  expect summary_of("M = 5.19, {size}").size is none
+}
+
+test "numbers are checked as they come in" {
+  size = each("0", "-3", "2.5", "10000000001", "many")
+  expect mistake_in("n = {size}")
+    == "n has to be a whole number from 1 to 10000000000, not \"{size}\""
+}
+
+test "other mistakes in a summary" {
+  expect mistake_in("M = 5.19 SD = 1") == "M has to be a number, not \"5.19 SD = 1\""
+  expect mistake_in("SD = -1") == "SD has to be 0 or more, not \"-1\""
+  expect mistake_in("M = 3, items = 2") == "items needs whole on the same line"
+  expect mistake_in("count = 3") == "count needs a percentage on the same line"
+  expect mistake_in(each("whole 7 to 1", "whole 1-7", "whole = no")).starts_with("write \"whole\"")
+}
