@@ -6,6 +6,11 @@ import ./figure { Figure, Rounding }
 // The lowest and the highest answer that a question allows.
 pub data Scale { lowest: Int, highest: Int } where lowest < highest
 
+// Returns what `count` answers on this scale can add up to.
+pub fn Scale.totals(self, count: Integer) -> Span {
+  Span { first: count.mul_int(@lowest), last: count.mul_int(@highest) }
+}
+
 // Returns every total of `count` whole-number answers whose average may be printed as `mean`.
 pub fn totals_behind(mean: Figure, count: Integer, scale: Scale?, rounding: Rounding) -> Span {
   claim every total: Integer {
@@ -16,7 +21,7 @@ pub fn totals_behind(mean: Figure, count: Integer, scale: Scale?, rounding: Roun
 
   totals = mean.totals(count, rounding)
   ends = scale else return totals
-  totals.overlap(Span { first: count.mul_int(ends.lowest), last: count.mul_int(ends.highest) })
+  totals.overlap(ends.totals(count))
 }
 
 pub spec fn can_add_up_to(total: Int, count: Int, scale: Scale?) -> Bool {
@@ -30,8 +35,7 @@ pub fn counts_behind(percent: Figure, size: Int, rounding: Rounding) -> Span {
       == (0 <= count.value() <= size and percent.stands_for(100 * count.value(), size, rounding))
   }
 
-  everyone = Integer.from_int(size)
   percentages = percent.values(rounding)
   shares = Fractions { ..percentages, denominator: percentages.denominator.mul_int(100) }
-  shares.numerators_over(everyone).overlap(Span { first: Integer.from_int(0), last: everyone })
+  shares.numerators_over(Integer.from_int(size)).overlap(Span.of(0, size))
 }

@@ -1,9 +1,5 @@
 import ./helpers { printed }
 
-fn span(first: Int, last: Int) -> Span {
-  Span { first: Integer.from_int(first), last: Integer.from_int(last) }
-}
-
 fn is_possible(size: Int, mean: Str, deviation: Str, allowed: Span? = none) -> Bool {
   totals = printed(mean).totals(Integer.from_int(size), :nearest)
   Sample { size, totals, allowed }.may_have(scatters_behind(printed(deviation), size, 1, :nearest))
@@ -24,23 +20,23 @@ test "a mean that isn't whole needs some deviation" {
 }
 
 test "a scale limits the deviation" {
-  expect is_possible(10, "3.00", "2.11", span(1, 5))
-  expect not is_possible(10, "3.00", "2.16", span(1, 5))
+  expect is_possible(10, "3.00", "2.11", Span.of(1, 5))
+  expect not is_possible(10, "3.00", "2.16", Span.of(1, 5))
   expect is_possible(10, "3.00", "2.16")
-  expect is_possible(1_000_000_000, "3.00", "2.00", span(1, 5))
-  expect not is_possible(1_000_000_000, "3.00", "2.02", span(1, 5))
+  expect is_possible(1_000_000_000, "3.00", "2.00", Span.of(1, 5))
+  expect not is_possible(1_000_000_000, "3.00", "2.02", Span.of(1, 5))
 }
 
 test "the deviation of a mean of items is that of their sum, divided" {
   // Two people's sums are 4 and 10, so their means over three items differ by 2.
-  expect scatters_behind(printed("1.414"), 2, 3, :nearest) == span(36, 36)
+  expect scatters_behind(printed("1.414"), 2, 3, :nearest) == Span.of(36, 36)
 }
 
 test "every sample of four answers from -1 to 3 is possible" {
   scores = [each(-1..4), each(-1..4), each(-1..4), each(-1..4)]
   total = scores.sum()
   actual = 4 * scores.sum(score => score * score) - total * total
-  sample = Sample { size: 4, totals: span(total, total), allowed: span(-1, 3) }
-  expect sample.may_have(span(actual, actual))
-  expect not sample.may_have(span(actual + 1, actual + 7))
+  sample = Sample { size: 4, totals: Span.of(total, total), allowed: Span.of(-1, 3) }
+  expect sample.may_have(Span.of(actual, actual))
+  expect not sample.may_have(Span.of(actual + 1, actual + 7))
 }

@@ -4,6 +4,10 @@ import big { Integer }
 // The whole numbers from `first` to `last`. It's empty if `first` is the larger.
 pub data Span { first: Integer, last: Integer }
 
+pub fn Span.of(first: Int, last: Int) -> Span {
+  Span { first: Integer.from_int(first), last: Integer.from_int(last) }
+}
+
 pub spec fn Span.has(self, number: Int) -> Bool { @first.value() <= number <= @last.value() }
 
 pub fn Span.is_empty(self) -> Bool {
@@ -15,6 +19,8 @@ pub fn Span.is_empty(self) -> Bool {
 pub fn Span.overlap(self, other: Span) -> Span {
   Span { first: larger(@first, other.first), last: smaller(@last, other.last) }
 }
+
+pub fn Span.nearest_to(self, number: Integer) -> Integer { larger(@first, smaller(number, @last)) }
 
 // The fractions between `low / denominator` and `high / denominator`.
 pub data Fractions { low: Integer, high: Integer, denominator: Integer, includes_ends: Bool }
@@ -74,4 +80,15 @@ pub fn larger(a: Integer, b: Integer) -> Integer {
 
 pub fn smaller(a: Integer, b: Integer) -> Integer {
   if a.compare(b) <= 0 { a } else { b }
+}
+
+// Prints a fraction, rounded to the nearest number with that many decimal places.
+pub fn decimal_text(numerator: Integer, denominator: Integer, places: Size) -> Text {
+  proved require denominator.value() > 0
+
+  scaled = numerator.mul(Integer.from_int(10).pow(places))
+  units = scaled.div_rounded(denominator, :half_up) else panic("the denominator is positive")
+  var digits = units.abs().decimal().pad_start(places + 1, '0')
+  if places > 0 { digits.insert(digits.size - places, ".") }
+  if units.negative { "-{digits}" } else { digits }
 }

@@ -1,4 +1,25 @@
 // Helpers that several test files share.
 import ./figure { Figure }
+import ./finding { Finding }
 
 pub fn printed(text: Str) -> Figure { Figure.read(text) else panic("a test's figure is valid") }
+
+// Names each verdict: an unchecked figure by what's lacking, and a queried one by its impact.
+pub fn verdicts(findings: [Finding]) -> Text {
+  names = findings.map(found => match found.verdict {
+    :consistent => "consistent"
+    :unchecked(gap) => "{gap.name}"
+    :inconsistent(query) => "{query.impact.name}"
+  })
+
+  names.join(", ")
+}
+
+pub fn queries(findings: [Finding]) -> Text {
+  var texts = List<Text>()
+  for found in findings {
+    if found.verdict is :inconsistent(query) { texts.push(query.text) }
+  }
+
+  texts.join("\n")
+}

@@ -1,0 +1,28 @@
+// What a check says about one figure.
+
+pub data Finding { figure: Text, verdict: Verdict }
+
+pub type Verdict = consistent | unchecked(Gap) | inconsistent(Query)
+
+// Why a figure couldn't be checked.
+pub table Gap    | reason: Str {
+  no_sample_size | "no sample size"
+  not_whole      | "answers aren't marked as whole"
+  no_mean        | "no mean"
+  mean_queried   | "its mean is queried"
+  too_few_cases  | "too few cases"
+}
+
+// A question for the authors.
+pub data Query { impact: Impact, text: Text }
+
+// What the recomputed figure would do to a conclusion, the most pressing first.
+pub type Impact = changes | may_change | none_seen
+
+// Every query is worded here. It says what was tried and what came out, and never guesses at why.
+pub fn query(impact: Impact, attempt: Str, outcome: Str, to_check: Str) -> Verdict {
+  claim result is :inconsistent(asked) and asked.impact == impact
+
+  text = "We could not reproduce {attempt}. {outcome}. Could you please check {to_check}?"
+  :inconsistent(Query { impact, text })
+}
