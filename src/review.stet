@@ -1,0 +1,41 @@
+// Checks a whole manuscript, and puts its queries in order.
+import ./figure { Rounding }
+import ./finding { Finding, Query }
+import ./manuscript { Entry }
+import ./summary_checks { check_summary }
+
+// Where a figure was entered.
+pub data Source { line_number: Int, label: Text }
+
+pub data Checked { source: Source, finding: Finding }
+pub data Queried { source: Source, query: Query }
+
+pub fn check_all(entries: [Entry], rounding: Rounding) -> List<Checked> {
+  entries.flat_map(entry => {
+    source = Source { line_number: entry.line_number, label: entry.label }
+    findings = check_summary(entry.summary, rounding)
+    findings.map(finding => Checked { source, finding })
+  })
+}
+
+// Returns the queries, the most pressing first, and otherwise in the order of the manuscript.
+pub fn ordered_queries(figures: [Checked]) -> List<Queried> {
+  claim is_permutation(result, figures.filter_map(figure => figure.query()))
+  claim every i in 1..result.size {
+    Int(result[i - 1].query.impact) <= Int(result[i].query.impact)
+  }
+
+  // A query that would change a conclusion is never buried below one that wouldn't.
+  claim every i in 1..result.size {
+    if result[i].query.impact is :changes { result[i - 1].query.impact is :changes }
+  }
+
+  figures.filter_map(figure => figure.query()).sorted_by(queried => Int(queried.query.impact))
+}
+
+fn Checked.query(self) -> Queried? {
+  claim (result is not none) == (@finding.verdict is :inconsistent(_))
+
+  :inconsistent(query) = @finding.verdict else return none
+  Queried { source: @source, query }
+}
