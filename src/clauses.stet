@@ -17,6 +17,13 @@ pub table Field | title: Str     | spellings: Str {
   items         | "items"        | "items"
   percent       | "a percentage" | "percent"
   count         | "count"        | "count"
+  t             | "t"            | "t"
+  f             | "F"            | "f"
+  chi_squared   | "chi2"         | "chi2 χ2 x2 chi-square chi-squared"
+  p             | "p"            | "p"
+  ns            | "ns"           | "ns n.s."
+  one_tailed    | "one-tailed"   | "one-tailed one-sided"
+  alpha         | "alpha"        | "alpha α"
 }
 
 // A longer symbol comes before any that it starts with.
@@ -132,6 +139,16 @@ pub fn Line.value(self, field: Field) -> Text? {
   }
 
   clause.value
+}
+
+// Whether the line has a clause that's just a word, such as "one-tailed".
+pub fn Line.has_flag(self, field: Field) -> Bool {
+  clause = @clauses.get(field) else return false
+  if not clause.is_bare() or clause.value != "" {
+    fail Mistake { message: "{field.title} takes no value" }
+  }
+
+  true
 }
 
 // Fails if the line has `field` without `other`, so that no clause is silently ignored.

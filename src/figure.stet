@@ -82,3 +82,10 @@ pub fn Figure.totals(self, count: Integer, rounding: Rounding) -> Span {
 
   @values(rounding).numerators_over(count)
 }
+
+// Returns the float that's nearest to the printed value.
+pub fn Figure.float(self) -> F64 { to_float(@numerator, @denominator) }
+
+fn to_float(numerator: Integer, denominator: Integer) -> F64 {
+  numerator.divide_to_float(denominator) else panic("a figure's size is limited when it's read")
+}

@@ -11,6 +11,7 @@ pub table Gap    | reason: Str {
   no_mean        | "no mean"
   mean_queried   | "its mean is queried"
   too_few_cases  | "too few cases"
+  no_data        | "no groups or table"
 }
 
 // A question for the authors.

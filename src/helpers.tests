@@ -1,6 +1,8 @@
 // Helpers that several test files share.
 import ./figure { Figure }
 import ./finding { Finding }
+import ./hypothesis { Test }
+import ./manuscript { read_entries }
 
 pub fn printed(text: Str) -> Figure { Figure.read(text) else panic("a test's figure is valid") }
 
@@ -22,4 +24,19 @@ pub fn queries(findings: [Finding]) -> Text {
   }
 
   texts.join("\n")
+}
+
+pub fn mistakes(text: Str) -> Text {
+  _ = read_entries(text) catch unreadable {
+    return unreadable.lines.map(line => "{line.line_number}: {line.message}").join("\n")
+  }
+
+  "none"
+}
+
+// Returns the test on the last line.
+pub fn test_in(text: Str) -> Test {
+  entries = read_entries(text)
+  :test(reported) = entries[entries.size - 1].reported else panic("the last line is a test")
+  reported
 }

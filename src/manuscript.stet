@@ -1,9 +1,11 @@
 // Reads the file in which an editor has entered a manuscript's figures, one result on each line.
 import unicode
-import ./clauses { Line }
+import ./clauses { Line, Mistake }
+import ./hypothesis { Kind, Test, belongs }
 import ./summary { Summary }
 
-pub data Entry { line_number: Int, label: Text, summary: Summary }
+pub data Entry { line_number: Int, label: Text, reported: Reported }
+pub type Reported = summary(Summary) | test(Test)
 
 pub data BadLine { line_number: Int, message: Text }
 
@@ -31,5 +33,21 @@ pub fn read_entries(text: Str) -> List<Entry> {
 
 fn read_entry(line_number: Int, text: Str) -> Entry {
   line = Line.read(text)
-  Entry { line_number, label: line.label, summary: Summary.read(line) }
+  kind = Kind.all.first_where(candidate => line.clauses.has(candidate.field))
+  refuse_stray_clauses(line, kind)
+  reported: Reported = match kind {
+    some(found) => :test(Test.read(line, found))
+    none => :summary(Summary.read(line))
+  }
+
+  Entry { line_number, label: line.label, reported }
+}
+
+fn refuse_stray_clauses(line: Line, kind: Kind?) {
+  for field, _ in line.clauses {
+    if not belongs(field, kind) {
+      statistic = if kind is some(found) { found.field.title } else { "no t, F or chi2" }
+      fail Mistake { message: "{field.title} doesn't belong on a line with {statistic}" }
+    }
+  }
 }

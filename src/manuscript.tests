@@ -1,10 +1,4 @@
-fn mistakes(text: Str) -> Text {
-  _ = read_entries(text) catch unreadable {
-    return unreadable.lines.map(line => "{line.line_number}: {line.message}").join("\n")
-  }
-
-  "none"
-}
+import ./helpers { mistakes }
 
 test "comments and blank lines are passed over, and still counted" {
   entries = read_entries("\u{feff}# Study 1\r\n\r\nGroup #1: n = 28\r\n  # end")

@@ -13,7 +13,11 @@ pub data Queried { source: Source, query: Query }
 pub fn check_all(entries: [Entry], rounding: Rounding) -> List<Checked> {
   entries.flat_map(entry => {
     source = Source { line_number: entry.line_number, label: entry.label }
-    findings = check_summary(entry.summary, rounding)
+    findings: List<Finding> = match entry.reported {
+      :summary(summary) => check_summary(summary, rounding)
+      :test(reported) => [Finding { figure: reported.headline(), verdict: :unchecked(:no_data) }]
+    }
+
     findings.map(finding => Checked { source, finding })
   })
 }

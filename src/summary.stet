@@ -4,7 +4,7 @@ import ./clauses { Field, Line, Mistake }
 import ./figure { Figure }
 
 // Beyond this, p-values can't be computed accurately.
-const max_count = 10_000_000_000
+pub const max_count = 10_000_000_000
 
 pub type Count = Int where 0 <= it <= max_count
 pub type PositiveCount = Int where 1 <= it <= max_count

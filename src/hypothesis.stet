@@ -1,0 +1,89 @@
+// What a manuscript reports about one significance test.
+import ./clauses { Clause, Field, Line, Mistake }
+import ./figure { Figure }
+import ./significance { Alpha }
+import ./stated { Stated }
+import ./summary { max_count }
+
+pub table Kind | field: Field | df_count: Int | example: Str {
+  t            | :t           | 1             | "t(28)"
+  f            | :f           | 2             | "F(2, 84)"
+  chi_squared  | :chi_squared | 1             | "chi2(1)"
+}
+
+pub data Test {
+  kind: Kind,
+  df: List<Figure>,  // empty if the manuscript gives no degrees of freedom
+  statistic: Stated,
+  p: Stated?,
+  is_marked_ns: Bool,
+  is_one_tailed: Bool,
+  alpha: Alpha?,
+} where df.size == 0 or df.size == kind.df_count
+
+// Which clauses go with which test. A line that has no test is a summary.
+pub table belongs(field: Field, kind: Kind?) -> Bool {
+  :size or :mean or :deviation           | none               => true
+  :whole or :items or :percent or :count | none               => true
+  :p or :ns or :alpha                    | some(_)            => true
+  :t or :one_tailed                      | some(:t)           => true
+  :f                                     | some(:f)           => true
+  :chi_squared                           | some(:chi_squared) => true
+  _                                      | _                  => false
+}
+
+pub fn Test.read(line: Line, kind: Kind) -> Test {
+  clause = line.clauses.get(kind.field) else panic("the kind comes from this line")
+  Test {
+    kind,
+    df: if clause.arguments is some(text) { read_df(text, kind) } else { [] },
+    statistic: read_stated(clause, kind.field),
+    p: if line.clauses.get(:p) is some(p) { read_p(p) } else { none },
+    is_marked_ns: line.has_flag(:ns),
+    is_one_tailed: line.has_flag(:one_tailed),
+    alpha: if line.value(:alpha) is some(text) { read_alpha(text) } else { none },
+  }
+}
+
+fn read_df(text: Str, kind: Kind) -> List<Figure> {
+  parts = text.split(',').map(part => part.trim())
+  if parts.size != kind.df_count {
+    fail Mistake { message: "write the degrees of freedom as in {kind.example}" }
+  }
+
+  parts.map(part => {
+    if Figure.read(part) is some(df) and 1.0 <= df.float() <= F64(max_count) { return df }
+    fail Mistake.expected("df", "a number from 1 to {max_count}", part)
+  })
+}
+
+fn read_stated(clause: Clause, field: Field) -> Stated {
+  relation = clause.relation
+    else fail Mistake { message: "{field.title} has to be followed by =, < or >" }
+  figure =
+    Figure.read(clause.value) else fail Mistake.expected(field.title, "a number", clause.value)
+  if figure.numerator.negative and not (field is :t and relation is :equals) {
+    fail Mistake.expected(field.title, "0 or more", clause.value)
+  }
+
+  Stated { relation, figure }
+}
+
+fn read_p(clause: Clause) -> Stated {
+  if clause.arguments is not none { fail Mistake { message: "p takes no parentheses" } }
+  p = read_stated(clause, :p)
+  if p.figure.float() > 1.0 { fail Mistake.expected("p", "1 or less", clause.value) }
+  p
+}
+
+fn read_alpha(text: Str) -> Alpha {
+  Alpha.read(text) else fail Mistake.expected("alpha", "between 0 and 1", text)
+}
+
+// Prints the statistic with its degrees of freedom, as in "F(2, 84) = 3.10".
+pub fn Test.headline(self) -> Text {
+  df = if @df.is_empty() { "" } else { "({@df_text()})" }
+  "{@kind.field.title}{df} {@statistic}"
+}
+
+pub fn Test.df_text(self) -> Text { @df.map(df => df.printed).join(", ") }
