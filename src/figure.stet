@@ -2,6 +2,7 @@
 import big { Integer }
 import decimal
 import ./exact { Fractions, Span }
+import ./interval { Interval }
 
 // These keep a figure's square within a float's range, and its denominator quick to work with.
 const max_whole_digits = 100
@@ -85,6 +86,20 @@ pub fn Figure.totals(self, count: Integer, rounding: Rounding) -> Span {
 
 // Returns the float that's nearest to the printed value.
 pub fn Figure.float(self) -> F64 { to_float(@numerator, @denominator) }
+
+// Returns a range of floats that holds all the values that may be printed as this figure.
+pub fn Figure.interval(self, rounding: Rounding) -> Interval {
+  Fractions { low, high, denominator, .. } = @values(rounding)
+  Interval.around(to_float(low, denominator), to_float(high, denominator))
+}
+
+// Whether `numerator / denominator` may be printed as this figure.
+pub fn Figure.matches(self, numerator: Integer, denominator: Integer, rounding: Rounding) -> Bool {
+  claim result == @stands_for(numerator.value(), denominator.value(), rounding)
+
+  totals = @totals(denominator, rounding)
+  totals.first.compare(numerator) <= 0 and numerator.compare(totals.last) <= 0
+}
 
 fn to_float(numerator: Integer, denominator: Integer) -> F64 {
   numerator.divide_to_float(denominator) else panic("a figure's size is limited when it's read")

@@ -3,6 +3,7 @@ import ./figure { Figure }
 import ./finding { Finding }
 import ./hypothesis { Test }
 import ./manuscript { read_entries }
+import ./significance { Alpha, Policy }
 
 pub fn printed(text: Str) -> Figure { Figure.read(text) else panic("a test's figure is valid") }
 
@@ -40,3 +41,5 @@ pub fn test_in(text: Str) -> Test {
   :test(reported) = entries[entries.size - 1].reported else panic("the last line is a test")
   reported
 }
+
+pub fn usual_policy() -> Policy { Policy { rounding: :nearest, alpha: Alpha.usual() } }

@@ -1,5 +1,8 @@
 // What a p-value means for a conclusion.
-import ./figure { Figure }
+import ./figure { Figure, Rounding }
+import ./finding { Impact }
+import ./interval { Interval }
+import ./stated { Stated }
 
 // A significance level. It's exact, and not a rounded figure.
 pub type Alpha { level: Figure }
@@ -13,4 +16,41 @@ pub Alpha is Shown, FromText {
     level = try Figure.read(text)
     if 0.0 < level.float() < 1.0 { Alpha { level } } else { none }
   }
+}
+
+pub fn Alpha.usual() -> Alpha { Alpha.read(".05") else panic("it's between 0 and 1") }
+
+// What "ns" says about a p-value.
+pub fn Alpha.not_reached(self) -> Stated { Stated { relation: :above, figure: @level } }
+
+// The standards that figures are held to.
+pub data Policy { rounding: Rounding, alpha: Alpha }
+
+pub type Conclusion = significant | not_significant | unclear
+
+// What a reader would conclude from a reported p-value. At the usual level, "p = .05" and
+// "p < .10" could each be on either side.
+pub fn Policy.reported_conclusion(self, p: Stated) -> Conclusion {
+  level = @alpha.level
+  (value, limit) = (p.figure.float(), level.float())
+  match p.relation {
+    :below | :at_most => if value <= limit { :significant } else { :unclear }
+    :above | :at_least => if value >= limit { :not_significant } else { :unclear }
+    :equals if p.figure.matches(level.numerator, level.denominator, @rounding) => :unclear
+    :equals => if value < limit { :significant } else { :not_significant }
+  }
+}
+
+pub fn Policy.conclusion(self, p_values: Interval) -> Conclusion {
+  limit = @alpha.level.float()
+  if p_values.has(limit) { return :unclear }
+  if p_values.high < limit { :significant } else { :not_significant }
+}
+
+pub table impact(reported: Conclusion, recomputed: Conclusion) -> Impact {
+  :significant     | :not_significant => :changes
+  :not_significant | :significant     => :changes
+  :unclear         | _                => :may_change
+  _                | :unclear         => :may_change
+  _                | _                => :none_seen
 }
