@@ -84,6 +84,9 @@ pub fn Figure.totals(self, count: Integer, rounding: Rounding) -> Span {
   @values(rounding).numerators_over(count)
 }
 
+// Whether the last printed digit is in the ones place.
+pub fn Figure.is_whole(self) -> Bool { @step == @denominator }
+
 // Returns the float that's nearest to the printed value.
 pub fn Figure.float(self) -> F64 { to_float(@numerator, @denominator) }
 

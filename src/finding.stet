@@ -12,6 +12,7 @@ pub table Gap    | reason: Str {
   mean_queried   | "its mean is queried"
   too_few_cases  | "too few cases"
   no_data        | "no groups or table"
+  no_df          | "no degrees of freedom"
 }
 
 // A question for the authors.

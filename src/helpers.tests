@@ -2,6 +2,7 @@
 import ./figure { Figure }
 import ./finding { Finding }
 import ./hypothesis { Test }
+import ./hypothesis_checks { check_test }
 import ./manuscript { read_entries }
 import ./significance { Alpha, Policy }
 
@@ -43,3 +44,5 @@ pub fn test_in(text: Str) -> Test {
 }
 
 pub fn usual_policy() -> Policy { Policy { rounding: :nearest, alpha: Alpha.usual() } }
+
+pub fn checked_test(text: Str) -> List<Finding> { check_test(test_in(text), usual_policy()) }

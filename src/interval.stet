@@ -70,3 +70,11 @@ pub fn sum_of<T>(items: [T], term: fn(T) -> Interval) -> Interval {
   for item in items { total = total.plus(term(item)) }
   total
 }
+
+pub fn hull_of(ranges: [Interval]) -> Interval {
+  require ranges.size > 0
+
+  var hull = ranges[0]
+  for range in ranges[1..] { hull = hull.hull(range) }
+  hull
+}

@@ -8,11 +8,13 @@ import ./figure { Rounding }
 import ./manuscript
 import ./report
 import ./review
+import ./significance { Alpha, Policy }
 
 // Checks whether a manuscript's rounded statistics could have come from its sample sizes.
 data Options {
   file: cli.FileOrDash?,          // the reported figures, one result on each line
   rounding: Rounding = :nearest,  // how the authors may have rounded
+  alpha: Alpha?,                  // the significance level (.05 by default)
   queries_only: Bool,             // leave out the editor's record of every check
 }
 
@@ -44,7 +46,8 @@ fn run(options: Options) -> Exit {
     return :bad_input
   }
 
-  figures = review.check_all(entries, options.rounding)
+  policy = Policy { rounding: options.rounding, alpha: options.alpha else Alpha.usual() }
+  figures = review.check_all(entries, policy)
   queries = review.ordered_queries(figures)
   var output = report.for_authors(queries)
   if not options.queries_only { output.add("\n{report.for_editor(figures)}") }

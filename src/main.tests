@@ -1,6 +1,7 @@
 // These tests run the real main on a simulated machine.
 import tasks
 import server/scenarios { CommandResult, run_command, write_file }
+import ./helpers { usual_policy }
 
 fn with_tool(scene: fn()) { scenarios.run(main, autostart: false, scene) }
 
@@ -41,6 +42,33 @@ test "the editor chooses which roundings are permitted" with scenarios {
   })
 }
 
+test "queries that would change a conclusion come first" with scenarios {
+  input = """
+    A: n = 40, 33.3%
+    B: chi2(1) = 2.00, p = .05
+    C: chi2(1) = 2.00, p = .01
+    D: chi2(1) = 6.00, p < .001
+    E: chi2(1) = 6.00, p = .2
+    """
+  with_tool(() => {
+    expect outline(run_command("--queries-only", input: input)) == "would C E might B no A D"
+    expect outline(run_command("--queries-only --alpha .01", input: input))
+      == "would D might C no A B E"
+    expect run_command("--alpha 5", input: input).exit_code == 2
+  })
+}
+
+// Reduces a report to the third word of each heading, and the label of each query.
+fn outline(report: CommandResult) -> Text {
+  words = report.stdout.split_text("\n\n").map(paragraph => match paragraph.words().list() {
+    ["Queries", _, word, ..] => "{word}"
+    [_, label, ..] => "{label.trim_suffix(":")}"
+    else => "?"
+  })
+
+  words.join(" ")
+}
+
 test "input that can't be read gives no report" with scenarios {
   with_tool(() => {
     expect run_command("x")
@@ -67,6 +95,8 @@ test "a label can't send commands to the terminal" with scenarios {
 
 const every_form = """
   A: n = 28, M = 5.19, SD = 1.34, whole 1 to 7, items = 3, 25%, count = 7
+  B: t(28) = -2.20, p < .05, ns, one-tailed, alpha = .01
+  C: F(1.6, 45) < 1, p = 1e-3
   """
 
 // Changes one byte of a valid input, or cuts the input off there.
@@ -76,6 +106,6 @@ test "damaged input neither hangs nor crashes" (position: u16, new_byte: u8?) {
   if new_byte is some(byte) { input[index] = byte } else { input.truncate(index) }
   _ = tasks.isolated(limits: tasks.Limits { cpu: :total(5s), memory: 1 << 28 }, () => {
     entries = manuscript.read_entries(input.utf8_lossy()) catch _ { return 0 }
-    report.for_editor(review.check_all(entries, :nearest)).size
+    report.for_editor(review.check_all(entries, usual_policy())).size
   })
 }

@@ -1,7 +1,8 @@
 // Checks a whole manuscript, and puts its queries in order.
-import ./figure { Rounding }
 import ./finding { Finding, Query }
+import ./hypothesis_checks { check_test }
 import ./manuscript { Entry }
+import ./significance { Policy }
 import ./summary_checks { check_summary }
 
 // Where a figure was entered.
@@ -10,12 +11,12 @@ pub data Source { line_number: Int, label: Text }
 pub data Checked { source: Source, finding: Finding }
 pub data Queried { source: Source, query: Query }
 
-pub fn check_all(entries: [Entry], rounding: Rounding) -> List<Checked> {
+pub fn check_all(entries: [Entry], policy: Policy) -> List<Checked> {
   entries.flat_map(entry => {
     source = Source { line_number: entry.line_number, label: entry.label }
-    findings: List<Finding> = match entry.reported {
-      :summary(summary) => check_summary(summary, rounding)
-      :test(reported) => [Finding { figure: reported.headline(), verdict: :unchecked(:no_data) }]
+    findings = match entry.reported {
+      :summary(summary) => check_summary(summary, policy.rounding)
+      :test(test) => check_test(test, policy)
     }
 
     findings.map(finding => Checked { source, finding })

@@ -1,0 +1,67 @@
+// Checks a reported p-value against the statistics that it could have come from.
+import ./finding { Verdict, query }
+import ./hypothesis { Test }
+import ./interval { Interval, hull_of }
+import ./printing { p_range }
+import ./significance { Conclusion, Policy, impact }
+import ./stated { Stated }
+import ./tails { Distribution }
+
+// Something that the authors could have computed a p-value from, with its name for a query.
+pub data Basis { name: Text, distribution: Distribution, statistics: Interval }
+
+// A one-tailed test takes the near tail if the effect went the way that was predicted, and the far
+// one if it didn't. The figures don't say which way that was.
+type Tail = both | near | far
+
+fn Basis.p_values(self, tail: Tail) -> Interval {
+  both = @distribution.p_values(@statistics)
+  near = both.over(Interval.of(2))
+  match tail {
+    :both => both
+    :near => near
+    :far => Interval.of(1).minus(near)
+  }
+}
+
+fn explains(bases: [Basis], tail: Tail, reported: Interval) -> Bool {
+  bases.any(basis => basis.p_values(tail).meets(reported))
+}
+
+pub fn check_p(test: Test, p: Stated, bases: [Basis], policy: Policy) -> Verdict {
+  if bases.is_empty() { return :unchecked(:no_df) }
+
+  reported = p.sizes(policy.rounding)
+  tails: List<Tail> = if test.is_one_tailed { [:near, :far] } else { [:both] }
+  if tails.any(tail => explains(bases, tail, reported)) { return :consistent }
+
+  shown_tail = likeliest_tail(test)
+  results = bases.map(basis => "{p_range(basis.p_values(shown_tail), p.figure)} from {basis.name}")
+  note: Str = if test.kind is not :t {
+    ""
+  } else if test.is_one_tailed {
+    ", one-tailed"
+  } else if explains(bases, :near, reported) {
+    ", two-tailed. The reported value would fit a one-tailed test"
+  } else {
+    ", two-tailed"
+  }
+
+  query(
+    impact(policy.reported_conclusion(p), conclusion_from(test, bases, policy)),
+    "p {p}",
+    "We obtain {results.join(", or ")}{note}",
+    "the p-value, and say if it was adjusted",
+  )
+}
+
+pub fn conclusion_from(test: Test, bases: [Basis], policy: Policy) -> Conclusion {
+  require bases.size > 0
+
+  policy.conclusion(hull_of(bases.map(basis => basis.p_values(likeliest_tail(test)))))
+}
+
+fn likeliest_tail(test: Test) -> Tail {
+  if not test.is_one_tailed { return :both }
+  if test.p is some(p) and p.figure.float() > 0.5 { :far } else { :near }
+}
