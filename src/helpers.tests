@@ -3,8 +3,10 @@ import ./figure { Figure }
 import ./finding { Finding }
 import ./hypothesis { Test }
 import ./hypothesis_checks { check_test }
+import ./interval { Interval }
 import ./manuscript { read_entries }
 import ./significance { Alpha, Policy }
+import ./t_statistics { Group }
 
 pub fn printed(text: Str) -> Figure { Figure.read(text) else panic("a test's figure is valid") }
 
@@ -46,3 +48,19 @@ pub fn test_in(text: Str) -> Test {
 pub fn usual_policy() -> Policy { Policy { rounding: :nearest, alpha: Alpha.usual() } }
 
 pub fn checked_test(text: Str) -> List<Finding> { check_test(test_in(text), usual_policy()) }
+
+pub fn exact_group(size: Int, mean: F64, deviation: F64) -> Group {
+  Group { size, mean: Interval.at(mean), deviation: Interval.at(deviation) }
+}
+
+pub fn rounded_group(size: Int, mean: Str, deviation: Str) -> Group {
+  Group {
+    size,
+    mean: printed(mean).interval(:nearest),
+    deviation: printed(deviation).interval(:nearest).abs(),
+  }
+}
+
+pub fn is_near(range: Interval, low: F64, high: F64) -> Bool {
+  (range.low - low).abs() < 1e-9 and (range.high - high).abs() < 1e-9
+}

@@ -32,7 +32,9 @@ pub fn Interval.at_least(self, floor: F64) -> Interval {
 }
 
 pub fn Interval.plus(self, other: Interval) -> Interval {
-  Interval.around(@low + other.low, @high + other.high)
+  // Rounding never changes a sum's sign, so a sum of squares mustn't be pushed below zero.
+  sum = Interval.around(@low + other.low, @high + other.high)
+  if @low + other.low >= 0.0 { sum.at_least(0.0) } else { sum }
 }
 
 pub fn Interval.minus(self, other: Interval) -> Interval {
