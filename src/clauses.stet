@@ -24,6 +24,12 @@ pub table Field | title: Str     | spellings: Str {
   ns            | "ns"           | "ns n.s."
   one_tailed    | "one-tailed"   | "one-tailed one-sided"
   alpha         | "alpha"        | "alpha α"
+  groups        | "groups"       | "groups group"
+  tested_mean   | "mu"           | "mu μ"
+  counts        | "table"        | "table"
+  student       | "student"      | "student"
+  welch         | "welch"        | "welch"
+  paired        | "paired"       | "paired"
 }
 
 // A longer symbol comes before any that it starts with.
@@ -72,7 +78,7 @@ pub fn Line.read(text: Str) -> Line {
   Line { label, clauses }
 }
 
-fn plain(text: Str) -> Text {
+pub fn plain(text: Str) -> Text {
   var output = ""
   for char in text.chars {
     output.push_char(if char.is_space() { ' ' } else { char })
@@ -155,6 +161,12 @@ pub fn Line.has_flag(self, field: Field) -> Bool {
 pub fn Line.needs(self, field: Field, other: Field) {
   if @clauses.has(field) and not @clauses.has(other) {
     fail Mistake { message: "{field.title} needs {other.title} on the same line" }
+  }
+}
+
+pub fn Line.allows_one_of(self, fields: [Field]) {
+  if fields.filter(field => @clauses.has(field)) is [first, second, ..] {
+    fail Mistake { message: "{first.title} and {second.title} can't go together" }
   }
 }
 

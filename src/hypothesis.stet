@@ -1,5 +1,6 @@
 // What a manuscript reports about one significance test.
 import ./clauses { Clause, Field, Line, Mistake }
+import ./design { Design, Labels }
 import ./figure { Figure }
 import ./significance { Alpha }
 import ./stated { Stated }
@@ -11,6 +12,13 @@ pub table Kind | field: Field | df_count: Int | example: Str {
   chi_squared  | :chi_squared | 1             | "chi2(1)"
 }
 
+// The kinds of t-test for two sets of scores.
+pub table Form | field: Field {
+  student      | :student
+  welch        | :welch
+  paired       | :paired
+}
+
 pub data Test {
   kind: Kind,
   df: List<Figure>,  // empty if the manuscript gives no degrees of freedom
@@ -19,20 +27,24 @@ pub data Test {
   is_marked_ns: Bool,
   is_one_tailed: Bool,
   alpha: Alpha?,
+  design: Design,
+  form: Form?,
 } where df.size == 0 or df.size == kind.df_count
 
 // Which clauses go with which test. A line that has no test is a summary.
 pub table belongs(field: Field, kind: Kind?) -> Bool {
   :size or :mean or :deviation           | none               => true
   :whole or :items or :percent or :count | none               => true
-  :p or :ns or :alpha                    | some(_)            => true
-  :t or :one_tailed                      | some(:t)           => true
+  :p or :ns or :alpha or :groups         | some(_)            => true
+  :student or :welch or :paired          | some(:t)           => true
+  :t or :one_tailed or :tested_mean      | some(:t)           => true
   :f                                     | some(:f)           => true
-  :chi_squared                           | some(:chi_squared) => true
+  :chi_squared or :counts                | some(:chi_squared) => true
   _                                      | _                  => false
 }
 
-pub fn Test.read(line: Line, kind: Kind) -> Test {
+pub fn Test.read(line: Line, kind: Kind, labels: Labels) -> Test {
+  line.allows_one_of([:student, :welch, :paired, :tested_mean])
   clause = line.clauses.get(kind.field) else panic("the kind comes from this line")
   Test {
     kind,
@@ -42,6 +54,8 @@ pub fn Test.read(line: Line, kind: Kind) -> Test {
     is_marked_ns: line.has_flag(:ns),
     is_one_tailed: line.has_flag(:one_tailed),
     alpha: if line.value(:alpha) is some(text) { read_alpha(text) } else { none },
+    design: Design.read(line, kind, labels),
+    form: Form.all.first_where(form => line.has_flag(form.field)),
   }
 }
 

@@ -1,6 +1,7 @@
 // Reads the file in which an editor has entered a manuscript's figures, one result on each line.
 import unicode
 import ./clauses { Line, Mistake }
+import ./design { Labels }
 import ./hypothesis { Kind, Test, belongs }
 import ./summary { Summary }
 
@@ -13,17 +14,18 @@ pub data BadLine { line_number: Int, message: Text }
 pub data Unreadable { lines: List<BadLine> }
 
 pub fn read_entries(text: Str) -> List<Entry> {
-  var entries = List<Entry>(), bad_lines = List<BadLine>()
+  var entries = List<Entry>(), bad_lines = List<BadLine>(), labels = Labels.new()
   for index, untrimmed in text.trim_prefix("\u{feff}").lines() {
     line_number = index + 1
     line = unicode.trim(untrimmed)
     if line.is_empty() or line.starts_with("#") { continue }
 
-    entry = read_entry(line_number, line) catch mistake {
+    entry = read_entry(line_number, line, labels) catch mistake {
       bad_lines.push(BadLine { line_number, message: mistake.message })
       continue
     }
 
+    if entry.reported is :summary(summary) { labels.add(entry.label, summary) }
     entries.push(entry)
   }
 
@@ -31,12 +33,12 @@ pub fn read_entries(text: Str) -> List<Entry> {
   entries
 }
 
-fn read_entry(line_number: Int, text: Str) -> Entry {
+fn read_entry(line_number: Int, text: Str, labels: Labels) -> Entry {
   line = Line.read(text)
   kind = Kind.all.first_where(candidate => line.clauses.has(candidate.field))
   refuse_stray_clauses(line, kind)
   reported: Reported = match kind {
-    some(found) => :test(Test.read(line, found))
+    some(found) => :test(Test.read(line, found, labels))
     none => :summary(Summary.read(line))
   }
 

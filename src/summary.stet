@@ -54,7 +54,7 @@ pub fn read_count(text: Str) -> Count {
   fail Mistake.expected("a count", "a whole number from 0 to {max_count}", text)
 }
 
-fn read_figure(line: Line, field: Field) -> Figure? {
+pub fn read_figure(line: Line, field: Field) -> Figure? {
   text = try line.value(field)
   figure = Figure.read(text) else fail Mistake.expected(field.title, "a number", text)
   if field is :deviation and figure.numerator.negative {

@@ -1,0 +1,67 @@
+// What a test is said to have been computed from.
+import ./clauses { Line, Mistake, plain }
+import ./figure { Figure }
+import ./hypothesis { Kind }
+import ./summary { Summary, read_count, read_figure }
+
+pub type Design =
+  | unstated
+  | one_sample(Summary, tested_mean: Figure)
+  | groups(List<Summary>)
+  | counts(List<List<Int>>)
+
+// The summaries that have been read so far, by their labels.
+pub type Labels { summaries: Map<Text, List<Summary>> }
+
+pub fn Labels.new() -> Labels { Labels { summaries: Map() } }
+
+pub fn Labels.add(edit self, label: Str, summary: Summary) {
+  if not label.is_empty() { @summaries.get_or_insert(plain(label), []).push(summary) }
+}
+
+fn Labels.find(self, label: Str) -> Summary {
+  found = @summaries.get(label)
+    else fail Mistake { message: "no summary that was read above is labelled \"{label}\"" }
+  [summary] = found else fail Mistake { message: "more than one summary is labelled \"{label}\"" }
+  summary
+}
+
+pub fn Design.read(line: Line, kind: Kind, labels: Labels) -> Design {
+  line.needs(:tested_mean, :groups)
+  line.allows_one_of([:groups, :counts])
+  if line.value(:counts) is some(text) { return :counts(read_table(text)) }
+
+  names = line.value(:groups) else return :unstated
+  groups = read_groups(names, labels)
+  tested_mean = read_figure(line, :tested_mean)
+  if kind is :t and groups.size != if tested_mean is none { 2 } else { 1 } {
+    fail Mistake { message: "t needs two groups, or one group and mu" }
+  }
+
+  if tested_mean is some(mean) { return :one_sample(groups[0], mean) }
+  if groups.size < 2 {
+    fail Mistake { message: "name two or more groups, as in groups = A vs B" }
+  }
+
+  :groups(groups)
+}
+
+// Reads "Control vs Treatment".
+fn read_groups(text: Str, labels: Labels) -> List<Summary> {
+  separated = text.replace(" vs. ", " vs ")
+  names = separated.split_text(" vs ").map(name => name.trim())
+  if Set.of(names).size < names.size { fail Mistake { message: "a group is named twice" } }
+  names.map(name => labels.find(name))
+}
+
+// Reads "10 20 / 30 30".
+fn read_table(text: Str) -> List<List<Int>> {
+  rows = text.split('/').map(row => row.words().map(word => Int(read_count(word))))
+  if rows.any(row => row.size < 2 or row.size != rows[0].size) {
+    fail Mistake {
+      message: "each row of a table needs the same number of counts, and at least two",
+    }
+  }
+
+  rows
+}

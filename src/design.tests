@@ -1,0 +1,34 @@
+import ./helpers { mistakes, test_in }
+
+const groups = "A: n = 10\nB (18–25): n = 20\n"
+
+test "a test names its groups by their labels" {
+  design = test_in("{groups}t = 2, groups = B (18–25) {each("vs", "vs.")} A").design
+  expect design is :groups(found) and found.map(group => group.size else 0) == [20, 10]
+}
+
+test "one group is tested against a value" {
+  design = test_in("{groups}t = 2, group = A, mu = 4").design
+  expect design is :one_sample(group, mean) and group.size == 10 and mean.printed == "4"
+}
+
+test "a table is written a row at a time" {
+  expect test_in("chi2 = 2, table = 1 2 / 3 0").design == :counts([[1, 2], [3, 0]])
+}
+
+test "a label has to name exactly one summary" {
+  expect mistakes("{groups}F = 2, groups = A vs C")
+    == "3: no summary that was read above is labelled \"C\""
+  expect mistakes("{groups}{groups}t = 2, group = A, mu = 0")
+    == "5: more than one summary is labelled \"A\""
+  expect mistakes("{groups}F = 2, groups = A vs A") == "3: a group is named twice"
+}
+
+test "a design has to suit its test" {
+  expect mistakes("{groups}t = 2, groups = A") == "3: t needs two groups, or one group and mu"
+  expect mistakes("{groups}F = 2, groups = A").starts_with("3: name two or more groups")
+  expect mistakes("t = 2, mu = 0") == "1: mu needs groups on the same line"
+  expect mistakes("t = 2, welch, paired") == "1: welch and paired can't go together"
+  expect mistakes("chi2 = 2, table = 1 2, groups = A") == "1: groups and table can't go together"
+  expect mistakes("chi2 = 2, table = {each("", "1 / 2", "1 2 / 3")}").starts_with("1: each row")
+}
