@@ -28,14 +28,18 @@ pub spec fn can_add_up_to(total: Int, count: Int, scale: Scale?) -> Bool {
   if scale is some(ends) { count * ends.lowest <= total <= count * ends.highest } else { true }
 }
 
-// Returns every number of cases out of `size` whose share may be printed as `percent`.
-pub fn counts_behind(percent: Figure, size: Int, rounding: Rounding) -> Span {
+// Returns every number of cases out of `size` whose share may be printed as `percent`. If the
+// manuscript states the number too, no other will do.
+pub fn counts_behind(percent: Figure, size: Int, stated: Int?, rounding: Rounding) -> Span {
   claim every count: Integer {
     result.has(count.value())
-      == (0 <= count.value() <= size and percent.stands_for(100 * count.value(), size, rounding))
+      == (0 <= count.value() <= size
+        and percent.stands_for(100 * count.value(), size, rounding)
+        and if stated is some(only) { count.value() == only })
   }
 
   percentages = percent.values(rounding)
   shares = Fractions { ..percentages, denominator: percentages.denominator.mul_int(100) }
-  shares.numerators_over(Integer.from_int(size)).overlap(Span.of(0, size))
+  counts = shares.numerators_over(Integer.from_int(size)).overlap(Span.of(0, size))
+  if stated is some(only) { counts.overlap(Span.of(only, only)) } else { counts }
 }

@@ -10,7 +10,7 @@ fn totals(mean: Str, count: Int, scale: Scale? = none, rounding: Rounding = :nea
 }
 
 fn counts(percent: Str, size: Int, rounding: Rounding = :nearest) -> Text {
-  describe(counts_behind(printed(percent), size, rounding))
+  describe(counts_behind(printed(percent), size, none, rounding))
 }
 
 test "28 whole answers can average 5.18 or 5.21, but not 5.19" {

@@ -3,7 +3,10 @@ import ./anova { Mean, squares_between }
 import ./interval { Interval, hull_of, sum_of }
 
 // Yates's correction moves each count half a case toward its expected value.
-pub type Correction = uncorrected | yates
+pub table Correction | test_name: Str {
+  uncorrected        | "Pearson's test"
+  yates              | "Pearson's test with Yates's correction"
+}
 
 // Tests whether rows and columns are independent. Returns none if a row or a column has no cases.
 pub fn independence(rows: [List<Int>], correction: Correction) -> Interval? {

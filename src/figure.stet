@@ -96,6 +96,12 @@ pub fn Figure.interval(self, rounding: Rounding) -> Interval {
   Interval.around(to_float(low, denominator), to_float(high, denominator))
 }
 
+// Like `interval`, for a figure that's exact unless it has decimal places, as a count of degrees of
+// freedom is until it's corrected.
+pub fn Figure.exact_if_whole(self, rounding: Rounding) -> Interval {
+  if @is_whole() { Interval.at(@float()) } else { @interval(rounding) }
+}
+
 // Whether `numerator / denominator` may be printed as this figure.
 pub fn Figure.matches(self, numerator: Integer, denominator: Integer, rounding: Rounding) -> Bool {
   claim result == @stands_for(numerator.value(), denominator.value(), rounding)

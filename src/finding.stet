@@ -5,14 +5,20 @@ pub data Finding { figure: Text, verdict: Verdict }
 pub type Verdict = consistent | unchecked(Gap) | inconsistent(Query)
 
 // Why a figure couldn't be checked.
-pub table Gap    | reason: Str {
-  no_sample_size | "no sample size"
-  not_whole      | "answers aren't marked as whole"
-  no_mean        | "no mean"
-  mean_queried   | "its mean is queried"
-  too_few_cases  | "too few cases"
-  no_data        | "no groups or table"
-  no_df          | "no degrees of freedom"
+pub table Gap     | reason: Str {
+  no_sample_size  | "no sample size"
+  not_whole       | "answers aren't marked as whole"
+  no_mean         | "no mean"
+  mean_queried    | "its mean is queried"
+  too_few_cases   | "too few cases"
+  no_data         | "no groups or table"
+  no_df           | "no degrees of freedom"
+  no_deviation    | "no SD"
+  no_percent      | "no percentage"
+  percent_queried | "a percentage is queried"
+  unequal_pairs   | "the number of pairs isn't known"
+  corrected_df    | "a corrected F can't be recomputed"
+  empty_category  | "a row or column has no cases"
 }
 
 // A question for the authors.

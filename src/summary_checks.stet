@@ -94,14 +94,7 @@ fn check_percent(summary: Summary, percent: Figure, rounding: Rounding) -> Verdi
   }
 
   size = summary.size else return :unchecked(:no_sample_size)
-  counts = counts_behind(percent, size, rounding)
-  fitting = if summary.count is some(count) {
-    counts.overlap(Span.of(count, count))
-  } else {
-    counts
-  }
-
-  if not fitting.is_empty() { return :consistent }
+  if not counts_behind(percent, size, summary.count, rounding).is_empty() { return :consistent }
 
   query(
     :none_seen,

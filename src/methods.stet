@@ -1,0 +1,148 @@
+// The standard ways to compute a test from its design. A figure is queried only if none fits.
+import ./anova
+import ./averages { counts_behind }
+import ./chi_squared { Correction, Share }
+import ./figure { Figure, Rounding }
+import ./finding { Gap }
+import ./hypothesis { Test }
+import ./interval { Interval }
+import ./summary { Summary }
+import ./t_statistics { Group }
+
+// Sample sizes alone give the degrees of freedom, even if the statistic can't be recomputed.
+pub data Method { name: Text, df: Df, statistics: Statistics }
+pub type Df = counted(List<Int>) | estimated(Interval)
+pub type Statistics = within(Interval) | unknown(Gap)
+
+// Fails with the Gap that leaves the whole test unchecked.
+pub fn methods_for(test: Test, rounding: Rounding) -> List<Method> {
+  match test.design {
+    :unstated => fail Gap.no_data
+    :one_sample(summary, tested_mean) => [one_sample_method(summary, tested_mean, rounding)]
+    :counts(rows) => table_methods(rows)
+    :groups(summaries) => {
+      sizes = summaries.map(summary => size_of(summary))
+      if test.kind is not :chi_squared and sizes.has(1) { fail Gap.too_few_cases }
+      match test.kind {
+        :t => two_sample_methods(test, summaries, sizes, rounding)
+        :f => [anova_method(test, summaries, sizes, rounding)]
+        :chi_squared => percentage_methods(summaries, rounding)
+      }
+    }
+  }
+}
+
+fn size_of(summary: Summary) -> Int { summary.size else fail Gap.no_sample_size }
+
+fn group_of(summary: Summary, rounding: Rounding) -> Group {
+  mean = summary.mean else fail Gap.no_mean
+  deviation = summary.deviation else fail Gap.no_deviation
+  Group {
+    size: size_of(summary),
+    mean: mean.interval(rounding),
+    deviation: deviation.interval(rounding).at_least(0.0),
+  }
+}
+
+fn method(name: Str, df: Df, recompute: fn() -> Interval fails Gap) -> Method {
+  statistics = Statistics.within(recompute()) catch gap { :unknown(gap) }
+  Method { name, df, statistics }
+}
+
+fn one_sample_method(summary: Summary, tested_mean: Figure, rounding: Rounding) -> Method {
+  size = size_of(summary)
+  if size < 2 { fail Gap.too_few_cases }
+  method("a one-sample test", :counted([size - 1]), () => {
+    t_statistics.one_sample(group_of(summary, rounding), tested_mean.exact_if_whole(rounding))
+  })
+}
+
+fn two_sample_methods(
+  test: Test,
+  summaries: [Summary],
+  sizes: [Int],
+  rounding: Rounding,
+) -> List<Method> {
+  (a, b) = (summaries[0], summaries[1])
+  var methods = List<Method>()
+  if test.form is none | some(:student) {
+    methods.push(method("Student's test", :counted([sizes.sum() - 2]), () => {
+      t_statistics.student(group_of(a, rounding), group_of(b, rounding))
+    }))
+  }
+
+  if test.form is none | some(:welch) {
+    // Whatever the deviations are, Welch's degrees of freedom lie in this range.
+    widest = Interval.of(min(sizes[0], sizes[1]) - 1).hull(Interval.of(sizes.sum() - 2))
+    df = t_statistics.welch_df(group_of(a, rounding), group_of(b, rounding)) catch _ { widest }
+    methods.push(method("Welch's test", :estimated(df), () => {
+      t_statistics.welch(group_of(a, rounding), group_of(b, rounding))
+    }))
+  }
+
+  if test.form is some(:paired) or (test.form is none and looks_paired(test.df, sizes)) {
+    if sizes[0] != sizes[1] { fail Gap.unequal_pairs }
+    methods.push(method("a paired test", :counted([sizes[0] - 1]), () => {
+      t_statistics.paired(group_of(a, rounding), group_of(b, rounding))
+    }))
+  }
+
+  methods
+}
+
+fn looks_paired(df: [Figure], sizes: [Int]) -> Bool {
+  sizes[0] == sizes[1] and df is [printed] and printed.float() == F64(sizes[0] - 1)
+}
+
+fn anova_method(test: Test, summaries: [Summary], sizes: [Int], rounding: Rounding) -> Method {
+  if test.df.any(df => df.float() != df.float().floor()) { fail Gap.corrected_df }
+  method("a one-way ANOVA", :counted([sizes.size - 1, sizes.sum() - sizes.size]), () => {
+    anova.one_way(summaries.map(summary => group_of(summary, rounding)))
+  })
+}
+
+fn table_methods(rows: [List<Int>]) -> List<Method> {
+  if rows is [counts] {
+    fit = method("a test of equal shares", :counted([counts.size - 1]), () => {
+      chi_squared.equal_shares(counts) else fail Gap.empty_category
+    })
+
+    return [fit]
+  }
+
+  df = (rows.size - 1) * (rows[0].size - 1)
+  corrections(df).map(correction => {
+    // Software drops an empty row or column, so then the degrees of freedom are unknown too.
+    statistics = chi_squared.independence(rows, correction) else fail Gap.empty_category
+    Method { name: correction.test_name, df: :counted([df]), statistics: :within(statistics) }
+  })
+}
+
+fn percentage_methods(summaries: [Summary], rounding: Rounding) -> List<Method> {
+  df = summaries.size - 1
+  corrections(df).map(correction => method(correction.test_name, :counted([df]), () => {
+    shares = summaries.map(summary => share_of(summary, rounding))
+    statistics = match shares {
+      [a, b] => chi_squared.two_shares(a, b, correction)
+      else => chi_squared.many_shares(shares)
+    }
+
+    statistics else fail Gap.empty_category
+  }))
+}
+
+// Some software corrects a 2 by 2 table without being asked, so authors often don't mention it.
+fn corrections(df: Int) -> List<Correction> {
+  if df == 1 { [:uncorrected, :yates] } else { [:uncorrected] }
+}
+
+fn share_of(summary: Summary, rounding: Rounding) -> Share {
+  size = size_of(summary)
+  percent = summary.percent else fail Gap.no_percent
+  counts = counts_behind(percent, size, summary.count, rounding)
+  if counts.is_empty() { fail Gap.percent_queried }
+
+  (some(fewest), some(most)) =
+    (counts.first.to_int(), counts.last.to_int()) else panic("no count is above the size")
+  Share { size, fewest, most }
+}
