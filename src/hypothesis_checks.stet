@@ -1,16 +1,158 @@
-// Checks the figures of one significance test.
+// Checks the figures of one significance test: its degrees of freedom, then its statistic, and then
+// its p-value. Each narrows the methods that the next may use, so one method has to explain them
+// all.
+import big { Integer }
 import ./figure { Figure, Rounding }
-import ./finding { Finding }
-import ./hypothesis { Test }
+import ./finding { Finding, Impact, Verdict, query }
+import ./hypothesis { Kind, Test }
 import ./interval { Interval }
-import ./p_checks { Basis, check_p }
-import ./significance { Policy }
+import ./methods { Method, methods_for }
+import ./p_checks { Basis, check_p, conclusion_from }
+import ./printing { statistic_range }
+import ./significance { Conclusion, Policy, impact }
 import ./tails { Distribution }
 
 pub fn check_test(test: Test, general: Policy) -> List<Finding> {
   policy = Policy { ..general, alpha: test.alpha else general.alpha }
-  var findings: List<Finding> = [Finding { figure: test.headline(), verdict: :unchecked(:no_data) }]
-  findings + check_p_values(test, printed_bases(test, policy.rounding), policy)
+  methods = methods_for(test, policy.rounding) catch gap {
+    unchecked = Finding { figure: test.headline(), verdict: :unchecked(gap) }
+    return [unchecked] + check_p_values(test, printed_bases(test, [], policy.rounding), policy)
+  }
+
+  check_against(test, methods, policy)
+}
+
+fn check_against(test: Test, methods: [Method], policy: Policy) -> List<Finding> {
+  all = methods.map(method => Comparison.of(test, method, policy.rounding))
+  by_df = preferring(all, tried => tried.fits_df)
+  best = preferring(by_df, tried => tried.fits_statistic)
+
+  printed = printed_bases(test, best, policy.rounding)
+  recomputed = best.map(tried => tried.basis)
+  effect =
+    impact(reported_conclusion(test, printed, policy), conclusion_from(test, recomputed, policy))
+
+  var findings = List<Finding>()
+  if not test.df.is_empty() {
+    findings.push(Finding {
+      figure: "df = {test.df_text()}",
+      verdict: df_verdict(test, all, effect),
+    })
+  }
+
+  findings.push(Finding { figure: test.headline(), verdict: statistic_verdict(test, best, effect) })
+
+  // If the statistic is misprinted, the p-value could follow from either version of it.
+  is_reproduced = best.any(tried => tried.fits_df and tried.fits_statistic)
+  findings
+    + check_p_values(test, if is_reproduced { recomputed } else { printed + recomputed }, policy)
+}
+
+// A reported test beside one method. The basis has what they agree on, and otherwise what the
+// method gives.
+data Comparison { method: Method, fits_df: Bool, fits_statistic: Bool, basis: Basis }
+
+fn Comparison.of(test: Test, method: Method, rounding: Rounding) -> Comparison {
+  (fits_df, df) = compare_df(test.df, method, rounding)
+  (fits_statistic, statistics) = compare_statistic(test, method, rounding)
+  name = "{method.name} on the reported figures"
+  basis = Basis { name, distribution: distribution(test.kind, df), statistics }
+  Comparison { method, fits_df, fits_statistic, basis }
+}
+
+fn compare_df(printed: [Figure], method: Method, rounding: Rounding) -> (Bool, List<Interval>) {
+  match method.df {
+    :counted(counts) => {
+      var fits = true
+      for i, df in printed {
+        if not df.matches(Integer.from_int(counts[i]), Integer.from_int(1), rounding) {
+          fits = false
+        }
+      }
+
+      (fits, counts.map(count => Interval.of(count)))
+    }
+    :estimated(range) => {
+      df = printed.first() else return (true, [range])
+      shared = estimates_behind(df, rounding).overlap(range) else return (false, [range])
+
+      // The authors may have looked up p after they rounded the estimate.
+      (true, [shared.hull(Interval.at(df.float()))])
+    }
+  }
+}
+
+// Textbooks round Welch's estimate down to a whole number, so that's always permitted.
+fn estimates_behind(df: Figure, rounding: Rounding) -> Interval {
+  rounded = df.interval(rounding)
+  if df.is_whole() {
+    Interval { ..rounded, high: (df.float() + 1.0).nextafter(0.0) }
+  } else {
+    rounded
+  }
+}
+
+fn compare_statistic(test: Test, method: Method, rounding: Rounding) -> (Bool, Interval) {
+  reported = test.statistic.sizes(rounding)
+  :within(range) = method.statistics else return (true, reported)
+  shared = reported.overlap(range) else return (false, range)
+  if test.statistic.relation is not :equals { return (true, shared) }
+
+  // The authors may have looked up p after they rounded the statistic.
+  (true, shared.hull(Interval.at(test.statistic.figure.float().abs())))
+}
+
+// Returns those that fit, or all of them if none does.
+fn preferring(comparisons: [Comparison], fits: fn(Comparison) -> Bool) -> List<Comparison> {
+  if comparisons.any(fits) { comparisons.filter(fits) } else { comparisons }
+}
+
+fn df_verdict(test: Test, comparisons: [Comparison], effect: Impact) -> Verdict {
+  if comparisons.any(tried => tried.fits_df) { return :consistent }
+
+  results = comparisons.map(tried => {
+    df = match tried.method.df {
+      :counted(counts) => counts.map(count => "{count}").join(" and ")
+      :estimated(range) => statistic_range(range, test.df[0])
+    }
+
+    "{df} for {tried.method.name}"
+  })
+
+  query(
+    effect,
+    "the degrees of freedom in {test.headline()}",
+    "We obtain {results.join(", or ")}",
+    "them, and say if cases were left out or another test was used",
+  )
+}
+
+fn statistic_verdict(test: Test, comparisons: [Comparison], effect: Impact) -> Verdict {
+  var results = List<Text>()
+  for tried in comparisons {
+    match tried.method.statistics {
+      :unknown(gap) => return :unchecked(gap)
+      :within(_) if tried.fits_statistic => return :consistent
+      :within(range) =>
+        results.push("{statistic_range(range, test.statistic.figure)} by {tried.method.name}")
+    }
+  }
+
+  source = if test.design is :counts(_) { "counts" } else { "summaries" }
+  opening = if test.kind is :t { "Leaving the sign aside, we" } else { "We" }
+  query(
+    effect,
+    "{test.headline()} from the reported {source}",
+    "{opening} obtain {results.join(", or ")}",
+    "these figures, and say if another test was used",
+  )
+}
+
+// With no p-value and no "ns", a reader would go by the printed statistic.
+fn reported_conclusion(test: Test, printed: [Basis], policy: Policy) -> Conclusion {
+  if test.is_marked_ns { return :not_significant }
+  if test.p is some(p) { return policy.reported_conclusion(p) }
+  conclusion_from(test, printed, policy)
 }
 
 fn check_p_values(test: Test, bases: [Basis], policy: Policy) -> List<Finding> {
@@ -27,23 +169,42 @@ fn check_p_values(test: Test, bases: [Basis], policy: Policy) -> List<Finding> {
   findings
 }
 
-// Returns the statistic as it's printed, or nothing if it has no degrees of freedom.
-fn printed_bases(test: Test, rounding: Rounding) -> List<Basis> {
-  if test.df.is_empty() { return [] }
-
-  // Welch's tests estimate their last degrees of freedom, so even a whole number may be rounded.
-  distribution: Distribution = match test.kind {
-    :t => :t(estimated_df(test.df[0], rounding))
-    :f => :f(counted_df(test.df[0], rounding), estimated_df(test.df[1], rounding))
-    :chi_squared => :chi_squared(counted_df(test.df[0], rounding))
+// Returns the statistic as it's printed. If it has no degrees of freedom, it takes each method's.
+fn printed_bases(test: Test, comparisons: [Comparison], rounding: Rounding) -> List<Basis> {
+  statistics = test.statistic.sizes(rounding)
+  if test.df.is_empty() {
+    return comparisons.map(tried => {
+      Basis { ..tried.basis, name: "{test.headline()} by {tried.method.name}", statistics }
+    })
   }
 
-  [Basis { name: test.headline(), distribution, statistics: test.statistic.sizes(rounding) }]
+  // Welch's tests estimate their last degrees of freedom, so even a whole number may be rounded.
+  df = List.filled_by(test.df.size, i => {
+    is_estimate = i == test.df.size - 1 and may_be_welch(test)
+    values = if is_estimate {
+      test.df[i].interval(rounding)
+    } else {
+      test.df[i].exact_if_whole(rounding)
+    }
+
+    values.at_least(1.0)
+  })
+
+  [Basis { name: test.headline(), distribution: distribution(test.kind, df), statistics }]
 }
 
-// A count is exact. If it has decimal places, it has been corrected, and then rounded.
-fn counted_df(df: Figure, rounding: Rounding) -> Interval {
-  if df.is_whole() { Interval.at(df.float()) } else { estimated_df(df, rounding) }
+fn may_be_welch(test: Test) -> Bool {
+  match test.kind {
+    :t => test.form is none | some(:welch) and test.design is not :one_sample(_, _)
+    :f => true
+    :chi_squared => false
+  }
 }
 
-fn estimated_df(df: Figure, rounding: Rounding) -> Interval { df.interval(rounding).at_least(1.0) }
+fn distribution(kind: Kind, df: [Interval]) -> Distribution {
+  match kind {
+    :t => :t(df[0])
+    :f => :f(df[0], df[1])
+    :chi_squared => :chi_squared(df[0])
+  }
+}

@@ -97,6 +97,12 @@ const every_form = """
   A: n = 28, M = 5.19, SD = 1.34, whole 1 to 7, items = 3, 25%, count = 7
   B: t(28) = -2.20, p < .05, ns, one-tailed, alpha = .01
   C: F(1.6, 45) < 1, p = 1e-3
+  D: n = 10, M = 4.0, SD = 0.1, 10%
+  t(36) = 2.8, p = .008, groups = A vs D
+  t = 1, group = A, mu = 4
+  F(1, 36) = 7.8, groups = A vs D
+  chi2(1) = 1.0, groups = A vs D
+  chi2(1) = 2.25, p > .1, table = 10 20 / 30 30
   """
 
 // Changes one byte of a valid input, or cuts the input off there.

@@ -1,0 +1,78 @@
+import ./helpers { checked_test, queries, verdicts }
+
+// At these exact values, A against B has Student's t(38) = 1.55 and Welch's t(37.96) = 2.37.
+const groups = """
+  A: n = 10, M = 5.50, SD = 1.00, 70%
+  B: n = 30, M = 4.00, SD = 3.00, 33%
+  C: n = 10, M = 3.00, SD = 2.00
+  No SD: n = 30, M = 4.00
+  No n: M = 4.00, SD = 3.00, 33%
+
+  """
+
+// The verdicts are on the degrees of freedom, the statistic and the p-value, in that order.
+fn judged(line: Str) -> Text { verdicts(checked_test(groups + line)) }
+
+const all_consistent = "consistent, consistent, consistent"
+
+test "any standard method may explain a test" {
+  expect judged("t(38) = {each("1.55", "-1.55")}, p = .13, groups = A vs B") == all_consistent
+  expect judged("t({each("37.96", "38", "37")}) = 2.37, p = .023, groups = A vs B")
+    == all_consistent
+  expect judged("t(9) = 4.00, p = .003, groups = A vs C") == all_consistent
+  expect judged("t(9) = 4.74, p = .001, group = A, mu = 4") == all_consistent
+  expect judged("F(2, 47) = 2.48, p = .09, groups = A vs B vs C") == all_consistent
+  expect judged("chi2(1) = {each("4.13, p = .042", "2.76, p = .097")}, groups = A vs B")
+    == all_consistent
+  expect judged("chi2(1) = 2.25, p = .134, table = 10 20 / 30 30") == all_consistent
+}
+
+test "one method has to explain the statistic and the p-value together" {
+  expect judged("t(38) = 1.55, p = .023, groups = A vs B") == "consistent, consistent, changes"
+
+  // On its own, 4 could stand for 3.6, and so for p = .058.
+  expect judged("chi2(1) = 4, p = .058") == "no_data, consistent"
+  expect judged("chi2(1) = 4, p = .058, groups = A vs B") == "consistent, consistent, changes"
+}
+
+test "a p-value may have been looked up from the rounded statistic" {
+  expect judged("chi2(1) = 4, p = .046, groups = A vs B") == all_consistent
+}
+
+test "a statistic that the summaries don't support" {
+  expect judged("t(38) = 2.37, p = .023, groups = A vs B, student")
+    == "consistent, changes, consistent"
+  expect judged("F(2, 47) = 4.48, groups = A vs B vs C") == "consistent, changes"
+  expect queries(checked_test("chi2(1) = 5.25, p = .022, table = 10 20 / 30 30"))
+    == "We could not reproduce chi2(1) = 5.25 from the reported counts. We obtain 2.250 by "
+      + "Pearson's test, or 1.626 by Pearson's test with Yates's correction. "
+      + "Could you please check these figures, and say if another test was used?"
+}
+
+test "a misprinted statistic doesn't put a sound p-value in doubt" {
+  expect judged("t(9) = 1.74, p = .001, group = A, mu = 4") == "consistent, none_seen, consistent"
+}
+
+test "degrees of freedom that don't follow from the sample sizes" {
+  line = "F(2, 74) = 2.48, p = .09, groups = A vs B vs C"
+  expect judged(line) == "none_seen, consistent, consistent"
+  expect queries(checked_test(groups + line)).contains("We obtain 2 and 47 for a one-way ANOVA.")
+  expect judged("t({each(8, 39)}) = 5.0, groups = A vs No SD") == "none_seen, no_deviation"
+  expect judged("t({each(9, 20, 38)}) = 5.0, groups = A vs No SD") == "consistent, no_deviation"
+}
+
+test "sample sizes stand in for degrees of freedom that aren't printed" {
+  expect judged("t = 4.74, p = .001, group = A, mu = 4") == "consistent, consistent"
+  expect judged("t = 4.74, p = .10, group = A, mu = 4") == "consistent, changes"
+}
+
+test "a group with no sample size leaves the statistic unchecked" {
+  statistic = each("t(38)", "F(1, 38)", "chi2(1)")
+  expect judged("{statistic} = 99, p < .001, groups = A vs No n") == "no_sample_size, consistent"
+  expect judged("t = 0.1, p < .001, groups = A vs No n") == "no_sample_size, no_df"
+}
+
+test "whole degrees of freedom are exact unless they could be Welch's" {
+  expect judged("t(8) = 2.50, p = .035") == "no_data, consistent"
+  expect judged("t(8) = 2.50, p = .035, {each("student", "paired")}") == "no_data, none_seen"
+}
