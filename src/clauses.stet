@@ -65,7 +65,7 @@ pub fn Line.read(text: Str) -> Line {
   }
 
   var clauses = Map<Field, Clause>()
-  for piece in split_clauses(plain(after else before)) {
+  for piece in split_clauses(plain(after else before)).flat_map(clause => lift_size(clause)) {
     (field, clause) = read_clause(piece)
     if clauses.has(field) { fail Mistake { message: "{field.title} is given twice" } }
     clauses[field] = clause
@@ -101,6 +101,13 @@ fn split_clauses(text: Str) -> List<Text> {
 
   pieces.push(text[start..].trim())
   pieces.filter(piece => not piece.is_empty())
+}
+
+// Turns "chi2(1, N = 90) = 2.25" into the two clauses "chi2(1) = 2.25" and "N = 90".
+fn lift_size(clause: Str) -> List<Text> {
+  (opening, some(ending)) = clause.cut(')') else return [clause]
+  (start, some(last)) = opening.cut_last(',') else return [clause]
+  if last.has('=') { ["{start}){ending}", last.trim()] } else { [clause] }
 }
 
 fn read_clause(text: Str) -> (Field, Clause) {

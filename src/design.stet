@@ -65,3 +65,17 @@ fn read_table(text: Str) -> List<List<Int>> {
 
   rows
 }
+
+// Returns the size of each group or row, or none if any is missing.
+pub fn Design.sizes(self) -> List<Int>? {
+  match self {
+    :unstated => none
+    :one_sample(summary, _) => [try summary.size]
+    :groups(summaries) => {
+      var sizes = List<Int>()
+      for summary in summaries { sizes.push(try summary.size) }
+      sizes
+    }
+    :counts(rows) => rows.map(row => row.sum())
+  }
+}

@@ -4,7 +4,7 @@ import ./design { Design, Labels }
 import ./figure { Figure }
 import ./significance { Alpha }
 import ./stated { Stated }
-import ./summary { max_count }
+import ./summary { PositiveCount, max_count, read_size }
 
 pub table Kind | field: Field | df_count: Int | example: Str {
   t            | :t           | 1             | "t(28)"
@@ -29,11 +29,13 @@ pub data Test {
   alpha: Alpha?,
   design: Design,
   form: Form?,
+  total: PositiveCount?,
 } where df.size == 0 or df.size == kind.df_count
 
 // Which clauses go with which test. A line that has no test is a summary.
 pub table belongs(field: Field, kind: Kind?) -> Bool {
-  :size or :mean or :deviation           | none               => true
+  :size                                  | _                  => true
+  :mean or :deviation                    | none               => true
   :whole or :items or :percent or :count | none               => true
   :p or :ns or :alpha or :groups         | some(_)            => true
   :student or :welch or :paired          | some(:t)           => true
@@ -54,6 +56,7 @@ pub fn Test.read(line: Line, kind: Kind, labels: Labels) -> Test {
     is_marked_ns: line.has_flag(:ns),
     is_one_tailed: line.has_flag(:one_tailed),
     alpha: if line.value(:alpha) is some(text) { read_alpha(text) } else { none },
+    total: read_size(line.value(:size) else ""),
     design: Design.read(line, kind, labels),
     form: Form.all.first_where(form => line.has_flag(form.field)),
   }

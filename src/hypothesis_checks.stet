@@ -11,9 +11,16 @@ import ./p_checks { Basis, check_p, conclusion_from }
 import ./printing { statistic_range }
 import ./significance { Conclusion, Policy, impact }
 import ./tails { Distribution }
+import ./total_checks { check_total }
 
 pub fn check_test(test: Test, general: Policy) -> List<Finding> {
   policy = Policy { ..general, alpha: test.alpha else general.alpha }
+  findings = check_result(test, policy)
+  total = test.total else return findings
+  [Finding { figure: "N = {total}", verdict: check_total(test, total, policy.rounding) }] + findings
+}
+
+fn check_result(test: Test, policy: Policy) -> List<Finding> {
   methods = methods_for(test, policy.rounding) catch gap {
     unchecked = Finding { figure: test.headline(), verdict: :unchecked(gap) }
     return [unchecked] + check_p_values(test, printed_bases(test, [], policy.rounding), policy)

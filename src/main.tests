@@ -102,7 +102,7 @@ const every_form = """
   t = 1, group = A, mu = 4
   F(1, 36) = 7.8, groups = A vs D
   chi2(1) = 1.0, groups = A vs D
-  chi2(1) = 2.25, p > .1, table = 10 20 / 30 30
+  chi2(1, N = 90) = 2.25, p > .1, table = 10 20 / 30 30
   """
 
 // Changes one byte of a valid input, or cuts the input off there.

@@ -21,7 +21,7 @@ pub fn methods_for(test: Test, rounding: Rounding) -> List<Method> {
     :one_sample(summary, tested_mean) => [one_sample_method(summary, tested_mean, rounding)]
     :counts(rows) => table_methods(rows)
     :groups(summaries) => {
-      sizes = summaries.map(summary => size_of(summary))
+      sizes = test.design.sizes() else fail Gap.no_sample_size
       if test.kind is not :chi_squared and sizes.has(1) { fail Gap.too_few_cases }
       match test.kind {
         :t => two_sample_methods(test, summaries, sizes, rounding)

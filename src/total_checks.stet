@@ -1,0 +1,44 @@
+// Checks a sample size that's stated with a test, as in "chi2(1, N = 90)".
+import ./figure { Rounding }
+import ./finding { Verdict, query }
+import ./hypothesis { Test }
+import ./interval { Interval }
+
+pub fn check_total(test: Test, total: Int, rounding: Rounding) -> Verdict {
+  if test.design is :unstated { return check_against_df(test, total, rounding) }
+
+  sizes = test.design.sizes() else return :unchecked(:no_sample_size)
+  may_be_paired = test.kind is :t and test.form is none | some(:paired)
+  if total == sizes.sum() or (may_be_paired and sizes.all(size => size == total)) {
+    return :consistent
+  }
+
+  query(
+    :none_seen,
+    "N = {total} for {test.headline()}",
+    "The cases that it's based on add up to {sizes.sum()}",
+    "the number of cases",
+  )
+}
+
+// With the design unknown, there's only an upper limit, which repeated measures reach.
+fn check_against_df(test: Test, total: Int, rounding: Rounding) -> Verdict {
+  if test.kind is :chi_squared { return :unchecked(:no_data) }
+
+  error_df = test.df.last() else return :unchecked(:no_df)
+  effect_df = if test.kind is :f {
+    test.df[0].exact_if_whole(rounding).at_least(1.0)
+  } else {
+    Interval.of(1)
+  }
+
+  limit = effect_df.times(Interval.of(total - 1))
+  if error_df.exact_if_whole(rounding).low <= limit.high { return :consistent }
+
+  query(
+    :none_seen,
+    "the degrees of freedom in {test.headline()} from N = {total}",
+    "We obtain at most {limit.high.to_fixed(2).without_trailing_zeros()} in place of {error_df}",
+    "them and the number of cases",
+  )
+}

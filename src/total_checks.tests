@@ -1,0 +1,35 @@
+import ./helpers { checked_test, mistakes, queries, verdicts }
+
+const groups = "A: n = 10\nB: n = 10\nC: M = 3\n"
+
+fn judged(line: Str) -> Text {
+  verdicts(checked_test(groups + line).filter(found => found.figure.starts_with("N = ")))
+}
+
+test "a total has to be the sum of the table or the groups" {
+  expect judged("χ²(1, N = 90) = 2.25, table = 10 20 / 30 30") == "consistent"
+  expect judged("χ²(1, N = 91) = 2.25, table = 10 20 / 30 30") == "none_seen"
+  expect judged("F = 1, N = 20, groups = A vs B") == "consistent"
+  expect judged("F = 1, N = 10, groups = A vs B") == "none_seen"
+}
+
+test "pairs may be counted once" {
+  expect judged("t = 1, N = {each(10, 20)}, groups = A vs B, paired") == "consistent"
+  expect judged("t = 1, N = 10, groups = A vs B, student") == "none_seen"
+}
+
+test "with no groups, a total still limits the degrees of freedom" {
+  expect judged("{each("t(29)", "t(20)", "F(2, 58)", "F(1.6, 47.6)")} = 1, N = 30") == "consistent"
+  expect judged("{each("t(30)", "F(2, 59)", "F(1.6, 48.0)")} = 1, N = 30") == "none_seen"
+  expect queries(checked_test("F(2, 90) = 1, N = 31")).contains("at most 60 in place of 90.")
+  expect judged("chi2(1, N = 30) = 1") == "no_data"
+}
+
+test "a missing size, on either side, is never a query" {
+  expect judged("F = 1, N = 5, groups = A vs C") == "no_sample_size"
+  expect judged("chi2(1, N = ?) = 2.25, table = 10 20 / 30 30") == ""
+}
+
+test "a total is given once" {
+  expect mistakes("chi2(1, N = 9) = 1, N = 8") == "1: n is given twice"
+}
