@@ -1,6 +1,6 @@
 // Which whole totals could lie behind a mean of whole-number answers, or behind a percentage.
 import big { Integer }
-import ./exact { Fractions, Span }
+import ./exact { Fractions, Span, Whole }
 import ./figure { Figure, Rounding }
 
 // The lowest and the highest answer that a question allows.
@@ -13,10 +13,10 @@ pub fn Scale.totals(self, count: Integer) -> Span {
 
 // Returns every total of `count` whole-number answers whose average may be printed as `mean`.
 pub fn totals_behind(mean: Figure, count: Integer, scale: Scale?, rounding: Rounding) -> Span {
-  claim every total: Integer {
-    result.has(total.value())
-      == (mean.stands_for(total.value(), count.value(), rounding)
-        and can_add_up_to(total.value(), count.value(), scale))
+  claim every total: Whole {
+    result.has(total.value)
+      == (mean.stands_for(total.value, count.value(), rounding)
+        and can_add_up_to(total.value, count.value(), scale))
   }
 
   totals = mean.totals(count, rounding)
@@ -31,11 +31,11 @@ pub spec fn can_add_up_to(total: Int, count: Int, scale: Scale?) -> Bool {
 // Returns every number of cases out of `size` whose share may be printed as `percent`. If the
 // manuscript states the number too, no other will do.
 pub fn counts_behind(percent: Figure, size: Int, stated: Int?, rounding: Rounding) -> Span {
-  claim every count: Integer {
-    result.has(count.value())
-      == (0 <= count.value() <= size
-        and percent.stands_for(100 * count.value(), size, rounding)
-        and if stated is some(only) { count.value() == only })
+  claim every count: Whole {
+    result.has(count.value)
+      == (0 <= count.value <= size
+        and percent.stands_for(100 * count.value, size, rounding)
+        and if stated is some(only) { count.value == only })
   }
 
   percentages = percent.values(rounding)

@@ -66,8 +66,18 @@ fn read_table(text: Str) -> List<List<Int>> {
   rows
 }
 
+pub spec fn Design.lacks_a_size(self) -> Bool {
+  match self {
+    :one_sample(summary, _) => summary.size is none
+    :groups(summaries) => any summary in summaries { summary.size is none }
+    :unstated | :counts(_) => false
+  }
+}
+
 // Returns the size of each group or row, or none if any is missing.
 pub fn Design.sizes(self) -> List<Int>? {
+  claim if @lacks_a_size() { result is none }
+
   match self {
     :unstated => none
     :one_sample(summary, _) => [try summary.size]

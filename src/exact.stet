@@ -1,6 +1,9 @@
 // Ranges of whole numbers and of fractions, with no rounding error and no overflow.
 import big { Integer }
 
+// Lets a claim speak of every whole number, however large.
+pub spec data Whole { value: Int }
+
 // The whole numbers from `first` to `last`. It's empty if `first` is the larger.
 pub data Span { first: Integer, last: Integer }
 
@@ -12,8 +15,16 @@ pub spec fn Span.has(self, number: Int) -> Bool { @first.value() <= number <= @l
 
 pub fn Span.is_empty(self) -> Bool {
   claim result == (@first.value() > @last.value())
+  claim result or any number: Whole { @has(number.value) }
 
+  proof is_a_member(self, Whole { value: @first.value() })
   @first.compare(@last) > 0
+}
+
+proof fn is_a_member(span: Span, member: Whole) {
+  claim if span.has(member.value) {
+    any number: Whole { span.has(number.value) }
+  }
 }
 
 pub fn Span.overlap(self, other: Span) -> Span {
@@ -37,8 +48,8 @@ pub spec fn Fractions.has(self, numerator: Int, divisor: Int) -> Bool {
 // Returns the whole numbers that land in this range when they're divided by `divisor`.
 pub fn Fractions.numerators_over(self, divisor: Integer) -> Span {
   proved require @denominator.value() > 0
-  claim every numerator: Integer {
-    result.has(numerator.value()) == @has(numerator.value(), divisor.value())
+  claim every numerator: Whole {
+    result.has(numerator.value) == @has(numerator.value, divisor.value())
   }
 
   // Among whole numbers, "more than x" is the same as "at least x + 1".
@@ -49,9 +60,28 @@ pub fn Fractions.numerators_over(self, divisor: Integer) -> Span {
   }
 }
 
+// Whether the square root of `numerator / divisor` is in this range.
+pub spec fn Fractions.has_root_of(self, numerator: Int, divisor: Int) -> Bool {
+  (low, high) = (@low.value(), @high.value())
+  if numerator < 0 or divisor <= 0 or high < 0 { return false }
+
+  scaled = numerator * @denominator.value() * @denominator.value()
+  if @includes_ends {
+    (low < 0 or low * low * divisor <= scaled) and scaled <= high * high * divisor
+  } else {
+    (low < 0 or low * low * divisor < scaled) and scaled < high * high * divisor
+  }
+}
+
 // Returns the squares of this range's values. The square of a negative value is given a minus
 // sign, so that the order is kept.
 pub fn Fractions.signed_squares(self) -> Fractions {
+  claim every numerator: Whole {
+    every divisor: Whole {
+      if @has_root_of(numerator.value, divisor.value) { result.has(numerator.value, divisor.value) }
+    }
+  }
+
   Fractions {
     low: @low.mul(@low.abs()),
     high: @high.mul(@high.abs()),
@@ -63,6 +93,7 @@ pub fn Fractions.signed_squares(self) -> Fractions {
 pub fn floor_div(dividend: Integer, divisor: Integer) -> Integer {
   proved require divisor.value() > 0
   claim 0 <= dividend.value() - result.value() * divisor.value() < divisor.value()
+  claim result.value() == dividend.value().floor_div(divisor.value())
 
   division = dividend.div_rem_floor(divisor) else panic("the divisor is positive")
   division.quotient
@@ -70,6 +101,7 @@ pub fn floor_div(dividend: Integer, divisor: Integer) -> Integer {
 
 pub fn floor_mod(dividend: Integer, divisor: Integer) -> Integer {
   proved require divisor.value() > 0
+  claim result.value() == dividend.value().floor_mod(divisor.value())
 
   dividend.sub(floor_div(dividend, divisor).mul(divisor))
 }

@@ -1,7 +1,7 @@
 // A number as a manuscript prints it, and the values that it could stand for.
 import big { Integer }
 import decimal
-import ./exact { Fractions, Span }
+import ./exact { Fractions, Span, Whole }
 import ./interval { Interval }
 
 // These keep a figure's square within a float's range, and its denominator quick to work with.
@@ -77,8 +77,8 @@ pub fn Figure.values(self, rounding: Rounding) -> Fractions {
 
 // Returns the whole totals whose average over `count` may be printed as this figure.
 pub fn Figure.totals(self, count: Integer, rounding: Rounding) -> Span {
-  claim every total: Integer {
-    result.has(total.value()) == @stands_for(total.value(), count.value(), rounding)
+  claim every total: Whole {
+    result.has(total.value) == @stands_for(total.value, count.value(), rounding)
   }
 
   @values(rounding).numerators_over(count)

@@ -14,6 +14,14 @@ import ./tails { Distribution }
 import ./total_checks { check_total }
 
 pub fn check_test(test: Test, general: Policy) -> List<Finding> {
+  // If a group has no sample size, only the p-value can be queried, from the printed statistic.
+  claim if test.design.lacks_a_size() {
+    every found in result {
+      found.verdict is :unchecked(_)
+        or (test.df.size > 0 and (found.figure == "ns" or found.figure.starts_with("p ")))
+    }
+  }
+
   policy = Policy { ..general, alpha: test.alpha else general.alpha }
   findings = check_result(test, policy)
   total = test.total else return findings

@@ -16,6 +16,8 @@ pub type Statistics = within(Interval) | unknown(Gap)
 
 // Fails with the Gap that leaves the whole test unchecked.
 pub fn methods_for(test: Test, rounding: Rounding) -> List<Method> {
+  claim if test.design.lacks_a_size() { fails }
+
   match test.design {
     :unstated => fail Gap.no_data
     :one_sample(summary, tested_mean) => [one_sample_method(summary, tested_mean, rounding)]
