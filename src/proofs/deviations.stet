@@ -42,9 +42,6 @@ proof fn rises_from_least(scores: [Int]) {
     == hump(scores.sum(), scores.size)
       + 2 * scores.size * steps(scores, scores.sum().floor_div(scores.size))
   claim scatter_of(scores) >= hump(scores.sum(), scores.size)
-
-  prove scores.sum()
-    == scores.sum().floor_div(scores.size) * scores.size + scores.sum().floor_mod(scores.size)
 }
 
 // The sum of (x - lowest)(highest - x), to which only the scores between the ends contribute.
@@ -67,13 +64,9 @@ proof fn needs_slack(scores: [Int], lowest: Int, highest: Int, at_top: Int, rest
     others = scores[..scores.size - 1]
     if rest >= last - lowest {
       needs_slack(others, lowest, highest, at_top, rest - (last - lowest))
-      prove (rest - (last - lowest)) * (last - lowest) >= 0
     } else {
       needs_slack(others, lowest, highest, at_top - 1, rest + highest - last)
-      prove (last - lowest - rest) * (highest - last) >= 0
     }
-  } else {
-    prove rest <= 0 or rest >= highest - lowest
   }
 }
 
@@ -83,7 +76,6 @@ proof fn stays_below_greatest(scores: [Int], allowed: Span) {
 
   (lowest, highest) = (allowed.first.value(), allowed.last.value())
   room_below = scores.sum() - scores.size * lowest
-  prove allowed.has(scores[0])
   if lowest < highest {
     needs_slack(
       scores,
@@ -121,7 +113,6 @@ proof fn hump_is_lowest_at_an_end(first: Int, between: Int, last: Int, width: In
   claim hump(between, width) >= min(hump(first, width), hump(last, width))
 
   (a, b, c) = (first.floor_mod(width), between.floor_mod(width), last.floor_mod(width))
-  prove between.floor_div(width) == first.floor_div(width)
   prove a <= b <= c
   prove (b - a) * (width - a - b) >= 0 or (c - b) * (b + c - width) >= 0
 }
@@ -130,6 +121,4 @@ proof fn hump_is_lowest_at_an_end(first: Int, between: Int, last: Int, width: In
 proof fn first_step_is_least(least: Int, start: Int, step: Int, count: Int) {
   require step > 0 and start <= least + step * count
   claim start + (least - start).floor_mod(step) <= least + step * count
-
-  prove (least - start).floor_div(step) + count >= 0
 }
