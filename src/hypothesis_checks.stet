@@ -100,10 +100,13 @@ fn compare_df(printed: [Figure], method: Method, rounding: Rounding) -> (Bool, L
 // Textbooks round Welch's estimate down to a whole number, so that's always permitted.
 fn estimates_behind(df: Figure, rounding: Rounding) -> Interval {
   rounded = df.interval(rounding)
-  if df.is_whole() {
-    Interval { ..rounded, high: (df.float() + 1.0).nextafter(0.0) }
-  } else {
-    rounded
+  if not df.is_whole() { return rounded }
+
+  // No rounding turns one whole number into the next, so both neighbors are left out.
+  value = df.float()
+  Interval {
+    low: max(rounded.low, (value - 1.0).nextafter(value)),
+    high: (value + 1.0).nextafter(value),
   }
 }
 

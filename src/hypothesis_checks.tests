@@ -1,4 +1,4 @@
-import ./helpers { checked_test, queries, verdicts }
+import ./helpers { checked_test, queries, test_in, usual_policy, verdicts }
 
 // At these exact values, A against B has Student's t(38) = 1.55 and Welch's t(37.96) = 2.37.
 const groups = """
@@ -75,4 +75,11 @@ test "a group with no sample size leaves the statistic unchecked" {
 test "whole degrees of freedom are exact unless they could be Welch's" {
   expect judged("t(8) = 2.50, p = .035") == "no_data, consistent"
   expect judged("t(8) = 2.50, p = .035, {each("student", "paired")}") == "no_data, none_seen"
+}
+
+test "no rounding lifts Welch's degrees of freedom above Student's" {
+  same = "n = 30, M = 5.0, SD = 1.0"
+  reported = test_in("A: {same}\nB: {same}\nt(59) = 0.1, groups = A vs B")
+  expect verdicts(check_test(reported, Policy { ..usual_policy(), rounding: each(Rounding.all) }))
+    == "none_seen, consistent"
 }

@@ -41,7 +41,8 @@ pub fn welch_df(a: Group, b: Group) -> Interval {
   share = one.over(one.plus(b.variance_of_mean().over(a.variance_of_mean())))
   ends = welch_df_at(share.low, a.size, b.size).hull(welch_df_at(share.high, a.size, b.size))
   pooled_df = Interval.of(a.size + b.size - 2)
-  if share.meets(Interval.of(a.size - 1).over(pooled_df)) { ends.hull(pooled_df) } else { ends }
+  has_peak = share.meets(Interval.of(a.size - 1).over(pooled_df))
+  if has_peak { Interval { ..ends, high: pooled_df.high } } else { ends }
 }
 
 fn welch_df_at(share: F64, first_size: Int, second_size: Int) -> Interval {
