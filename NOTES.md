@@ -17,3 +17,27 @@
 5. Queries that would change a conclusion come first, and no query is lost.
 6. A line that can't be read is never skipped or guessed at.
 7. A query says what was computed and asks for a check. It never blames anyone.
+
+## Other rules
+- If any line can't be read, every such line is listed and no report is printed.
+- A negative SD, F or chi-squared, a p above 1, an n of 0 and degrees of freedom below 1 are taken
+  for slips in entry, and refused.
+- Sizes, counts and degrees of freedom go up to ten billion. A figure has at most 100 digits before
+  its point, and 5,000 digits or places in all.
+- A strict bound isn't rounded, so .052 isn't `p < .05`. `p <= .05` allows all that `p = .05` does.
+- `ns` means a p above the significance level, and `p = .000` means one that rounds to zero.
+- A query "might" change a conclusion if the reported or the recomputed p could be on either side of
+  the level. Queries about a mean, an SD, a percentage or a total are in the last group.
+- The sign of t is ignored, so a one-tailed p may be either tail, and a one-tailed `ns` always passes.
+- A t-test of no stated kind may be Student's or Welch's. It may be paired too, with any correlation,
+  if both groups have the same n and the degrees of freedom are n - 1.
+- A 2 by 2 chi-squared may have Yates's correction.
+- Whole degrees of freedom are exact, unless they could be Welch's estimate. When that's recomputed
+  from groups, it may also have been rounded down.
+- A whole `mu` is exact, and one with decimal places is a rounded figure.
+- One method has to explain a test's degrees of freedom, statistic and p together, though p may have
+  been looked up from the rounded figures. If either of the others is queried, p passes if it follows
+  from the printed test or from the recomputed one.
+- With no groups, a test's N only sets an upper limit on the degrees of freedom of t or F.
+- The recomputed range is a little wider than it need be for an F of more than 12 groups, and for a
+  chi-squared of three or more percentages that each allow several counts.
