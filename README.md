@@ -81,14 +81,15 @@ can't be recomputed from summaries, so enter those without `groups`, and their p
 
 These are proved of the checks, for all figures once they've been read:
 - A mean of whole answers, or a percentage, is queried if no whole total gives it under the
-  permitted rounding, and passes if one does.
+  permitted rounding, and passes if one does. A stated count has to be that total.
 - An SD is never queried if some whole answers give both it and the mean. That impossible ones are
   queried is only tested.
 - With no sample size, a summary's figures are all unchecked. In a test of such a group, only the
   p-value can be queried, and only if degrees of freedom are printed.
 - Putting the queries in order loses none, and those ranked as changing a conclusion come first.
 
-The rest is only tested: reading the input (trailing zeros included), recomputing t, F, chi-squared
-and p-values, deciding what would change a conclusion, and printing the report. The recomputing is
-in floating point, with each range widened to allow for that. It's tested against reference values,
-and against 1,200 studies that a separate script simulates from raw data.
+The rest is only tested: reading the input (trailing zeros included), handing each figure to its
+check, recomputing t, F, chi-squared and p-values, deciding what would change a conclusion, and
+printing the report. The recomputing is in floating point, with each range widened to allow for
+that. It's tested against reference values, and against 1,200 studies that a separate script
+simulates from raw data.
