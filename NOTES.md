@@ -20,6 +20,7 @@
 
 ## Other rules
 - If any line can't be read, every such line is listed and no report is printed.
+- A line ends at any of Unicode's line breaks, such as a lone carriage return or a form feed.
 - A negative SD, F or chi-squared, a p above 1, an n of 0 and degrees of freedom below 1 are taken
   for slips in entry, and refused.
 - Sizes, counts and degrees of freedom go up to ten billion. A figure has at most 100 digits before

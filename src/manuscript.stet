@@ -13,11 +13,20 @@ pub data BadLine { line_number: Int, message: Text }
 // Holds every line that can't be read, so that the editor can mend them all at once.
 pub data Unreadable { lines: List<BadLine> }
 
+// Old Macs, word processors and PDFs end lines with these. If they didn't count, a comment or a
+// label could swallow the figures that an editor sees on the next line.
+const line_breaks: List<Text> = ["\r\n", "\r", "\u{b}", "\u{c}", "\u{85}", "\u{2028}", "\u{2029}"]
+
+fn lines_of(text: Str) -> List<Text> {
+  var unified: Text = text.trim_prefix("\u{feff}")
+  for line_break in line_breaks { unified = unified.replace(line_break, "\n") }
+  unified.lines().map(line => "{unicode.trim(line)}")
+}
+
 pub fn read_entries(text: Str) -> List<Entry> {
   var entries = List<Entry>(), bad_lines = List<BadLine>(), labels = Labels.new()
-  for index, untrimmed in text.trim_prefix("\u{feff}").lines() {
+  for index, line in lines_of(text) {
     line_number = index + 1
-    line = unicode.trim(untrimmed)
     if line.is_empty() or line.starts_with("#") { continue }
 
     entry = read_entry(line_number, line, labels) catch mistake {
