@@ -1,5 +1,6 @@
 // Splits a line such as "Control: n = 28, M = 5.19" into its label and its clauses.
 import unicode
+import ./figure { Figure }
 
 // Why a line can't be read, in words for the editor.
 pub data Mistake { message: Text }
@@ -60,7 +61,7 @@ const name_ends = ascii_set(" (<>=")
 pub fn Line.read(text: Str) -> Line {
   (before, after) = text.cut(':')
   label = if after is none { "" } else { unicode.trim(before) }
-  if label.has('=') {
+  if label.has('=') or has_bound(label) {
     fail Mistake { message: "figures go after the colon, not in the label" }
   }
 
@@ -76,6 +77,14 @@ pub fn Line.read(text: Str) -> Line {
   }
 
   Line { label, clauses }
+}
+
+// Whether a label holds a clause such as "p < .05", which would go unchecked there.
+fn has_bound(label: Str) -> Bool {
+  split_clauses(plain(label)).any(piece => {
+    (_, clause) = read_clause(piece) catch _ { return false }
+    clause.relation is not none | some(:equals) and Figure.read(clause.value) is not none
+  })
 }
 
 pub fn plain(text: Str) -> Text {

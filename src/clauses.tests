@@ -33,3 +33,10 @@ test "a clause that can't be read is a mistake" {
   expect mistake_in("A: n = 28; B: n = 30") == "can't read \"B: n = 30\""
   expect mistake_in("Study 1:") == "there are no figures. Begin a comment with #"
 }
+
+test "a bound can't hide in a label" {
+  expect mistake_in("{each("F(1, 30) < 1, p < .001; B", "p ≤ .05")}: t(28) = 2.2")
+    == "figures go after the colon, not in the label"
+  expect mistake_in("{each("Age < 30", "T > 5 min", "Saline, 0.9%", "M", "F (2)")}: n = 9")
+    == "none"
+}
