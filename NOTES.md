@@ -35,8 +35,8 @@
 - A t-test of no stated kind may be Student's or Welch's. It may be paired too, with any correlation,
   if both groups have the same n and the degrees of freedom are n - 1.
 - A 2 by 2 chi-squared may have Yates's correction.
-- Whole degrees of freedom are exact, unless they could be Welch's estimate. When that's recomputed
-  from groups, it may also have been rounded down.
+- Whole degrees of freedom are exact, unless they could be Welch's estimate. In a t-test that names
+  its groups, that may also have been rounded down, even if a group's n is missing.
 - A whole `mu` is exact, and one with decimal places is a rounded figure.
 - One method has to explain a test's degrees of freedom, statistic and p together, though p may have
   been looked up from the rounded figures. If either of the others is queried, p passes if it follows

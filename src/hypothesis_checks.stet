@@ -197,9 +197,12 @@ fn printed_bases(test: Test, comparisons: [Comparison], rounding: Rounding) -> L
   }
 
   // Welch's tests estimate their last degrees of freedom, so even a whole number may be rounded.
+  // A test of groups may have it rounded down, and mustn't lose that because a size is missing.
   df = List.filled_by(test.df.size, i => {
     is_estimate = i == test.df.size - 1 and may_be_welch(test)
-    values = if is_estimate {
+    values = if is_estimate and test.kind is :t and test.design is :groups(_) {
+      estimates_behind(test.df[i], rounding)
+    } else if is_estimate {
       test.df[i].interval(rounding)
     } else {
       test.df[i].exact_if_whole(rounding)

@@ -72,6 +72,13 @@ test "a group with no sample size leaves the statistic unchecked" {
   expect judged("t = 0.1, p < .001, groups = A vs No n") == "no_sample_size, no_df"
 }
 
+test "leaving out a sample size doesn't raise a query" {
+  // Welch's estimate is 5.9, which the authors rounded down.
+  size = each("n = 4", "n = ?")
+  summaries = "A: n = 4, M = 5.00, SD = 1.00\nB: {size}, M = 3.10, SD = 1.15\n"
+  expect queries(checked_test(summaries + "t(5) = 2.49, p = .048, groups = A vs B")) == ""
+}
+
 test "whole degrees of freedom are exact unless they could be Welch's" {
   expect judged("t(8) = 2.50, p = .035") == "no_data, consistent"
   expect judged("t(8) = 2.50, p = .035, {each("student", "paired")}") == "no_data, none_seen"
