@@ -32,6 +32,8 @@
 - A query "might" change a conclusion if the reported or the recomputed p could be on either side of
   the level. Queries about a mean, an SD, a percentage or a total are in the last group.
 - The sign of t is ignored, so a one-tailed p may be either tail, and a one-tailed `ns` always passes.
+  A query is ranked by the tail that p is in, by both after `ns` or `p > .05`, and by the predicted
+  one if nothing is said of p.
 - A t-test of no stated kind may be Student's or Welch's. It may be paired too, with any correlation,
   if both groups have the same n and the degrees of freedom are n - 1.
 - A 2 by 2 chi-squared may have Yates's correction.

@@ -53,6 +53,12 @@ test "a misprinted statistic doesn't put a sound p-value in doubt" {
   expect judged("t(9) = 1.74, p = .001, group = A, mu = 4") == "consistent, none_seen, consistent"
 }
 
+test "a one-tailed ns may be a large effect that went the wrong way" {
+  design = "{each("ns", "p > .05", "p >= .5")}, one-tailed, group = A"
+  expect judged("t(9) = 4.47, {design}, mu = 4") == "consistent, may_change, consistent"
+  expect judged("t(9) = 1.00, {design}, mu = 5") == "consistent, none_seen, consistent"
+}
+
 test "degrees of freedom that don't follow from the sample sizes" {
   line = "F(2, 74) = 2.48, p = .09, groups = A vs B vs C"
   expect judged(line) == "none_seen, consistent, consistent"

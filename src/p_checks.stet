@@ -58,7 +58,15 @@ pub fn check_p(test: Test, p: Stated, bases: [Basis], policy: Policy) -> Verdict
 pub fn conclusion_from(test: Test, bases: [Basis], policy: Policy) -> Conclusion {
   require bases.size > 0
 
-  policy.conclusion(hull_of(bases.map(basis => basis.p_values(likeliest_tail(test)))))
+  tails: List<Tail> = if may_be_either_tail(test) { [:near, :far] } else { [likeliest_tail(test)] }
+  policy.conclusion(hull_of(tails.flat_map(tail => bases.map(basis => basis.p_values(tail)))))
+}
+
+// A one-tailed "ns" or "p > .05" may be a small effect, or a large one that went the wrong way.
+fn may_be_either_tail(test: Test) -> Bool {
+  if not test.is_one_tailed { return false }
+  p = test.p else return test.is_marked_ns
+  p.relation is :above | :at_least and p.figure.float() <= 0.5
 }
 
 fn likeliest_tail(test: Test) -> Tail {
