@@ -1,8 +1,9 @@
 // A number as a manuscript prints it, and the values that it could stand for.
-import big { Integer }
+import big { Integer, Nat, power }
 import decimal
 import ./exact { Fractions, Span, Whole }
 import ./interval { Interval }
+import ./numerals { last_place, signed_digits }
 
 // These keep a figure's square within a float's range, and its denominator quick to work with.
 const max_whole_digits = 100
@@ -23,6 +24,10 @@ pub type Figure {
   pub readonly denominator: Integer,
 }
   claim @step.value() > 0 and @denominator.value() > 0
+  // Its value and its last digit are those of the printed text, trailing zeros and all.
+  claim @numerator.value() == signed_digits(@printed) * @step.value()
+  claim @step.value() == power(10, max(last_place(@printed), 0))
+  claim @denominator.value() == power(10, @places) and @places == max(-last_place(@printed), 0)
 
 pub Figure is Shown {
   fn text(self) -> Text { @printed }
@@ -30,20 +35,33 @@ pub Figure is Shown {
 
 // Reads a figure such as 3.50, .05, -12 or 2.2e-16.
 pub fn Figure.read(text: Str) -> Figure? {
-  written = try decimal.split(text)
+  claim if result is some(figure) { figure.printed == text }
+
+  written = try split(text)
   digits = written.digits()
   scale = written.scale()
   if scale < -max_places or digits.size + scale > max_whole_digits { return none }
 
   places = max(-scale, 0)
   step = power_of_ten(max(scale, 0))
-  size = (try Integer.parse_decimal(digits)).mul(step)
+  size = Integer.from_sign_and_magnitude(false, try Nat.parse_decimal(digits)).mul(step)
   numerator = if written.is_negative { size.neg() } else { size }
   Figure { printed: text, places, numerator, step, denominator: power_of_ten(places) }
 }
 
+fn split(text: Str) -> decimal.Written? {
+  claim if result is some(written) {
+    written.is_negative == text.starts_with("-")
+      and written.whole == numerals.before_point(text)
+      and written.fraction == numerals.after_point(text)
+      and written.exponent == numerals.exponent(text).clamp(-(1 << 56), 1 << 56)
+  }
+
+  decimal.split(text)
+}
+
 fn power_of_ten(exponent: Size) -> Integer {
-  claim result.value() > 0
+  claim result.value() > 0 and result.value() == power(10, exponent)
 
   Integer.from_int(10).pow(exponent)
 }
@@ -57,6 +75,25 @@ pub spec fn Figure.stands_for(self, total: Int, count: Int, rounding: Rounding) 
     :nearest => -last_digit <= 2 * distance <= last_digit
     :any => -last_digit < distance < last_digit
   }
+}
+
+// A zero after the last decimal place keeps a figure's value, and makes its last digit worth a
+// tenth as much. So 3.50 stands for nothing that 3.5 doesn't.
+pub proof fn a_trailing_zero_counts(short: Figure, long: Figure, rounding: Rounding) {
+  require long.printed.bytes == short.printed.bytes + ['0']
+  require short.printed.has('.') and not short.printed.has('e') and not short.printed.has('E')
+  claim long.step.value() == 1 and short.step.value() == 1
+  claim long.numerator.value() == 10 * short.numerator.value()
+  claim long.denominator.value() == 10 * short.denominator.value()
+  claim every total: Whole {
+    every count: Whole {
+      if long.stands_for(total.value, count.value, rounding) {
+        short.stands_for(total.value, count.value, rounding)
+      }
+    }
+  }
+
+  numerals.one_more_zero(short.printed)
 }
 
 // Returns all the values that may be printed as this figure.

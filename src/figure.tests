@@ -32,6 +32,17 @@ test "digits beyond a float's are kept" {
   expect thousandths("3.000000000000000000000001") == "none"
 }
 
+type Digit = Int where 0 <= it <= 9
+type Digits = List<Digit> where it.size <= 20
+
+// The claims on Figure say what a figure is once it's read, but not that any text is read.
+test "any number within the limits is read" (whole: Digits, fraction: Digits, exponent: i8?) {
+  digits = (whole + fraction).map(digit => "{digit}").join("") + each("0", "5", "000")
+  ending = if exponent is some(power) { "{each("e", "E")}{power / 2}" } else { "" }
+  text = "{each("", "-", "+")}{digits[..whole.size]}.{digits[whole.size..]}{ending}"
+  expect Figure.read(text) is some(figure) and figure.float() == text.to_float()
+}
+
 test "what isn't a figure" {
   expect Figure.read(each("", ".", "-", "1,5", "1 2", "nan", "inf", "1e100", "1e-5001")) is none
   expect Figure.read(each("1e99999999999999999999", "1e-99999999999999999999")) is none
