@@ -1,6 +1,14 @@
 // What a check says about one figure.
 
-pub data Finding { figure: Text, verdict: Verdict }
+pub data Finding { subject: Subject, figure: Text, verdict: Verdict }
+
+// Which of a line's figures a finding is about, however it's worded.
+pub type Subject = mean | deviation | percent | total | df | statistic | p | ns
+
+// Lets a claim list the subjects that a line has.
+pub spec fn Subject.only_if(self, is_stated: Bool) -> [Subject] {
+  if is_stated { [self] } else { [] }
+}
 
 pub type Verdict = consistent | unchecked(Gap) | inconsistent(Query)
 

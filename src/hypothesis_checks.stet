@@ -3,7 +3,7 @@
 // all.
 import big { Integer }
 import ./figure { Figure, Rounding }
-import ./finding { Finding, Impact, Verdict, query }
+import ./finding { Finding, Impact, Subject, Verdict, query }
 import ./hypothesis { Kind, Test }
 import ./interval { Interval }
 import ./methods { Method, methods_for }
@@ -13,24 +13,54 @@ import ./significance { Conclusion, Policy, impact }
 import ./tails { Distribution }
 import ./total_checks { check_total }
 
-pub fn check_test(test: Test, general: Policy) -> List<Finding> {
-  // If a group has no sample size, only the p-value can be queried, from the printed statistic.
-  claim if test.design.lacks_a_size() {
-    every found in result {
-      found.verdict is :unchecked(_)
-        or (test.df.size > 0 and (found.figure == "ns" or found.figure.starts_with("p ")))
-    }
+// Whether each of a test's figures has one finding, and a missing size is held against none.
+pub spec fn accounts_for(findings: [Finding], test: Test) -> Bool {
+  subjects = findings.map(found => found.subject)
+  if test.design.lacks_a_size() {
+    return subjects == subjects_of(test, false)
+      and every found in findings { is_fair_without_a_size(found, test) }
   }
+
+  // The degrees of freedom have their own finding, unless they're unchecked with the statistic.
+  subjects == subjects_of(test, test.df.size > 0)
+    or (subjects == subjects_of(test, false) and every found in findings {
+      if found.subject is :statistic { found.verdict is :unchecked(_) }
+    })
+}
+
+spec fn subjects_of(test: Test, with_df: Bool) -> [Subject] {
+  Subject.total.only_if(test.total is not none) + result_subjects(test, with_df)
+}
+
+spec fn result_subjects(test: Test, with_df: Bool) -> [Subject] {
+  Subject.df.only_if(with_df) + [Subject.statistic] + p_subjects(test)
+}
+
+spec fn p_subjects(test: Test) -> [Subject] {
+  Subject.p.only_if(test.p is not none) + Subject.ns.only_if(test.is_marked_ns)
+}
+
+// Only a p-value can be checked without a sample size, and that takes printed degrees of freedom.
+spec fn is_fair_without_a_size(found: Finding, test: Test) -> Bool {
+  match found.subject {
+    :p | :ns => (found.verdict is :unchecked(_)) == (test.df.size == 0)
+    else => found.verdict is :unchecked(:no_sample_size)
+  }
+}
+
+pub fn check_test(test: Test, general: Policy) -> List<Finding> {
+  claim accounts_for(result, test)
 
   policy = Policy { ..general, alpha: test.alpha else general.alpha }
   findings = check_result(test, policy)
   total = test.total else return findings
-  [Finding { figure: "N = {total}", verdict: check_total(test, total, policy.rounding) }] + findings
+  verdict = check_total(test, total, policy.rounding)
+  [Finding { subject: :total, figure: "N = {total}", verdict }] + findings
 }
 
 fn check_result(test: Test, policy: Policy) -> List<Finding> {
   methods = methods_for(test, policy.rounding) catch gap {
-    unchecked = Finding { figure: test.headline(), verdict: :unchecked(gap) }
+    unchecked = Finding { subject: :statistic, figure: test.headline(), verdict: :unchecked(gap) }
     return [unchecked] + check_p_values(test, printed_bases(test, [], policy.rounding), policy)
   }
 
@@ -38,6 +68,8 @@ fn check_result(test: Test, policy: Policy) -> List<Finding> {
 }
 
 fn check_against(test: Test, methods: [Method], policy: Policy) -> List<Finding> {
+  claim result.map(found => found.subject) == result_subjects(test, test.df.size > 0)
+
   all = methods.map(method => Comparison.of(test, method, policy.rounding))
   by_df = preferring(all, tried => tried.fits_df)
   best = preferring(by_df, tried => tried.fits_statistic)
@@ -50,12 +82,17 @@ fn check_against(test: Test, methods: [Method], policy: Policy) -> List<Finding>
   var findings = List<Finding>()
   if not test.df.is_empty() {
     findings.push(Finding {
+      subject: :df,
       figure: "df = {test.df_text()}",
       verdict: df_verdict(test, all, effect),
     })
   }
 
-  findings.push(Finding { figure: test.headline(), verdict: statistic_verdict(test, best, effect) })
+  findings.push(Finding {
+    subject: :statistic,
+    figure: test.headline(),
+    verdict: statistic_verdict(test, best, effect),
+  })
 
   // If the statistic is misprinted, the p-value could follow from either version of it.
   is_reproduced = best.any(tried => tried.fits_df and tried.fits_statistic)
@@ -174,14 +211,20 @@ fn reported_conclusion(test: Test, printed: [Basis], policy: Policy) -> Conclusi
 }
 
 fn check_p_values(test: Test, bases: [Basis], policy: Policy) -> List<Finding> {
+  claim result.map(found => found.subject) == p_subjects(test)
+  claim every found in result {
+    found.subject is :p | :ns and (found.verdict is :unchecked(_)) == (bases.size == 0)
+  }
+
   var findings = List<Finding>()
   if test.p is some(p) {
-    findings.push(Finding { figure: "p {p}", verdict: check_p(test, p, bases, policy) })
+    verdict = check_p(test, p, bases, policy)
+    findings.push(Finding { subject: :p, figure: "p {p}", verdict })
   }
 
   if test.is_marked_ns {
     verdict = check_p(test, policy.alpha.not_reached(), bases, policy)
-    findings.push(Finding { figure: "ns", verdict })
+    findings.push(Finding { subject: :ns, figure: "ns", verdict })
   }
 
   findings

@@ -16,7 +16,7 @@ pub type Statistics = within(Interval) | unknown(Gap)
 
 // Fails with the Gap that leaves the whole test unchecked.
 pub fn methods_for(test: Test, rounding: Rounding) -> List<Method> {
-  claim if test.design.lacks_a_size() { fails }
+  claim if test.design.lacks_a_size() { fails :no_sample_size }
 
   match test.design {
     :unstated => fail Gap.no_data

@@ -15,17 +15,18 @@ pub fn check_summary(summary: Summary, rounding: Rounding) -> List<Finding> {
 
   var findings = List<Finding>()
   if summary.mean is some(mean) {
-    findings.push(Finding { figure: "M = {mean}", verdict: check_mean(summary, mean, rounding) })
+    verdict = check_mean(summary, mean, rounding)
+    findings.push(Finding { subject: :mean, figure: "M = {mean}", verdict })
   }
 
   if summary.deviation is some(deviation) {
     verdict = check_deviation(summary, deviation, rounding)
-    findings.push(Finding { figure: "SD = {deviation}", verdict })
+    findings.push(Finding { subject: :deviation, figure: "SD = {deviation}", verdict })
   }
 
   if summary.percent is some(percent) {
     verdict = check_percent(summary, percent, rounding)
-    findings.push(Finding { figure: "{percent}%", verdict })
+    findings.push(Finding { subject: :percent, figure: "{percent}%", verdict })
   }
 
   findings

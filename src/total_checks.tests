@@ -3,7 +3,7 @@ import ./helpers { checked_test, mistakes, queries, verdicts }
 const groups = "A: n = 10\nB: n = 10\nC: M = 3\n"
 
 fn judged(line: Str) -> Text {
-  verdicts(checked_test(groups + line).filter(found => found.figure.starts_with("N = ")))
+  verdicts(checked_test(groups + line).filter(found => found.subject is :total))
 }
 
 test "a total has to be the sum of the table or the groups" {
