@@ -18,9 +18,11 @@ pub data Sample { size: Int, totals: Span, allowed: Span? } where size >= 2
 pub fn scatters_behind(deviation: Figure, size: Int, items: Int, rounding: Rounding) -> Span {
   require size >= 2 and items >= 1
   claim every scatter: Whole {
-    if deviation.values(rounding).has_root_of(scatter.value, (size - 1) * size * items * items) {
+    if deviation.stands_for_root_of(scatter.value, (size - 1) * size * items * items, rounding) {
       result.has(scatter.value)
     }
+  } by {
+    has_same_roots(deviation, rounding, scatter.value, (size - 1) * size * items * items)
   }
 
   divisor = Integer.from_int(size).sub_int(1).mul_int(size).mul_int(items).mul_int(items)

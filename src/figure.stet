@@ -77,6 +77,19 @@ pub spec fn Figure.stands_for(self, total: Int, count: Int, rounding: Rounding) 
   }
 }
 
+// The same, for the square root of `squares / count`. Its ends are measured in half digits.
+pub spec fn Figure.stands_for_root_of(self, squares: Int, count: Int, rounding: Rounding) -> Bool {
+  reach = @step.value() * if rounding is :nearest { 1 } else { 2 }
+  (low, high) = (2 * @numerator.value() - reach, 2 * @numerator.value() + reach)
+  if squares < 0 or count <= 0 or high < 0 { return false }
+
+  scaled = squares * (2 * @denominator.value()) * (2 * @denominator.value())
+  match rounding {
+    :nearest => (low < 0 or low * low * count <= scaled) and scaled <= high * high * count
+    :any => (low < 0 or low * low * count < scaled) and scaled < high * high * count
+  }
+}
+
 // A zero after the last decimal place keeps a figure's value, and makes its last digit worth a
 // tenth as much. So 3.50 stands for nothing that 3.5 doesn't.
 pub proof fn a_trailing_zero_counts(short: Figure, long: Figure, rounding: Rounding) {

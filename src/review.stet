@@ -4,6 +4,7 @@ import ./hypothesis_checks { check_test }
 import ./manuscript { Entry }
 import ./significance { Policy }
 import ./summary_checks { check_summary }
+import ./summary_rules
 
 // Where a figure was entered.
 pub data Source { line_number: Int, label: Text }
@@ -12,15 +13,35 @@ pub data Checked { source: Source, finding: Finding }
 pub data Queried { source: Source, query: Query }
 
 pub fn check_all(entries: [Entry], policy: Policy) -> List<Checked> {
-  entries.flat_map(entry => {
-    source = Source { line_number: entry.line_number, label: entry.label }
-    findings = match entry.reported {
-      :summary(summary) => check_summary(summary, policy.rounding)
-      :test(test) => check_test(test, policy)
-    }
+  // Nothing is dropped, added or reordered, so the claims on check_entry cover the whole result.
+  claim result == entries.flat_map(entry => check_entry(entry, policy))
 
-    findings.map(finding => Checked { source, finding })
-  })
+  entries.flat_map(entry => check_entry(entry, policy))
+}
+
+fn check_entry(entry: Entry, policy: Policy) -> List<Checked> {
+  // Every figure that was entered has one finding, which names the line that it's on.
+  claim accounts_for(result.map(checked => checked.finding), entry, policy)
+  claim every checked in result {
+    checked.source.line_number == entry.line_number and checked.source.label == entry.label
+  }
+
+  source = Source { line_number: entry.line_number, label: entry.label }
+  findings = match entry.reported {
+    :summary(summary) => check_summary(summary, policy.rounding)
+    :test(test) => check_test(test, policy)
+  }
+
+  figures = findings.map(finding => Checked { source, finding })
+  prove figures.map(checked => checked.finding) == findings
+  figures
+}
+
+spec fn accounts_for(findings: [Finding], entry: Entry, policy: Policy) -> Bool {
+  match entry.reported {
+    :summary(summary) => summary_rules.accounts_for(findings, summary, policy.rounding)
+    :test(test) => hypothesis_checks.accounts_for(findings, test)
+  }
 }
 
 // Returns the queries, the most pressing first, and otherwise in the order of the manuscript.

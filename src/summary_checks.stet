@@ -6,8 +6,11 @@ import ./exact { Span, Whole, decimal_text, floor_div }
 import ./figure { Figure, Rounding }
 import ./finding { Finding, Verdict, query }
 import ./summary { PositiveCount, Summary, WholeAnswers }
+import ./summary_rules
 
 pub fn check_summary(summary: Summary, rounding: Rounding) -> List<Finding> {
+  claim summary_rules.accounts_for(result, summary, rounding)
+
   // Without a sample size, nothing is queried.
   claim if summary.size is none {
     every found in result { found.verdict is :unchecked(:no_sample_size) }
@@ -33,17 +36,7 @@ pub fn check_summary(summary: Summary, rounding: Rounding) -> List<Finding> {
 }
 
 fn check_mean(summary: Summary, mean: Figure, rounding: Rounding) -> Verdict {
-  // A mean of whole answers passes if some total gives it, and is queried if none does.
-  claim if summary.size is some(n) and summary.answers is some(whole) {
-    is_attainable = any total: Whole {
-      mean.stands_for(total.value, n * whole.items, rounding)
-        and can_add_up_to(total.value, n * whole.items, whole.scale)
-    }
-
-    if is_attainable { result is :consistent } else { result is :inconsistent(_) }
-  } else {
-    result is :unchecked(_)
-  }
+  claim summary_rules.suits_mean(result, summary, mean, rounding)
 
   size = summary.size else return :unchecked(:no_sample_size)
   answers = summary.answers else return :unchecked(:not_whole)
@@ -60,30 +53,13 @@ fn check_mean(summary: Summary, mean: Figure, rounding: Rounding) -> Verdict {
 }
 
 fn check_deviation(summary: Summary, deviation: Figure, rounding: Rounding) -> Verdict {
-  // A deviation is never queried if real answers give it, along with the mean. Each of these scores
-  // is the sum of one person's answers.
-  claim if summary.size is some(n) and summary.answers is some(whole) and summary.mean is some(m) {
-    divisor = (n - 1) * n * whole.items * whole.items
-    every scores: List<Int> {
-      is_described = scores.size == n
-        and every score in scores { can_add_up_to(score, whole.items, whole.scale) }
-        and m.stands_for(scores.sum(), n * whole.items, rounding)
-        and deviation.values(rounding).has_root_of(scatter_of(scores), divisor)
-      if is_described { result is not :inconsistent(_) }
-    }
-  }
+  claim summary_rules.suits_deviation(result, summary, deviation, rounding)
 
   size = summary.size else return :unchecked(:no_sample_size)
   answers = summary.answers else return :unchecked(:not_whole)
   mean = summary.mean else return :unchecked(:no_mean)
   if size < 2 { return :unchecked(:too_few_cases) }
 
-  totals = totals_behind(mean, answer_count(size, answers), answers.scale, rounding)
-  if totals.is_empty() { return :unchecked(:mean_queried) }
-
-  allowed = answers.scale.map(scale => scale.totals(Integer.from_int(answers.items)))
-  scatters = scatters_behind(deviation, size, answers.items, rounding)
-  sample = Sample { size, totals, allowed }
   prove every scores: List<Int> {
     if scores.size == size
         and every score in scores { can_add_up_to(score, answers.items, answers.scale) } {
@@ -93,6 +69,12 @@ fn check_deviation(summary: Summary, deviation: Figure, rounding: Rounding) -> V
     sums_stay_on_scale(scores, answers)
   }
 
+  totals = totals_behind(mean, answer_count(size, answers), answers.scale, rounding)
+  if totals.is_empty() { return :unchecked(:mean_queried) }
+
+  allowed = answers.scale.map(scale => scale.totals(Integer.from_int(answers.items)))
+  scatters = scatters_behind(deviation, size, answers.items, rounding)
+  sample = Sample { size, totals, allowed }
   if sample.may_have(scatters) { return :consistent }
 
   query(
@@ -109,17 +91,7 @@ proof fn sums_stay_on_scale(scores: [Int], answers: WholeAnswers) {
 }
 
 fn check_percent(summary: Summary, percent: Figure, rounding: Rounding) -> Verdict {
-  // A percentage passes if some number of the cases gives it, which has to be the stated number if
-  // there is one. Otherwise it's queried.
-  claim if summary.size is some(n) {
-    is_attainable = any cases: Whole {
-      0 <= cases.value <= n
-        and percent.stands_for(100 * cases.value, n, rounding)
-        and if summary.count is some(stated) { cases.value == stated }
-    }
-
-    if is_attainable { result is :consistent } else { result is :inconsistent(_) }
-  }
+  claim summary_rules.suits_percent(result, summary, percent, rounding)
 
   size = summary.size else return :unchecked(:no_sample_size)
   if not counts_behind(percent, size, summary.count, rounding).is_empty() { return :consistent }

@@ -122,3 +122,8 @@ proof fn first_step_is_least(least: Int, start: Int, step: Int, count: Int) {
   require step > 0 and start <= least + step * count
   claim start + (least - start).floor_mod(step) <= least + step * count
 }
+
+proof fn has_same_roots(figure: Figure, rounding: Rounding, scatter: Int, divisor: Int) {
+  claim figure.values(rounding).has_root_of(scatter, divisor)
+    == figure.stands_for_root_of(scatter, divisor, rounding)
+}
