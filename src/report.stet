@@ -13,17 +13,67 @@ table heading(impact: Impact) -> Str {
   :none_seen  => "Queries with no known effect on a conclusion"
 }
 
-pub fn for_authors(queries: [Queried]) -> Text {
-  if queries.is_empty() { return "No queries for the authors.\n" }
+type Paragraph = heading(Impact) | query(number: Int, Queried)
 
-  var paragraphs = List<Text>()
-  for index, queried in queries {
-    impact = queried.query.impact
-    if index == 0 or impact != queries[index - 1].query.impact { paragraphs.push(heading(impact)) }
-    paragraphs.push(numbered(index + 1, queried))
+spec fn Paragraph.impact(self) -> Impact {
+  match self {
+    :heading(impact) => impact
+    :query(_, queried) => queried.query.impact
+  }
+}
+
+spec fn Paragraph.queried(self) -> Queried? {
+  if self is :query(_, queried) { queried } else { none }
+}
+
+pub fn for_authors(queries: [Queried]) -> Text {
+  // The text has each paragraph of the outline, and nothing else.
+  claim if queries.size > 0 {
+    result == outline(queries).map(paragraph => paragraph.text()).join("\n\n") + "\n"
   }
 
-  paragraphs.join("\n\n") + "\n"
+  if queries.is_empty() { return "No queries for the authors.\n" }
+  outline(queries).map(paragraph => paragraph.text()).join("\n\n") + "\n"
+}
+
+fn outline(queries: [Queried]) -> List<Paragraph> {
+  // Each query is there once, in the order given.
+  claim result.filter_map(paragraph => paragraph.queried()) == queries
+
+  // A query follows its own heading, or another query of its rank.
+  claim every i, paragraph in result {
+    if paragraph is :query(_, _) { i > 0 and result[i - 1].impact() == paragraph.impact() }
+  }
+
+  // A heading is only there where the rank changes, and has a query under it.
+  claim every i, paragraph in result {
+    if paragraph is :heading(impact) {
+      (i == 0 or result[i - 1].impact() != impact) and result.get(i + 1) is some(:query(_, _))
+    }
+  }
+
+  var paragraphs = List<Paragraph>()
+  for index, queried in queries {
+    invariant paragraphs.filter_map(paragraph => paragraph.queried()) == queries[..index]
+    invariant if index == 0 {
+      paragraphs.size == 0
+    } else {
+      paragraphs.last() is some(:query(_, last)) and last == queries[index - 1]
+    }
+
+    impact = queried.query.impact
+    if index == 0 or impact != queries[index - 1].query.impact { paragraphs.push(:heading(impact)) }
+    paragraphs.push(:query(index + 1, queried))
+  }
+
+  paragraphs
+}
+
+fn Paragraph.text(self) -> Text {
+  match self {
+    :heading(impact) => heading(impact)
+    :query(number, queried) => numbered(number, queried)
+  }
 }
 
 fn numbered(number: Int, queried: Queried) -> Text {
