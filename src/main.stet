@@ -32,7 +32,42 @@ fn complain(exit: Exit, message: Str) -> Exit {
   exit
 }
 
+fn Options.policy(self) -> Policy {
+  Policy { rounding: @rounding, alpha: @alpha else Alpha.usual() }
+}
+
+data Answer { output: Text, has_queries: Bool }
+
+fn answer(entries: [manuscript.Entry], options: Options) -> Answer {
+  // The report is that of all the entries, and has queries exactly when a figure is inconsistent.
+  spec checked = review.check_all(entries, options.policy())
+  spec record = if options.queries_only { "" } else { "\n{report.for_editor(checked)}" }
+  claim result.output == report.for_authors(review.ordered_queries(checked)) + record
+  claim result.has_queries == any figure in checked { figure.finding.verdict is :inconsistent(_) }
+
+  figures = review.check_all(entries, options.policy())
+  queries = review.ordered_queries(figures)
+  var output = report.for_authors(queries)
+  if not options.queries_only { output.add("\n{report.for_editor(figures)}") }
+  Answer { output, has_queries: not queries.is_empty() }
+}
+
 fn run(options: Options) -> Exit {
+  // An exit code of 0 or 1 means that the answer for the whole input was printed, and nothing else.
+  claim if result is :no_queries | :queries {
+    any manuscript.read_entries(_) returned entries {
+      io.printed() == answer(entries, options).output.bytes
+        and (result is :queries) == answer(entries, options).has_queries
+    }
+  }
+
+  claim before manuscript.read_entries(text) {
+    any io.Reader.read_all(_, _) returned input { text.bytes == input }
+  }
+
+  // If a line can't be read, there's no report.
+  claim if manuscript.read_entries failed _ { result is :bad_input and io.with_stdout never called }
+
   input = (io.reader_or_stdin(options.file?.path()).read_all()) catch e {
     return complain(:bad_input, "{e}")
   }
@@ -46,16 +81,12 @@ fn run(options: Options) -> Exit {
     return :bad_input
   }
 
-  policy = Policy { rounding: options.rounding, alpha: options.alpha else Alpha.usual() }
-  figures = review.check_all(entries, policy)
-  queries = review.ordered_queries(figures)
-  var output = report.for_authors(queries)
-  if not options.queries_only { output.add("\n{report.for_editor(figures)}") }
+  Answer { output, has_queries } = answer(entries, options)
   io.with_stdout(print => print(output)) catch e {
     return complain(:lost_output, "the output is incomplete: {e}")
   }
 
-  if queries.is_empty() { :no_queries } else { :queries }
+  if has_queries { :queries } else { :no_queries }
 }
 
 fn main() -> u8 {
