@@ -59,6 +59,13 @@ const plain_forms: List<(Text, Text)> = [
 const name_ends = ascii_set(" (<>=")
 
 pub fn Line.read(text: Str) -> Line {
+  // Every piece is read, and none takes the place of another.
+  claim if succeeds {
+    result.clauses.size == pieces_of(text).size and every piece in pieces_of(text) {
+      read_clause(piece) returns (field, clause) and result.clauses.get(field) == clause
+    }
+  }
+
   (before, after) = text.cut(':')
   label = if after is none { "" } else { unicode.trim(before) }
   if label.has('=') or has_bound(label) {
@@ -66,7 +73,13 @@ pub fn Line.read(text: Str) -> Line {
   }
 
   var clauses = Map<Field, Clause>()
-  for piece in split_clauses(plain(after else before)).flat_map(clause => lift_size(clause)) {
+  pieces = pieces_of(text)
+  for at, piece in pieces {
+    invariant clauses.size == at
+    invariant every done in pieces[..at] {
+      read_clause(done) returns (its_field, its_clause) and clauses.get(its_field) == its_clause
+    }
+
     (field, clause) = read_clause(piece)
     if clauses.has(field) { fail Mistake { message: "{field.title} is given twice" } }
     clauses[field] = clause
@@ -77,6 +90,12 @@ pub fn Line.read(text: Str) -> Line {
   }
 
   Line { label, clauses }
+}
+
+// Returns the text of each clause that follows the label.
+fn pieces_of(line: Str) -> List<Text> {
+  (before, after) = line.cut(':')
+  split_clauses(plain(after else before)).flat_map(clause => lift_size(clause))
 }
 
 // Whether a label holds a clause such as "p < .05", which would go unchecked there.
@@ -99,18 +118,35 @@ pub fn plain(text: Str) -> Text {
 
 // Splits at the commas and semicolons that are outside parentheses.
 fn split_clauses(text: Str) -> List<Text> {
+  // Nothing is lost but separators and spaces.
+  claim result.flat_map(piece => content(piece)) == content(text)
+
   var pieces = List<Text>(), start = 0, is_inside = false
   for at, byte in text.bytes {
+    invariant start <= at
+      and pieces.flat_map(piece => content(piece)) == content(text.bytes[..start])
+
     if byte is '(' | ')' { is_inside = byte == '(' }
     if byte is ',' | ';' and not is_inside {
+      proof trim_keeps_content(text.bytes[start..at])
+      prove text.bytes[..at + 1] == text.bytes[..start] + text.bytes[start..at] + [byte]
       pieces.push(text[start..at].trim())
       start = at + 1
     }
   }
 
+  proof trim_keeps_content(text.bytes[start..])
+  prove text.bytes == text.bytes[..start] + text.bytes[start..]
   pieces.push(text[start..].trim())
+  proof filter_flat_map(pieces, piece => not piece.is_empty(), piece => content(piece))
   pieces.filter(piece => not piece.is_empty())
 }
+
+spec fn content(text: [u8]) -> List<u8> {
+  text.filter(byte => byte is not ',' | ';' | ' ' | '\t' | '\n' | '\r' | 0x0c)
+}
+
+proof fn trim_keeps_content(text: [u8]) { claim content(text.trim()) == content(text) }
 
 // Turns "chi2(1, N = 90) = 2.25" into the two clauses "chi2(1) = 2.25" and "N = 90".
 fn lift_size(clause: Str) -> List<Text> {
@@ -120,6 +156,14 @@ fn lift_size(clause: Str) -> List<Text> {
 }
 
 fn read_clause(text: Str) -> (Field, Clause) {
+  // A value runs to the end of its clause, so it keeps any trailing zeros.
+  claim if succeeds and text == text.trim() {
+    text.ends_with(result.1.value)
+      or (result.0 is :percent
+        and text.strip_suffix("%") is some(number)
+        and result.1.value == number.trim())
+  }
+
   name = text[..text.find_in(name_ends) else text.size]
   var rest = text[name.size..].trim()
   field = field_named(name) else {
