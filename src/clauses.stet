@@ -225,6 +225,14 @@ pub fn Line.needs(self, field: Field, other: Field) {
 }
 
 pub fn Line.allows_one_of(self, fields: [Field]) {
+  claim if succeeds {
+    every first in fields {
+      every second in fields {
+        if @clauses.has(first) and @clauses.has(second) { first == second }
+      }
+    }
+  }
+
   if fields.filter(field => @clauses.has(field)) is [first, second, ..] {
     fail Mistake { message: "{first.title} and {second.title} can't go together" }
   }

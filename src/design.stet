@@ -27,6 +27,12 @@ fn Labels.find(self, label: Str) -> Summary {
 }
 
 pub fn Design.read(line: Line, kind: Kind, labels: Labels) -> Design {
+  claim if succeeds and line.clauses.has(:counts) { result is :counts(_) }
+  claim if succeeds and line.clauses.has(:groups) { result is :groups(_) | :one_sample(_, _) }
+  claim if succeeds and line.clauses.get(:tested_mean) is some(clause) {
+    result is :one_sample(_, mean) and mean.printed == clause.value
+  }
+
   line.needs(:tested_mean, :groups)
   line.allows_one_of([:groups, :counts])
   if line.value(:counts) is some(text) { return :counts(read_table(text)) }

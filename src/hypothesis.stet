@@ -4,7 +4,7 @@ import ./design { Design, Labels }
 import ./figure { Figure }
 import ./significance { Alpha }
 import ./stated { Stated }
-import ./summary { PositiveCount, max_count, read_size }
+import ./summary { PositiveCount, is_size_in, max_count, read_size }
 
 pub table Kind | field: Field | df_count: Int | example: Str {
   t            | :t           | 1             | "t(28)"
@@ -45,7 +45,36 @@ pub table belongs(field: Field, kind: Kind?) -> Bool {
   _                                      | _                  => false
 }
 
+// Whether this test holds what a clause says.
+pub spec fn Test.records(self, field: Field, clause: Clause) -> Bool {
+  match field {
+    :t | :f | :chi_squared => @kind.field == field
+      and is_stated_in(clause, @statistic)
+      and (@df.size == 0) == (clause.arguments is none)
+    :p => @p is some(p) and is_stated_in(clause, p)
+    :ns => @is_marked_ns
+    :one_tailed => @is_one_tailed
+    :alpha => @alpha is some(alpha) and alpha.level.printed == clause.value
+    :size => is_size_in(clause.value, @total)
+    :groups => @design is :groups(_) | :one_sample(_, _)
+    :tested_mean => @design is :one_sample(_, mean) and mean.printed == clause.value
+    :counts => @design is :counts(_)
+    :student | :welch | :paired => @form is some(form) and form.field == field
+    else => false
+  }
+}
+
+spec fn is_stated_in(clause: Clause, stated: Stated) -> Bool {
+  clause.relation == stated.relation and stated.figure.printed == clause.value
+}
+
 pub fn Test.read(line: Line, kind: Kind, labels: Labels) -> Test {
+  claim if succeeds {
+    every field, clause in line.clauses {
+      if belongs(field, kind) { result.records(field, clause) }
+    }
+  }
+
   line.allows_one_of([:student, :welch, :paired, :tested_mean])
   clause = line.clauses.get(kind.field) else panic("the kind comes from this line")
   Test {
@@ -58,8 +87,21 @@ pub fn Test.read(line: Line, kind: Kind, labels: Labels) -> Test {
     alpha: if line.value(:alpha) is some(text) { read_alpha(text) } else { none },
     total: read_size(line.value(:size) else ""),
     design: Design.read(line, kind, labels),
-    form: Form.all.first_where(form => line.has_flag(form.field)),
+    form: read_form(line),
   }
+}
+
+fn read_form(line: Line) -> Form? {
+  claim if succeeds and result is some(form) { line.clauses.has(form.field) }
+  claim if succeeds and result is none {
+    every form in Form.all { not line.clauses.has(form.field) }
+  }
+
+  for form in Form.all {
+    if line.has_flag(form.field) { return form }
+  }
+
+  none
 }
 
 fn read_df(text: Str, kind: Kind) -> List<Figure> {

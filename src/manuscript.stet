@@ -8,6 +8,16 @@ import ./summary { Summary }
 pub data Entry { line_number: Int, label: Text, reported: Reported }
 pub type Reported = summary(Summary) | test(Test)
 
+// Whether this entry holds what every clause of a line says.
+spec fn Entry.records(self, line: Line) -> Bool {
+  @label == line.label and every field, clause in line.clauses {
+    match @reported {
+      :summary(summary) => summary.records(field, clause)
+      :test(test) => test.records(field, clause)
+    }
+  }
+}
+
 pub data BadLine { line_number: Int, message: Text }
 
 // Holds every line that can't be read, so that the editor can mend them all at once.
@@ -23,9 +33,40 @@ fn lines_of(text: Str) -> List<Text> {
   unified.lines().map(line => "{unicode.trim(line)}")
 }
 
+// Returns the number of each line that's neither blank nor a comment.
+spec fn numbers_to_read(lines: [Text]) -> List<Int> {
+  last = lines.last() else return []
+  earlier = numbers_to_read(lines[..lines.size - 1])
+  if last.size == 0 or last[0] == '#' { earlier } else { earlier + [lines.size] }
+}
+
 pub fn read_entries(text: Str) -> List<Entry> {
+  // No line is skipped, and no clause of one.
+  claim if succeeds {
+    result.map(entry => entry.line_number) == numbers_to_read(lines_of(text))
+  }
+
+  claim if succeeds {
+    every entry in result {
+      lines_of(text).get(entry.line_number - 1) is some(source)
+        and Line.read(source) returns line
+        and entry.records(line)
+    }
+  }
+
   var entries = List<Entry>(), bad_lines = List<BadLine>(), labels = Labels.new()
-  for index, line in lines_of(text) {
+  lines = lines_of(text)
+  for index, line in lines {
+    invariant if bad_lines.size == 0 {
+      entries.map(done => done.line_number) == numbers_to_read(lines[..index])
+    }
+
+    invariant every done in entries {
+      lines.get(done.line_number - 1) is some(source)
+        and Line.read(source) returns its_line
+        and done.records(its_line)
+    }
+
     line_number = index + 1
     if line.is_empty() or line.starts_with("#") { continue }
 
@@ -43,6 +84,9 @@ pub fn read_entries(text: Str) -> List<Entry> {
 }
 
 fn read_entry(line_number: Int, text: Str, labels: Labels) -> Entry {
+  claim if succeeds { result.line_number == line_number }
+  claim if succeeds { Line.read(text) returns line and result.records(line) }
+
   line = Line.read(text)
   kind = Kind.all.first_where(candidate => line.clauses.has(candidate.field))
   refuse_stray_clauses(line, kind)

@@ -5,7 +5,7 @@ import ./interval { Interval }
 import ./stated { Stated }
 
 // A significance level. It's exact, and not a rounded figure.
-pub type Alpha { level: Figure }
+pub type Alpha { pub readonly level: Figure }
 
 pub Alpha is Shown, FromText {
   misfit = "has to be between 0 and 1"

@@ -1,6 +1,6 @@
 // What a manuscript reports about one sample.
 import ./averages { Scale }
-import ./clauses { Field, Line, Mistake }
+import ./clauses { Clause, Field, Line, Mistake }
 import ./figure { Figure }
 
 // Beyond this, p-values can't be computed accurately.
@@ -21,6 +21,26 @@ pub data Summary {
   count: Count?,  // the number of cases that the percentage is said to be
 }
 
+// Whether this summary holds what a clause says.
+pub spec fn Summary.records(self, field: Field, clause: Clause) -> Bool {
+  text = clause.value
+  match field {
+    :size => is_size_in(text, @size)
+    :mean => @mean is some(mean) and mean.printed == text
+    :deviation => @deviation is some(deviation) and deviation.printed == text
+    :percent => @percent is some(percent) and percent.printed == text
+    :count => @count is some(count) and parsed_int(text) == Int(count)
+    :whole => @answers is some(whole) and (text == "" or whole.scale is not none)
+    :items => @answers is some(whole) and parsed_int(text) == Int(whole.items)
+    else => false
+  }
+}
+
+// A size is only taken to be missing if it isn't a number.
+pub spec fn is_size_in(text: [u8], size: PositiveCount?) -> Bool {
+  if size is some(number) { parsed_int(text) == Int(number) } else { parsed_int(text) is none }
+}
+
 pub fn Summary.read(line: Line) -> Summary {
   line.needs(:items, :whole)
   line.needs(:count, :percent)
@@ -36,6 +56,8 @@ pub fn Summary.read(line: Line) -> Summary {
 
 // Returns none if the text says that the manuscript gives no sample size.
 pub fn read_size(text: Str) -> PositiveCount? {
+  claim if succeeds { is_size_in(text, result) }
+
   if text.lower_ascii() is "" | "?" | "-" | "na" | "n/a" | "nr" | "unknown" | "missing"
       | "not reported" {
     return none
