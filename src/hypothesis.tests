@@ -20,6 +20,7 @@ test "mistakes in a test" {
   expect mistakes("F(1, 2) = -3") == "1: F has to be 0 or more, not \"-3\""
   expect mistakes("t(9) 3") == "1: t has to be followed by =, < or >"
   expect mistakes("t(9) = 3, p = 1.2") == "1: p has to be 1 or less, not \"1.2\""
+  expect mistakes("t(9) = 3, p(adjusted) = .2") == "1: p takes no parentheses"
   expect mistakes("t(9) = 3, alpha = 5") == "1: alpha has to be between 0 and 1, not \"5\""
   expect mistakes("t(9) = 3, one-tailed = no") == "1: one-tailed takes no value"
 }

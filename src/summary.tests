@@ -39,6 +39,7 @@ test "other mistakes in a summary" {
   expect mistake_in("M = 5.19 SD = 1") == "M has to be a number, not \"5.19 SD = 1\""
   expect mistake_in("SD = -1") == "SD has to be 0 or more, not \"-1\""
   expect mistake_in("M = 3, items = 2") == "items needs whole on the same line"
+  expect mistake_in("5%, count = {each("-1", "1.5")}").starts_with("a count has to be a whole")
   expect mistake_in("count = 3") == "count needs a percentage on the same line"
   expect mistake_in(each("whole 7 to 1", "whole 1-7", "whole = no")).starts_with("write \"whole\"")
 }
