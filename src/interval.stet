@@ -75,6 +75,7 @@ pub fn sum_of<T>(items: [T], term: fn(T) -> Interval) -> Interval {
 
 pub fn hull_of(ranges: [Interval]) -> Interval {
   require ranges.size > 0
+  claim every range in ranges { not (range.low < result.low or range.high > result.high) }
 
   var hull = ranges[0]
   for range in ranges[1..] { hull = hull.hull(range) }

@@ -29,6 +29,20 @@ fn explains(bases: [Basis], tail: Tail, reported: Interval) -> Bool {
 }
 
 pub fn check_p(test: Test, p: Stated, bases: [Basis], policy: Policy) -> Verdict {
+  // Unless a query only "might" matter, every two-tailed p-value that was recomputed bears out its
+  // rank. So no reversed conclusion is ranked last, and no sound one is said to change.
+  claim if result is :inconsistent(asked)
+      and asked.impact is not :may_change
+      and not test.is_one_tailed {
+    every basis in bases {
+      every value: F64 {
+        if basis.p_values(:both).has(value) {
+          (asked.impact is :changes) == (policy.side_of(value) != policy.reported_conclusion(p))
+        }
+      }
+    }
+  }
+
   if bases.is_empty() { return :unchecked(:no_df) }
 
   reported = p.sizes(policy.rounding)
@@ -57,6 +71,13 @@ pub fn check_p(test: Test, p: Stated, bases: [Basis], policy: Policy) -> Verdict
 
 pub fn conclusion_from(test: Test, bases: [Basis], policy: Policy) -> Conclusion {
   require bases.size > 0
+  claim if result is not :unclear and not test.is_one_tailed {
+    every basis in bases {
+      every value: F64 {
+        if basis.p_values(:both).has(value) { policy.side_of(value) == result }
+      }
+    }
+  }
 
   tails: List<Tail> = if may_be_either_tail(test) { [:near, :far] } else { [likeliest_tail(test)] }
   policy.conclusion(hull_of(tails.flat_map(tail => bases.map(basis => basis.p_values(tail)))))

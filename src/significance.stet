@@ -41,10 +41,22 @@ pub fn Policy.reported_conclusion(self, p: Stated) -> Conclusion {
   }
 }
 
-pub fn Policy.conclusion(self, p_values: Interval) -> Conclusion {
+// What one exact p-value concludes.
+pub spec fn Policy.side_of(self, p: F64) -> Conclusion {
   limit = @alpha.level.float()
-  if p_values.has(limit) { return :unclear }
-  if p_values.high < limit { :significant } else { :not_significant }
+  if p < limit { :significant } else if p > limit { :not_significant } else { :unclear }
+}
+
+pub fn Policy.conclusion(self, p_values: Interval) -> Conclusion {
+  claim if result is not :unclear {
+    every p: F64 {
+      if p_values.has(p) { @side_of(p) == result }
+    }
+  }
+
+  limit = @alpha.level.float()
+  if p_values.high < limit { return :significant }
+  if p_values.low > limit { :not_significant } else { :unclear }
 }
 
 pub table impact(reported: Conclusion, recomputed: Conclusion) -> Impact {
@@ -53,4 +65,15 @@ pub table impact(reported: Conclusion, recomputed: Conclusion) -> Impact {
   :unclear         | _                => :may_change
   _                | :unclear         => :may_change
   _                | _                => :none_seen
+}
+
+// A query changes a conclusion exactly when a test crosses the level, in either direction, and has
+// no effect exactly when the test plainly stays on its side.
+claim every reported: Conclusion {
+  every recomputed: Conclusion {
+    is_clear = reported is not :unclear and recomputed is not :unclear
+    rank = impact(reported, recomputed)
+    (rank is :changes) == (is_clear and reported != recomputed)
+      and (rank is :none_seen) == (is_clear and reported == recomputed)
+  }
 }

@@ -22,4 +22,5 @@ test "recomputed p-values conclude something only if they all agree" {
   expect policy.conclusion(Interval { low: 0.01, high: 0.049 }) == :significant
   expect policy.conclusion(Interval { low: 0.049, high: 0.051 }) == :unclear
   expect policy.conclusion(Interval { low: 0.051, high: 0.2 }) == :not_significant
+  expect policy.conclusion(Interval { low: 0.0, high: F64.nan() }) == :unclear
 }
