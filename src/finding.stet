@@ -29,8 +29,9 @@ pub table Gap     | reason: Str {
   empty_category  | "a row or column has no cases"
 }
 
-// A question for the authors.
-pub data Query { impact: Impact, text: Text }
+// A question for the authors. No other module can word one for itself.
+pub type Query { pub readonly impact: Impact, pub readonly text: Text }
+  claim @text.starts_with("We could not reproduce ") and @text.ends_with("?")
 
 // What the recomputed figure would do to a conclusion, the most pressing first.
 pub type Impact = changes | may_change | none_seen

@@ -1,4 +1,4 @@
-import ./finding { Query }
+import ./finding { query }
 import ./review { Source }
 
 type WordCount = Int where 0 <= it <= 40
@@ -6,9 +6,10 @@ data Drawn { impact: Impact, has_label: Bool, word_count: WordCount }
 
 fn queried(index: Int, drawn: Drawn) -> Queried {
   text = List.filled_by(drawn.word_count + 1, word => "{index}-{"x".repeat(word * 2)}").join(" ")
+  :inconsistent(asked) = query(drawn.impact, "it", text, "it") else panic("it's a query")
   Queried {
     source: Source { line_number: index, label: if drawn.has_label { "Row {index}" } else { "" } },
-    query: Query { impact: drawn.impact, text },
+    query: asked,
   }
 }
 
