@@ -1,0 +1,77 @@
+"""Computes tests from raw data, and p-values by numerical integration, so that the scripts share no
+method with the program. Each test returns its name, degrees of freedom, statistic and p-value.
+"""
+import math
+import random
+from statistics import mean, variance
+
+
+def integral(density, end):
+    """Integrates from 0 to `end` by the tanh-sinh rule."""
+    total = 0
+    for step in range(-96, 97):
+        angle = math.pi / 2 * math.sinh(step / 32)
+        weight = math.pi / 2 * math.cosh(step / 32) / math.cosh(angle) ** 2
+        total += weight * density(end / (1 + math.exp(2 * angle)))
+    return total * end / 64
+
+
+def f_tail(f, df1, df2):
+    def density(angle):
+        return math.sin(angle) ** (df1 - 1) * math.cos(angle) ** (df2 - 1)
+
+    below = integral(density, math.atan(math.sqrt(f * df1 / df2)))
+    return 1 - below / integral(density, math.pi / 2)
+
+
+def chi_squared_tail(statistic, df):
+    below = integral(lambda x: x ** (df - 1) * math.exp(-x * x / 2), math.sqrt(statistic))
+    return 1 - below / (2 ** (df / 2 - 1) * math.gamma(df / 2))
+
+
+def squares(scores):
+    return variance(scores) * (len(scores) - 1)
+
+
+def t_test(difference, error_variance, df):
+    t = difference / math.sqrt(error_variance)
+    return "t", [df], t, f_tail(t * t, 1, df)
+
+
+def student(a, b):
+    df = len(a) + len(b) - 2
+    return t_test(mean(a) - mean(b), (squares(a) + squares(b)) / df * (1 / len(a) + 1 / len(b)), df)
+
+
+def welch(a, b):
+    first, second = variance(a) / len(a), variance(b) / len(b)
+    df = (first + second) ** 2 / (first**2 / (len(a) - 1) + second**2 / (len(b) - 1))
+    return t_test(mean(a) - mean(b), first + second, df)
+
+
+def one_sample(scores, tested_mean):
+    return t_test(mean(scores) - tested_mean, variance(scores) / len(scores), len(scores) - 1)
+
+
+def anova(groups):
+    everyone = sum(groups, [])
+    within = sum(map(squares, groups))
+    df = [len(groups) - 1, len(everyone) - len(groups)]
+    f = abs(squares(everyone) - within) / df[0] / (within / df[1])
+    return "F", df, f, f_tail(f, *df)
+
+
+def pearson(rows, correction):
+    statistic = 0
+    for row in rows:
+        for count, column in zip(row, zip(*rows)):
+            expected = sum(row) * sum(column) / sum(map(sum, rows))
+            statistic += max(abs(count - expected) - correction, 0) ** 2 / expected
+    return "chi2", [len(rows) - 1], statistic, chi_squared_tail(statistic, len(rows) - 1)
+
+
+def draw_scores(size, items):
+    while True:
+        scores = [sum(random.choices(range(1, 8), k=items)) / items for _ in range(size)]
+        if len(set(scores)) > 1:
+            return scores
