@@ -5,6 +5,7 @@ Correct reports must raise no query, and a misprinted statistic or p-value must 
 """
 import math
 import random
+import re
 from statistics import mean, stdev, variance
 
 from program import review
@@ -36,6 +37,7 @@ def draw_study(study, show):
         (one_sample(a, 4), f"group = {labels[0]}, mu = 4"),
         (anova(groups), every),
         (pearson(rows, 0), every),
+        (pearson(rows[:2], 0), two),
         (pearson(rows[:2], 0.5), two),
         (pearson(rows, 0), "table = " + " / ".join(f"{yes} {no}" for yes, no in rows)),
     ]
@@ -49,7 +51,46 @@ def queried_lines(lines, *options):
     return {line for line, result in zip(lines, review(lines, *options)) if result.ranks}
 
 
-def check_correct_reports(rounding, modes):
+def true_bound(value, show):
+    """Returns a bound that a value of 0 or more meets, as tightly as some places allow."""
+    scale = 10 ** random.randrange(1, 5)
+    units = round(value * scale, 6)
+    bounds = [f"<= {show(value)}", f">= {show(value)}"]
+    if units != scale:  # No p-value is reported as less than 1.1.
+        bounds.append(f"< {(math.floor(units) + 1) / scale:.4f}")
+    if units > 0:
+        bounds.append(f"> {(math.ceil(units) - 1) / scale:.4f}")
+    return random.choice(bounds)
+
+
+def another_true_report(test, design, show, alpha):
+    """Reports a test with any of: bounds, ns, one tail, its own level and a rounded-down df."""
+    name, df, statistic, p = test
+    clauses = [design]
+    if name == "t" and design.startswith("groups") and random.random() < 0.5:
+        df_text = math.floor(round(df[0], 8))
+    else:
+        df_text = ", ".join(map(show, df))
+    if name == "t" and random.random() < 0.5:
+        clauses.append("one-tailed")
+        p = p / 2 if statistic > 0 else 1 - p / 2
+    if random.random() < 0.5:
+        alpha = random.choice([0.001, 0.0167, 0.1, 0.5])
+        clauses.append(f"alpha = {alpha}")
+    if p > alpha and random.random() < 0.5:
+        clauses.append("ns")
+    if random.random() < 0.8:
+        clauses.append(random.choice([f"p = {show(p)}", f"p {true_bound(p, show)}"]))
+
+    stated = true_bound(abs(statistic), show) if random.random() < 0.3 else f"= {show(statistic)}"
+    return ", ".join([f"{name}({df_text}) {stated}", *clauses])
+
+
+def without_some_sizes(line):
+    return re.sub(r": n = \d+,", lambda size: random.choice([size[0], ":", ": n = ?,"]), line)
+
+
+def check_correct_reports(rounding, modes, alpha):
     def show(value):
         places = random.randrange(4)
         return f"{random.choice(modes)(round(value * 10**places, 8)) / 10**places:.{places}f}"
@@ -61,9 +102,12 @@ def check_correct_reports(rounding, modes):
         for (name, df, statistic, p), design in tests:
             headline = f"{name}({', '.join(map(show, df))}) = {show(statistic)}"
             lines.append(f"{headline}, p = {show(p)}, {design}")
+        lines += [another_true_report(test, design, show, alpha) for test, design in tests]
 
-    queried = queried_lines(lines, "--rounding", rounding)
-    assert not queried, queried
+    # A correct report is still correct if it leaves out a sample size.
+    for version in lines, list(map(without_some_sizes, lines)):
+        queried = queried_lines(version, "--rounding", rounding, "--alpha", str(alpha))
+        assert not queried, queried
 
 
 def check_misprints():
@@ -77,13 +121,17 @@ def check_misprints():
 
             # Neither a total alone nor the summaries of pairs fix the statistic.
             if not design.startswith("N =") and not design.endswith("paired"):
-                misprints.append(f"{start} = {abs(statistic) + 0.1:.3f}, {design}")
+                # Adding to Yates's value can give Pearson's, which wouldn't be a misprint.
+                value = abs(statistic) + 0.1
+                if any(abs(other[2] - value) < 0.001 for other, _ in tests if other[0] == name):
+                    value += 0.01
+                misprints.append(f"{start} = {value:.3f}, {design}")
 
     wrong = queried_lines(lines + misprints) ^ set(misprints)
     assert not wrong, wrong
 
 
 random.seed(1)
-check_correct_reports("nearest", [lambda x: math.floor(x + 0.5), lambda x: math.ceil(x - 0.5)])
-check_correct_reports("any", [math.floor, math.ceil])
+check_correct_reports("nearest", [lambda x: math.floor(x + 0.5), lambda x: math.ceil(x - 0.5)], 0.05)
+check_correct_reports("any", [math.floor, math.ceil], 0.01)
 check_misprints()
