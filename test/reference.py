@@ -29,6 +29,14 @@ def chi_squared_tail(statistic, df):
     return 1 - below / (2 ** (df / 2 - 1) * math.gamma(df / 2))
 
 
+def tail(name, df, statistic):
+    """Returns a statistic's p-value, which for t is two-tailed."""
+    df, statistic = [float(value) for value in df], float(statistic)
+    if name == "t":
+        return f_tail(statistic**2, 1, *df)
+    return f_tail(statistic, *df) if name == "F" else chi_squared_tail(statistic, *df)
+
+
 def squares(scores):
     return variance(scores) * (len(scores) - 1)
 

@@ -1,0 +1,220 @@
+#!/usr/bin/env python3
+"""Finds the ends of each recomputed range by search, and tries a figure on either side of each.
+
+The one just inside has to pass and the one just outside has to be queried, so a range can be
+neither too narrow nor too wide.
+"""
+import math
+import random
+from collections import Counter, namedtuple
+from fractions import Fraction
+from itertools import product
+
+from program import review
+from reference import pearson, tail
+
+STUDIES = 150
+NEAR = 1e-5  # How far from an end each figure is, as a share of it.
+
+Group = namedtuple("Group", "label size means deviations counts")
+
+
+class Trial:
+    """Some lines for the program, and the verdicts that their figures have to get."""
+
+    def __init__(self, rounding):
+        self.rounding, self.lines, self.expected = rounding, [], []
+
+    def ends(self, figure):
+        """Returns the ends of what a figure stands for."""
+        last_digit = Fraction(1, 10 ** len(figure.partition(".")[2]))
+        reach = last_digit / 2 if self.rounding == "nearest" else last_digit
+        return Fraction(figure) - reach, Fraction(figure) + reach
+
+    def draw_group(self, size):
+        label = f"G{len(self.lines)}"
+        mean, deviation = show(random.uniform(-3, 3)), show(random.uniform(2, 5))
+        percent = show(100 * random.randint(size // 10 + 1, size * 8 // 10) / size)
+        self.lines.append(f"{label}: n = {size}, M = {mean}, SD = {deviation}, {percent}%")
+        low, high = (end * size / 100 for end in self.ends(percent))
+        counts = [
+            count
+            for count in range(math.ceil(low), math.floor(high) + 1)
+            if self.rounding == "nearest" or low < count < high
+        ]
+        means, deviations = (list(map(float, self.ends(figure))) for figure in (mean, deviation))
+        return Group(label, size, means, deviations, counts)
+
+    def try_ends(self, kind, values, line, figure, slack=NEAR, others=()):
+        """Puts a number near each end of `values` in the {} of a line, and of its figure.
+
+        `others` holds the values of another method that may explain the same line.
+        """
+        low, high = min(values), max(values)
+        inside = [min(low * (1 + NEAR), high), max(high * (1 - NEAR), low)]
+        beyond = [low / (1 + slack), high * (1 + slack)]
+        outside = [x for x in beyond if not (others and min(others) <= x <= max(others))]
+        for numbers, verdict in (inside, "consistent"), (outside, "inconsistent"):
+            for number in numbers:
+                # Nine places can't show a smaller gap, and a p above 1 is refused.
+                if 1e-3 < number < (1 if figure.startswith("p") else math.inf):
+                    text = f"{number:.9f}"
+                    self.expect(kind, line.format(text), figure.format(text), verdict)
+
+    def try_statistic(self, kind, values, name, design, **options):
+        self.try_ends(kind, values, f"{name} = {{}}, {design}", f"{name} = {{}}", **options)
+
+    def expect(self, kind, line, figure, verdict):
+        self.expected.append((kind, len(self.lines), figure, verdict))
+        self.lines.append(line)
+
+    def run(self):
+        results = review(self.lines, "--rounding", self.rounding)
+        for kind, index, figure, verdict in self.expected:
+            assert results[index].verdicts[figure] == verdict, (kind, self.lines[index], verdict)
+
+        tried = Counter((kind, verdict) for kind, _, _, verdict in self.expected)
+        for kind, _ in tried:
+            assert min(tried[kind, "consistent"], tried[kind, "inconsistent"]) >= 50, tried
+
+
+def show(value):
+    return f"{value:.{random.randrange(3)}f}"
+
+
+def design_of(groups):
+    return "groups = " + " vs ".join(group.label for group in groups)
+
+
+def gaps(first, second):
+    """Returns the least and the greatest distance between two ranges."""
+    differences = [x - y for x in first for y in second]
+    return max(min(differences), -max(differences), 0), max(map(abs, differences))
+
+
+def try_t(trial):
+    sizes = random.choices([3, 8, 25, 150], k=2)
+    a, b, twin = map(trial.draw_group, sizes + sizes[:1])
+    (m, n), deviations = sizes, list(product(a.deviations, b.deviations))
+    pooled = [((m - 1) * x * x + (n - 1) * y * y) / (m + n - 2) for x, y in deviations]
+    unpooled = [x * x / m + y * y / n for x, y in deviations]
+    pairs = [gaps(a.deviations, twin.deviations)[0], a.deviations[1] + twin.deviations[1]]
+    alone = [x * x / m for x in a.deviations]
+    for kind, means, variances, design in [
+        ("Student", b.means, [v / m + v / n for v in pooled], design_of([a, b]) + ", student"),
+        ("Welch", b.means, unpooled, design_of([a, b]) + ", welch"),
+        ("paired", twin.means, [x * x / m for x in pairs], design_of([a, twin]) + ", paired"),
+        ("exact mu", [1], alone, f"group = {a.label}, mu = 1"),
+        ("rounded mu", trial.ends("1.0"), alone, f"group = {a.label}, mu = 1.0"),
+    ]:
+        least, greatest = gaps(a.means, means)
+        high = greatest / math.sqrt(min(variances)) if min(variances) > 0 else math.inf
+        trial.try_statistic(kind, [least / math.sqrt(max(variances)), high], "t", design)
+
+    # Welch's degrees of freedom depend only on the ratio of the two variances.
+    ratios = [x * x / m / (y * y / n) for x, y in deviations]
+    steps = [min(ratios) * (max(ratios) / min(ratios)) ** (i / 2000) for i in range(2001)]
+    df = [(ratio + 1) ** 2 / (ratio**2 / (m - 1) + 1 / (n - 1)) for ratio in steps]
+    trial.try_ends("Welch's df", df, f"t({{}}) > 0, {design_of([a, b])}, welch", "df = {}")
+
+
+def try_f(trial):
+    sizes = random.choices([3, 8, 25, 150], k=random.choice([2, 3, 4, 6, 13, 20]))
+    groups = list(map(trial.draw_group, sizes))
+    df = [len(sizes) - 1, sum(sizes) - len(sizes)]
+
+    def grand_mean(means):
+        return sum(size * mean for size, mean in zip(sizes, means)) / sum(sizes)
+
+    def between(means):
+        center = grand_mean(means)
+        return sum(size * (mean - center) ** 2 for size, mean in zip(sizes, means))
+
+    def f(means, end):
+        within = sum((group.size - 1) * group.deviations[end] ** 2 for group in groups)
+        return between(means) / df[0] / (within / df[1])
+
+    # Moving each mean toward the grand mean never adds to the spread.
+    closest = [group.means[0] for group in groups]
+    for _ in range(1000):
+        level = grand_mean(closest)
+        closest = [sorted([*group.means, level])[1] for group in groups]
+
+    # NOTES.md allows a wider range for so many groups, which comes of holding the grand mean still.
+    if len(sizes) > 12:
+        middle = grand_mean([sum(group.means) / 2 for group in groups])
+        farthest = [max(group.means, key=lambda mean: abs(mean - middle)) for group in groups]
+        slack = NEAR + sum(sizes) * (grand_mean(farthest) - middle) ** 2 / between(farthest)
+        values = [f(closest, 1), f(farthest, 0)]
+        trial.try_statistic("many groups", values, "F", design_of(groups), slack=slack)
+        return
+
+    values = [f(closest, 1)] + [f(ends, 0) for ends in product(*(group.means for group in groups))]
+    trial.try_statistic("F", values, "F", design_of(groups))
+    p_values = [tail("F", df, end) for end in (min(values), max(values))]
+    trial.try_ends("p of groups", p_values, f"F > 0, p = {{}}, {design_of(groups)}", "p = {}")
+
+
+def try_chi_squared(trial):
+    groups = [trial.draw_group(random.choice([25, 150, 400])) for _ in range(3)]
+
+    def values(groups, correction):
+        rows = [[[count, group.size - count] for count in group.counts] for group in groups]
+        return [pearson(table, correction)[2] for table in product(*rows)]
+
+    two = groups[:2]
+    plain, corrected = values(two, 0), values(two, 0.5)
+    trial.try_statistic("Pearson", plain, "chi2", design_of(two), others=corrected)
+    trial.try_statistic("Yates", corrected, "chi2", design_of(two), others=plain)
+
+    # NOTES.md allows a wider range for three, by as much as their pooled counts can vary.
+    total = sum(group.size for group in groups)
+    fewest, most = (sum(group.counts[end] for group in groups) for end in (0, -1))
+    slack = NEAR + most * (total - fewest) / (fewest * (total - most)) - 1
+    trial.try_statistic("three shares", values(groups, 0), "chi2", design_of(groups), slack=slack)
+
+
+def try_p(trial):
+    first, second = random.randint(2, 6), random.choice([3, 10, 60])
+    statistic, rounded = show(random.uniform(1, 4)), f"{second}.3"
+    for name, df_text, df, clause in [
+        ("t", second, [[second]], "student"),
+        ("t", second, [[second]], "paired, one-tailed"),
+        ("t", second, [trial.ends(str(second))], ""),
+        ("t", rounded, [trial.ends(rounded)], ""),
+        ("F", f"{first}, {rounded}", [[first], trial.ends(rounded)], ""),
+        ("chi2", first, [[first]], ""),
+    ]:
+        kind, line = f"p of {name} {clause}", f"{name}({df_text}) = {statistic}, {clause}, "
+        values = [tail(name, ends, end) for ends in product(*df) for end in trial.ends(statistic)]
+        far = []
+        if "one-tailed" in clause:
+            values, far = [p / 2 for p in values], [1 - p / 2 for p in values]
+            trial.try_ends("far tail", far, line + "p = {}", "p = {}", others=values)
+        trial.try_ends(kind, values, line + "p = {}", "p = {}", others=far)
+
+        low, high = min(values), max(values + far)
+        if 0.002 < low and high < 0.998:
+            # The last figures of three places whose rounding reaches the range.
+            reach = float(trial.ends("0.000")[1])
+            at_most = math.ceil((low - reach) * 1000) / 1000
+            at_least = math.floor((high + reach) * 1000) / 1000
+            for inside, outside in [
+                (f"p < {low * (1 + NEAR):.9f}", f"p < {low * (1 - NEAR):.9f}"),
+                (f"p > {high * (1 - NEAR):.9f}", f"p > {high * (1 + NEAR):.9f}"),
+                (f"p < {math.ceil(low * 1000) / 1000}", f"p < {math.floor(low * 1000) / 1000}"),
+                (f"p > {math.floor(high * 1000) / 1000}", f"p > {math.ceil(high * 1000) / 1000}"),
+                (f"p <= {at_most:.3f}", f"p <= {at_most - 0.001:.3f}"),
+                (f"p >= {at_least:.3f}", f"p >= {at_least + 0.001:.3f}"),
+                (f"ns, alpha = {high * (1 - NEAR):.9f}", f"ns, alpha = {high * (1 + NEAR):.9f}"),
+            ]:
+                trial.expect("bounds", line + inside, inside.split(",")[0], "consistent")
+                trial.expect("bounds", line + outside, outside.split(",")[0], "inconsistent")
+
+
+random.seed(2)
+for rounding in "nearest", "any":
+    trial = Trial(rounding)
+    for _, add_lines in product(range(STUDIES), [try_t, try_f, try_chi_squared, try_p]):
+        add_lines(trial)
+    trial.run()
