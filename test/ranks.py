@@ -83,9 +83,9 @@ def misprints(design, methods, general_alpha, rounding):
         yield "p", line(df, right, wrong, design), rank(reported, p < alpha)
 
     # With no design, a coarse statistic may be on both sides of the level.
-    coarse, reach = round(abs(statistic), 1), 0.05 if rounding == "nearest" else 0.1
-    if coarse > reach and name == "chi2":
-        ends = [tail(name, df, end) for end in (coarse - reach, coarse + reach)]
+    coarse, reach = round(abs(statistic), 1), 0.5 if rounding == "nearest" else 1
+    if coarse > reach / 10 and name == "chi2":
+        ends = [tail(name, df, end) for end in (coarse - reach / 10, coarse + reach / 10)]
         for wrong, reported in ("p < .00001", True), ("p = .999", False):
             yield "coarse", line(df, coarse, wrong), rank(reported, side(ends, alpha))
 
@@ -96,9 +96,12 @@ def misprints(design, methods, general_alpha, rounding):
         if wrong < 0.01 or wrong_p < 1e-4:
             continue
 
-        start, crossing = (df, f"{wrong:.7f}", design), rank(wrong_p < alpha, recomputed)
-        yield "statistic alone", line(*start), crossing
-        yield "statistic and p", line(*start, f"p = {wrong_p:.7f}"), crossing
+        # To a reader, the last degrees of freedom of F could be Welch's, and so rounded.
+        readings = [[df[0], df[1] + shift] for shift in (-reach, reach)] if name == "F" else [df]
+        printed = side([tail(name, reading, wrong) / divisor for reading in readings], alpha)
+        start, its_p = (df, f"{wrong:.7f}", design), f"p = {wrong_p:.7f}"
+        yield "statistic alone", line(*start), rank(printed, recomputed)
+        yield "statistic and p", line(*start, its_p), rank(wrong_p < alpha, recomputed)
         yield "statistic, not p", line(*start, f"p = {p:.7f}"), rank(p < alpha, recomputed)
         if wrong_p > alpha:
             # A large one-tailed effect is only significant if it went the predicted way.
