@@ -39,6 +39,30 @@ test "a p-value may have been looked up from the rounded statistic" {
   expect judged("chi2(1) = 4, p = .046, groups = A vs B") == all_consistent
 }
 
+test "Welch's p-value goes with the printed degrees of freedom, rounded or not" {
+  // The estimate is 5.9, and .0470 takes the whole 6.
+  fine = "D: n = 4, M = 5.00, SD = 1.00\nE: n = 4, M = 3.10, SD = 1.15\n"
+  expect judged("{fine}t(6) = 2.49, p = .0470, groups = D vs E, welch") == all_consistent
+
+  // These summaries allow 4 degrees of freedom too, which would give .067.
+  coarse = "D: n = 4, M = 5.0, SD = 1\nE: n = 4, M = 3.0, SD = 1\n"
+  expect judged("{coarse}t(5.9) = 2.50, p = .067, groups = D vs E")
+    == "consistent, consistent, changes"
+}
+
+test "a stated count narrows a test of percentages" {
+  line = "chi2 = 21.5, groups = D vs E"
+  expect judged("D: n = 1000, 50%\nE: n = 1000, 40%\n{line}") == "consistent"
+  expect judged("D: n = 1000, 50%, count = 500\nE: n = 1000, 40%, count = 400\n{line}")
+    == "none_seen"
+}
+
+test "the degrees of freedom of a table follow from its shape" {
+  expect judged("chi2(2) = 10.0, p = .007, table = 10 20 30") == all_consistent
+  expect judged("chi2(3) = 10.0, table = 10 20 30") == "none_seen, consistent"
+  expect judged("chi2(2) = 20.0, p < .001, table = 10 20 30 / 30 20 10") == all_consistent
+}
+
 test "a statistic that the summaries don't support" {
   expect judged("t(38) = 2.37, p = .023, groups = A vs B, student")
     == "consistent, changes, consistent"
@@ -87,6 +111,7 @@ test "leaving out a sample size doesn't raise a query" {
 
 test "whole degrees of freedom are exact unless they could be Welch's" {
   expect judged("t(8) = 2.50, p = .035") == "no_data, consistent"
+  expect judged("F(2, 8) = 5.00, p = .037") == "no_data, consistent"
   expect judged("t(8) = 2.50, p = .035, {each("student", "paired")}") == "no_data, none_seen"
 }
 

@@ -44,7 +44,7 @@ test "very small p-values" {
 test "one tail has to be declared, and may be either" {
   expect p_verdict("t(28) = 1.80, p = {each(".041", ".959")}, one-tailed") == "consistent"
   expect p_verdict("t(28) = 1.80, p = .083, one-tailed") == "changes"
-  expect p_verdict("t(28) = 1.80, p = .90, one-tailed") == "none_seen"
+  expect p_verdict("t(28) = 1.80, p = {each(".51", ".90")}, one-tailed") == "none_seen"
   expect queries(checked_test("t(28) = 1.80, p = .041"))
     == "We could not reproduce p = .041. We obtain .0817 to .0837 from t(28) = 1.80, two-tailed. "
       + "The reported value would fit a one-tailed test. "

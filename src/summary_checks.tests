@@ -26,6 +26,14 @@ test "a deviation is checked along with its mean" {
   expect verdicts(checked("n = 1, M = 3, SD = 0, whole")) == "consistent, too_few_cases"
 }
 
+test "a deviation is queried if it suits neither the scale nor any of the mean's totals" {
+  expect verdicts(checked("n = 10, M = 3.00, SD = 2.16, whole")) == "consistent, consistent"
+  expect verdicts(checked("n = 10, M = 3.00, SD = 2.16, whole 1 to 5")) == "consistent, none_seen"
+
+  // Five answers that aren't all the same have an SD of at least 0.447.
+  expect verdicts(checked("n = 5, M = 3, SD = 0.30, whole")) == "consistent, none_seen"
+}
+
 test "percentages, with and without a count" {
   expect verdicts(checked("n = 40, 32.5%, count = 13")) == "consistent"
   expect queries(checked("n = 40, 33.3%")).contains("percentage is 32.5% or 35.0%.")

@@ -9,12 +9,14 @@ fn judged(line: Str) -> Text {
 test "a total has to be the sum of the table or the groups" {
   expect judged("χ²(1, N = 90) = 2.25, table = 10 20 / 30 30") == "consistent"
   expect judged("χ²(1, N = 91) = 2.25, table = 10 20 / 30 30") == "none_seen"
+  expect judged("t = 1, N = 10, group = A, mu = 0") == "consistent"
+  expect judged("t = 1, N = 11, group = A, mu = 0") == "none_seen"
   expect judged("F = 1, N = 20, groups = A vs B") == "consistent"
   expect judged("F = 1, N = 10, groups = A vs B") == "none_seen"
 }
 
 test "pairs may be counted once" {
-  expect judged("t = 1, N = {each(10, 20)}, groups = A vs B, paired") == "consistent"
+  expect judged("t = 1, N = {each(10, 20)}, groups = A vs B, {each("paired", "")}") == "consistent"
   expect judged("t = 1, N = 10, groups = A vs B, student") == "none_seen"
 }
 
@@ -23,6 +25,7 @@ test "with no groups, a total still limits the degrees of freedom" {
   expect judged("{each("t(30)", "F(2, 59)", "F(1.6, 48.0)")} = 1, N = 30") == "none_seen"
   expect queries(checked_test("F(2, 90) = 1, N = 31")).contains("at most 60 in place of 90.")
   expect judged("chi2(1, N = 30) = 1") == "no_data"
+  expect judged("t = 1, N = 30") == "no_df"
 }
 
 test "a missing size, on either side, is never a query" {
