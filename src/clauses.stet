@@ -73,13 +73,7 @@ pub fn Line.read(text: Str) -> Line {
   }
 
   var clauses = Map<Field, Clause>()
-  pieces = pieces_of(text)
-  for at, piece in pieces {
-    invariant clauses.size == at
-    invariant every done in pieces[..at] {
-      read_clause(done) returns (its_field, its_clause) and clauses.get(its_field) == its_clause
-    }
-
+  for piece in pieces_of(text) {
     (field, clause) = read_clause(piece)
     if clauses.has(field) { fail Mistake { message: "{field.title} is given twice" } }
     clauses[field] = clause

@@ -61,12 +61,6 @@ pub fn read_entries(text: Str) -> List<Entry> {
       entries.map(done => done.line_number) == numbers_to_read(lines[..index])
     }
 
-    invariant every done in entries {
-      lines.get(done.line_number - 1) is some(source)
-        and Line.read(source) returns its_line
-        and done.records(its_line)
-    }
-
     line_number = index + 1
     if line.is_empty() or line.starts_with("#") { continue }
 

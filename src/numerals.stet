@@ -28,9 +28,4 @@ pub proof fn one_more_zero(text: [u8]) {
   require text.has('.') and not text.has('e') and not text.has('E')
   claim signed_digits(text + ['0']) == 10 * signed_digits(text)
   claim last_place(text + ['0']) == last_place(text) - 1 and last_place(text) <= 0
-
-  prove mantissa(text + ['0']) == mantissa(text) + ['0']
-  prove mantissa(text).has('.')
-  prove before_point(text + ['0']) == before_point(text)
-  prove after_point(text + ['0']) == after_point(text) + ['0']
 }

@@ -54,7 +54,6 @@ fn outline(queries: [Queried]) -> List<Paragraph> {
 
   var paragraphs = List<Paragraph>()
   for index, queried in queries {
-    invariant paragraphs.filter_map(paragraph => paragraph.queried()) == queries[..index]
     invariant if index == 0 {
       paragraphs.size == 0
     } else {

@@ -32,9 +32,7 @@ fn check_entry(entry: Entry, policy: Policy) -> List<Checked> {
     :test(test) => check_test(test, policy)
   }
 
-  figures = findings.map(finding => Checked { source, finding })
-  prove figures.map(checked => checked.finding) == findings
-  figures
+  findings.map(finding => Checked { source, finding })
 }
 
 spec fn accounts_for(findings: [Finding], entry: Entry, policy: Policy) -> Bool {

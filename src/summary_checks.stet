@@ -65,8 +65,6 @@ fn check_deviation(summary: Summary, deviation: Figure, rounding: Rounding) -> V
         and every score in scores { can_add_up_to(score, answers.items, answers.scale) } {
       can_add_up_to(scores.sum(), size * answers.items, answers.scale)
     }
-  } by {
-    sums_stay_on_scale(scores, answers)
   }
 
   totals = totals_behind(mean, answer_count(size, answers), answers.scale, rounding)
@@ -83,11 +81,6 @@ fn check_deviation(summary: Summary, deviation: Figure, rounding: Rounding) -> V
     "We found no such answers with both M = {mean} and that sample standard deviation",
     "the SD and how it was calculated",
   )
-}
-
-proof fn sums_stay_on_scale(scores: [Int], answers: WholeAnswers) {
-  require every score in scores { can_add_up_to(score, answers.items, answers.scale) }
-  claim can_add_up_to(scores.sum(), scores.size * answers.items, answers.scale)
 }
 
 fn check_percent(summary: Summary, percent: Figure, rounding: Rounding) -> Verdict {

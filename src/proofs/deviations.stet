@@ -88,6 +88,7 @@ proof fn stays_below_greatest(scores: [Int], allowed: Span) {
     needs_slack(scores, lowest, highest, 0, room_below)
   }
 
+  // The less slack there is, the greater the scatter.
   prove scatter_of(scores)
     == room_below * (scores.size * highest - scores.sum())
       - scores.size * slack(scores, lowest, highest)
