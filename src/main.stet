@@ -38,14 +38,12 @@ fn Options.policy(self) -> Policy {
 
 data Answer { output: Text, has_queries: Bool }
 
-fn answer(entries: [manuscript.Entry], options: Options) -> Answer {
-  // The report is that of all the entries, and has queries exactly when a figure is inconsistent.
-  spec checked = review.check_all(entries, options.policy())
-  spec record = if options.queries_only { "" } else { "\n{report.for_editor(checked)}" }
-  claim result.output == report.for_authors(review.ordered_queries(checked)) + record
-  claim result.has_queries == any figure in checked { figure.finding.verdict is :inconsistent(_) }
+fn answer(figures: [review.Checked], options: Options) -> Answer {
+  // The report is that of all the figures, and has queries exactly when one is inconsistent.
+  spec record = if options.queries_only { "" } else { "\n{report.for_editor(figures)}" }
+  claim result.output == report.for_authors(review.ordered_queries(figures)) + record
+  claim result.has_queries == any figure in figures { figure.finding.verdict is :inconsistent(_) }
 
-  figures = review.check_all(entries, options.policy())
   queries = review.ordered_queries(figures)
   var output = report.for_authors(queries)
   if not options.queries_only { output.add("\n{report.for_editor(figures)}") }
@@ -56,11 +54,12 @@ fn run(options: Options) -> Exit {
   // An exit code of 0 or 1 means that the answer for the whole input was printed, and nothing else.
   claim if result is :no_queries | :queries {
     any manuscript.read_entries(_) returned entries {
-      io.printed() == answer(entries, options).output.bytes
-        and (result is :queries) == answer(entries, options).has_queries
+      expected = answer(review.check_all(entries, options.policy()), options)
+      io.printed() == expected.output.bytes and (result is :queries) == expected.has_queries
     }
   }
 
+  // The entries are read from the whole input.
   claim before manuscript.read_entries(text) {
     any io.Reader.read_all(_, _) returned input { text.bytes == input }
   }
@@ -81,7 +80,7 @@ fn run(options: Options) -> Exit {
     return :bad_input
   }
 
-  Answer { output, has_queries } = answer(entries, options)
+  Answer { output, has_queries } = answer(review.check_all(entries, options.policy()), options)
   io.with_stdout(print => print(output)) catch e {
     return complain(:lost_output, "the output is incomplete: {e}")
   }

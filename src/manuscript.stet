@@ -29,7 +29,10 @@ const line_breaks: List<Text> = ["\r\n", "\r", "\u{b}", "\u{c}", "\u{85}", "\u{2
 
 fn lines_of(text: Str) -> List<Text> {
   var unified: Text = text.trim_prefix("\u{feff}")
-  for line_break in line_breaks { unified = unified.replace(line_break, "\n") }
+  for line_break in line_breaks {
+    if unified.contains(line_break) { unified = unified.replace(line_break, "\n") }
+  }
+
   unified.lines().map(line => "{unicode.trim(line)}")
 }
 

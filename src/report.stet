@@ -13,7 +13,7 @@ table heading(impact: Impact) -> Str {
   :none_seen  => "Queries with no known effect on a conclusion"
 }
 
-type Paragraph = heading(Impact) | query(number: Int, Queried)
+type Paragraph = heading(Impact) | query(number: Int, read Queried)
 
 spec fn Paragraph.impact(self) -> Impact {
   match self {
