@@ -158,6 +158,16 @@ fn read_clause(text: Str) -> (Field, Clause) {
         and result.1.value == number.trim())
   }
 
+  // It begins right after its sign, so it keeps its first digits too.
+  claim if succeeds
+      and text == text.trim()
+      and result.0 is not :percent
+      and result.1.relation is some(sign) {
+    any at in 0..=text.size {
+      text.bytes[..at].ends_with(sign.symbol) and result.1.value == text.bytes[at..].trim()
+    }
+  }
+
   name = text[..text.find_in(name_ends) else text.size]
   var rest = text[name.size..].trim()
   field = field_named(name) else {
@@ -174,6 +184,11 @@ fn read_clause(text: Str) -> (Field, Clause) {
 
   for relation in Relation.all {
     if rest.strip_prefix(relation.symbol) is some(value) {
+      prove if text == text.trim() {
+        text.bytes[..text.size - value.size].ends_with(relation.symbol)
+          and text.bytes[text.size - value.size..] == value
+      }
+
       return (field, Clause { arguments, relation, value: value.trim() })
     }
   }
