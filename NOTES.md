@@ -31,6 +31,8 @@
 - `ns` means a p above the significance level, and `p = .000` means one that rounds to zero.
 - A query "might" change a conclusion if the reported or the recomputed p could be on either side of
   the level. Queries about a mean, an SD, a percentage or a total are in the last group.
+- At the usual level, `p <= .05` claims significance, `p >= .05` denies it, and `p = .05` could be
+  either.
 - The sign of t is ignored, so a one-tailed p may be either tail, and a one-tailed `ns` always passes.
   A query is ranked by the tail that p is in, by both after `ns` or `p > .05`, and by the predicted
   one if nothing is said of p.

@@ -79,17 +79,49 @@ can't be recomputed from summaries, so enter those without `groups`, and their p
 
 ## What's proved, and what's tested
 
-These are proved of the checks, for all figures once they've been read:
+**Reading.** It's proved that:
+- A figure has the value and the last digit of its text, so a trailing zero after the point makes it
+  ten times as precise.
+- If the input is accepted, each line that's neither blank nor a comment gives one entry, which holds
+  each of that line's clauses. Splitting a line at its commas loses only separators and spaces.
+
+Finding where lines and labels end, replacing typeset characters, recognizing a clause's name, and
+listing every bad line are only tested. So is reading what's inside parentheses, a scale, a list of
+groups or a table, and that valid input is accepted.
+
+**Means, SDs and percentages.** It's proved that:
+- Each gets one verdict of its own, beside its own text, line and label.
 - A mean of whole answers, or a percentage, is queried if no whole total gives it under the
   permitted rounding, and passes if one does. A stated count has to be that total.
-- An SD is never queried if some whole answers give both it and the mean. That impossible ones are
-  queried is only tested.
-- With no sample size, a summary's figures are all unchecked. In a test of such a group, only the
-  p-value can be queried, and only if degrees of freedom are printed.
-- Putting the queries in order loses none, and those ranked as changing a conclusion come first.
+- An SD of whole answers passes if some such answers give both it and the mean.
+- With no sample size, they're all unchecked.
 
-The rest is only tested: reading the input (trailing zeros included), handing each figure to its
-check, recomputing t, F, chi-squared and p-values, deciding what would change a conclusion, and
-printing the report. The recomputing is in floating point, with each range widened to allow for
-that. It's tested against reference values, and against 1,200 studies that a separate script
-simulates from raw data.
+That an impossible SD is queried is only tested, and not all of them are.
+
+**t, F and chi-squared.** It's proved that:
+- A test's statistic, p-value, `ns` and N each get one verdict.
+- If a group has no sample size, its test's statistic and N are unchecked, and the degrees of freedom
+  aren't queried. The p-value is then checked exactly when degrees of freedom are printed.
+- If a query about a two-tailed p-value "would change a conclusion", no p-value that it was compared
+  with is on the reported side of the level. If it has "no known effect", they all are.
+
+Whether those verdicts are right is only tested. So is which side a reported p-value is on, which
+level applies, and the rank of any other query. The recomputing is in floating point, with each range
+widened to allow for that. It's tested against reference values, and by three scripts that do their
+own statistics:
+
+| In test/ | What it checks |
+|-|-|
+| simulated_studies.py | Correct reports of raw data raise no query, even with bounds, `ns`, one tail, another level or a missing n. Misprints raise one |
+| range_ends.py | A figure one part in 100,000 inside a range passes, and one as far outside it is queried. The two ranges that NOTES.md calls wider get more room |
+| ranks.py | A misprinted p-value, statistic or number of degrees of freedom comes under the right heading |
+
+**The report.** It's proved that:
+- Each inconsistent figure's query has one paragraph, under the heading for its rank, and those
+  ranked as changing a conclusion come first.
+- Each query begins "We could not reproduce" and ends with a question mark.
+- When a check exits with 0 or 1, it has printed the report of the whole input and nothing else. The
+  code is 1 exactly when a figure is inconsistent. If a line can't be read, there's no report.
+
+The words of the headings and the rest of each query, the numbering and wrapping of paragraphs, the
+editor's record and reading the options are only tested.
