@@ -59,6 +59,9 @@ pub fn ordered_queries(figures: [Checked]) -> List<Queried> {
 
 fn Checked.query(self) -> Queried? {
   claim (result is not none) == (@finding.verdict is :inconsistent(_))
+  claim if result is some(queried) {
+    @finding.verdict == :inconsistent(queried.query) and queried.source == @source
+  }
 
   :inconsistent(query) = @finding.verdict else return none
   Queried { source: @source, query }
