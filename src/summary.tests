@@ -43,3 +43,8 @@ test "other mistakes in a summary" {
   expect mistake_in("count = 3") == "count needs a percentage on the same line"
   expect mistake_in(each("whole 7 to 1", "whole 1-7", "whole = no")).starts_with("write \"whole\"")
 }
+
+test "a footnote mark isn't a digit" {
+  expect mistake_in("n = 28²") == "n has to be a whole number from 1 to 10000000000, not \"28²\""
+  expect mistake_in("M = 5.18²") == "M has to be a number, not \"5.18²\""
+}
