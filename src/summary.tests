@@ -48,3 +48,11 @@ test "a footnote mark isn't a digit" {
   expect mistake_in("n = 28²") == "n has to be a whole number from 1 to 10000000000, not \"28²\""
   expect mistake_in("M = 5.18²") == "M has to be a number, not \"5.18²\""
 }
+
+test "no character outside ASCII changes a figure's digits" {
+  for code in 0x80..0x20000 {
+    char = Char.of(u32(code)) else continue
+    found = summary_of("M = 5.18{char}") catch _ { continue }
+    expect found.mean?.printed == "5.18"
+  }
+}
