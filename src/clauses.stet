@@ -20,7 +20,7 @@ pub table Field | title: Str     | spellings: Str {
   count         | "count"        | "count"
   t             | "t"            | "t"
   f             | "F"            | "f"
-  chi_squared   | "chi2"         | "chi2 χ2 x2 chi-square chi-squared"
+  chi_squared   | "chi2"         | "chi2 chi² χ2 χ² x2 x² chi-square chi-squared"
   p             | "p"            | "p"
   ns            | "ns"           | "ns n.s."
   one_tailed    | "one-tailed"   | "one-tailed one-sided"
@@ -48,13 +48,7 @@ pub data Clause { arguments: Text?, relation: Relation?, value: Text }
 pub data Line { label: Text, clauses: Map<Field, Clause> }
 
 // Characters that come with text copied from a typeset paper, and what's read in their place.
-const plain_forms: List<(Text, Text)> = [
-  ("−", "-"),
-  ("–", "-"),
-  ("≤", "<="),
-  ("≥", ">="),
-  ("²", "2"),
-]
+const plain_forms: List<(Text, Text)> = [("−", "-"), ("–", "-"), ("≤", "<="), ("≥", ">=")]
 
 const name_ends = ascii_set(" (<>=")
 
