@@ -40,3 +40,8 @@ test "a bound can't hide in a label" {
   expect mistake_in("{each("Age < 30", "T > 5 min", "Saline, 0.9%", "M", "F (2)")}: n = 9")
     == "none"
 }
+
+test "a p-value can't hide among a label's other words" {
+  expect mistake_in("Main effect (p < .001): t(28) = 2.2")
+    == "figures go after the colon, not in the label"
+}
