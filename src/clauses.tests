@@ -45,3 +45,17 @@ test "a p-value can't hide among a label's other words" {
   expect mistake_in("Main effect (p < .001): t(28) = 2.2")
     == "figures go after the colon, not in the label"
 }
+
+test "a test's bound is refused wherever it is in a label" {
+  before = each("", "Age ", "Age (", "Age [", "Age—", "Age > 30 ", "*")
+  name = each("p", "P", "t(28)", "F (1, 30)", "χ²(1)", "chi-square(2)")
+  bound = each("<.05", " > 0.05", "\u{a0}≤\u{a0}2e-16")
+  after = each("", ")", "*", ".", " overall")
+  expect mistake_in("{before}{name}{bound}{after}: n = 9")
+    == "figures go after the colon, not in the label"
+}
+
+test "a label may define its group or its contrast by a bound" {
+  label = each("Schools (n > 500)", "Fever (T > 38)", "BP > 140", "Sleep (h) < 6", "P > N", "<5")
+  expect Line.read("{label}: n = 9").label == label
+}
