@@ -21,8 +21,9 @@
 ## Other rules
 - If any line can't be read, every such line is listed and no report is printed.
 - A line ends at any of Unicode's line breaks, such as a lone carriage return or a form feed.
-- A label that holds `=`, or a clause such as `p < .05`, is refused. A percentage there is part of
-  the label, as in `Saline, 0.9%:`, and isn't checked.
+- A label is refused if it holds `=`, a clause such as `F < 1`, or among its other words a bound on p
+  or on a statistic with degrees of freedom. A percentage or `ns` there is part of the label, as in
+  `Saline, 0.9%:`, and isn't checked.
 - A negative SD, F or chi-squared, a p above 1, an n of 0 and degrees of freedom below 1 are taken
   for slips in entry, and refused.
 - Sizes, counts and degrees of freedom go up to ten billion. A figure has at most 100 digits before

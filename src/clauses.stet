@@ -51,6 +51,7 @@ pub data Line { label: Text, clauses: Map<Field, Clause> }
 const plain_forms: List<(Text, Text)> = [("−", "-"), ("–", "-"), ("≤", "<="), ("≥", ">=")]
 
 const name_ends = ascii_set(" (<>=")
+const bound_signs = ascii_set("<>")
 
 pub fn Line.read(text: Str) -> Line {
   // Every piece is read, and none takes the place of another.
@@ -62,7 +63,7 @@ pub fn Line.read(text: Str) -> Line {
 
   (before, after) = text.cut(':')
   label = if after is none { "" } else { unicode.trim(before) }
-  if label.has('=') or has_bound(label) {
+  if label.has('=') or has_bound(label) or mentions_result(label) {
     fail Mistake { message: "figures go after the colon, not in the label" }
   }
 
@@ -91,6 +92,34 @@ fn has_bound(label: Str) -> Bool {
   split_clauses(plain(label)).any(piece => {
     (_, clause) = read_clause(piece) catch _ { return false }
     clause.relation is not none | some(:equals) and Figure.read(clause.value) is not none
+  })
+}
+
+// Whether a label gives a test's result among other words, as "Age (p < .05)" does. Any other bound
+// there is taken to describe a group, as in "Schools (n > 500)".
+fn mentions_result(label: Str) -> Bool {
+  lowered = unicode.lower(plain(label))
+  sides = lowered.split_in(bound_signs)
+  for i in 1..sides.size {
+    value = sides[i].trim_prefix("=").trim().trim_prefix(".")
+    is_number = value.get(0) is some(byte) and byte.is_digit()
+    if is_number and ends_with_result_name(sides[i - 1].trim()) { return true }
+  }
+
+  false
+}
+
+// Whether some text ends with p, or with a statistic and its degrees of freedom.
+fn ends_with_result_name(text: Str) -> Bool {
+  if not text.ends_with(")") { return Field.p.is_last_word_of(text) }
+  name = text.cut_last('(').0.trim()
+  [Field.t, Field.f, Field.chi_squared].any(field => field.is_last_word_of(name))
+}
+
+fn Field.is_last_word_of(self, text: Str) -> Bool {
+  @spellings.words().any(spelling => {
+    earlier = text.strip_suffix(spelling) else return false
+    not (earlier.char_list().last() is some(char) and unicode.is_letter(char))
   })
 }
 
