@@ -56,3 +56,5 @@ test "no character outside ASCII changes a figure's digits" {
     expect found.mean?.printed == "5.18"
   }
 }
+
+test "a table's dash is a missing sample size" { expect mistake_in("n = —, M = 5.19") == "none" }
