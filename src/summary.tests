@@ -58,3 +58,10 @@ test "no character outside ASCII changes a figure's digits" {
 }
 
 test "a table's dash is a missing sample size" { expect mistake_in("n = —, M = 5.19") == "none" }
+
+test "a missing sample size may be punctuated in any way" {
+  words = each("?", "-", "–", "—", "N.R", "n.a", "N/R", "Unknown", "not stated", "not-given")
+  (opening, closing) = each(("", ""), ("", "."), ("", "?"), ("-", "-"), ("(", ")"), ("[", "]"))
+  expect summary_of("n = {opening}{words}{closing}, M = 5.19").size is none
+  expect mistake_in("n = {opening}2.8{closing}") != "none"
+}
