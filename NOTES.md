@@ -24,6 +24,8 @@
 - A label is refused if it holds `=`, a clause such as `F < 1`, or among its other words a bound on p
   or on a statistic with degrees of freedom. A percentage or `ns` there is part of the label, as in
   `Saline, 0.9%:`, and isn't checked.
+- An n is also missing if it's a dash, NA, unknown, missing, or not reported, stated or given, with or
+  without dots, slashes or brackets. Other words are refused, since they may spell a number.
 - A negative SD, F or chi-squared, a p above 1, an n of 0 and degrees of freedom below 1 are taken
   for slips in entry, and refused.
 - Sizes, counts and degrees of freedom go up to ten billion. A figure has at most 100 digits before

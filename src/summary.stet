@@ -58,12 +58,16 @@ pub fn Summary.read(line: Line) -> Summary {
 pub fn read_size(text: Str) -> PositiveCount? {
   claim if succeeds { is_size_in(text, result) }
 
-  if text.lower_ascii() is "" | "?" | "-" | "na" | "n/a" | "nr" | "unknown" | "missing"
-      | "not reported" {
-    return none
-  }
-
+  if text.to_int() is none and says_missing(text) { return none }
   read_positive_count(:size, text)
+}
+
+const punctuation = ascii_set(" ?-./()[]")
+
+fn says_missing(text: Str) -> Bool {
+  lowered = text.lower_ascii().replace("—", "-")
+  letters = lowered.split_in(punctuation).join("")
+  letters is "" | "na" | "nr" | "unknown" | "missing" | "notreported" | "notstated" | "notgiven"
 }
 
 fn read_positive_count(field: Field, text: Str) -> PositiveCount {
