@@ -36,3 +36,7 @@ test "a missing size, on either side, is never a query" {
 test "a total is given once" {
   expect mistakes("chi2(1, N = 9) = 1, N = 8") == "1: n is given twice"
 }
+
+test "complete pairs may be fewer than the cases at either time" {
+  expect judged("D: n = 12\nt(9) = 3.00, N = 10, paired, groups = A vs D") == "unequal_pairs"
+}
