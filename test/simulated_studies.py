@@ -41,9 +41,12 @@ def draw_study(study, show):
         (pearson(rows[:2], 0.5), two),
         (pearson(rows, 0), "table = " + " / ".join(f"{yes} {no}" for yes, no in rows)),
     ]
+
+    # Whoever has only one of the two scores drops out. N may count the pairs or the people.
     differences = [x - y for x, y in zip(a, b)]
-    if len(a) == len(b) and variance(differences) > 1e-9:
-        tests.append((one_sample(differences, 0), two + ", paired"))
+    if variance(differences) > 1e-9:
+        for total in "", f", N = {len(differences)}", f", N = {max(len(a), len(b))}":
+            tests.append((one_sample(differences, 0), f"{two}{total}, paired"))
     return summaries, tests
 
 
