@@ -41,6 +41,7 @@
   one if nothing is said of p.
 - A t-test of no stated kind may be Student's or Welch's. It may be paired too, with any correlation,
   if both groups have the same n and the degrees of freedom are n - 1.
+- If a paired test's groups differ in size, its N is only queried if it's more than both together.
 - A 2 by 2 chi-squared may have Yates's correction.
 - Whole degrees of freedom are exact, unless they could be Welch's estimate. In a t-test that names
   its groups, that may also have been rounded down, even if a group's n is missing.

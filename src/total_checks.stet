@@ -13,6 +13,10 @@ pub fn check_total(test: Test, total: Int, rounding: Rounding) -> Verdict {
     return :consistent
   }
 
+  if test.form is some(:paired) and sizes.min() != sizes.max() and total < sizes.sum() {
+    return :unchecked(:unequal_pairs)
+  }
+
   query(
     :none_seen,
     "N = {total} for {test.headline()}",

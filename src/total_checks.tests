@@ -39,4 +39,6 @@ test "a total is given once" {
 
 test "complete pairs may be fewer than the cases at either time" {
   expect judged("D: n = 12\nt(9) = 3.00, N = 10, paired, groups = A vs D") == "unequal_pairs"
+  expect judged("D: n = 12\nt(9) = 3.00, N = 23, paired, groups = A vs D") == "none_seen"
+  expect judged("t(9) = 3.00, N = 9, paired, groups = A vs B") == "none_seen"
 }
