@@ -121,3 +121,7 @@ test "no rounding lifts Welch's degrees of freedom above Student's" {
   expect verdicts(check_test(reported, Policy { ..usual_policy(), rounding: each(Rounding.all) }))
     == "none_seen, consistent"
 }
+
+test "corrected degrees of freedom may end in a zero" {
+  expect judged("F(2, {each("23.1", "23.0")}) = 7.4, groups = A vs B vs C") == "corrected_df"
+}
