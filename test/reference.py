@@ -69,6 +69,19 @@ def anova(groups):
     return "F", df, f, f_tail(f, *df)
 
 
+def welch_anova(groups):
+    weights = [len(scores) / variance(scores) for scores in groups]
+    center = sum(weight * mean(scores) for weight, scores in zip(weights, groups)) / sum(weights)
+    between = sum(weight * (mean(scores) - center) ** 2 for weight, scores in zip(weights, groups))
+    noise = sum(
+        (1 - weight / sum(weights)) ** 2 / (len(scores) - 1)
+        for weight, scores in zip(weights, groups)
+    )
+    df = [len(groups) - 1, (len(groups) ** 2 - 1) / (3 * noise)]
+    f = between / df[0] / (1 + 2 * (len(groups) - 2) / (3 * df[1]))
+    return "F", df, f, f_tail(f, *df)
+
+
 def pearson(rows, correction):
     statistic = 0
     for row in rows:

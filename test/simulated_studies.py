@@ -9,7 +9,7 @@ import re
 from statistics import mean, stdev, variance
 
 from program import review
-from reference import anova, draw_scores, one_sample, pearson, student, welch
+from reference import anova, draw_scores, one_sample, pearson, student, welch, welch_anova
 
 STUDIES = 400
 
@@ -48,6 +48,20 @@ def draw_study(study, show):
         for total in "", f", N = {len(differences)}", f", N = {max(len(a), len(b))}":
             tests.append((one_sample(differences, 0), f"{two}{total}, paired"))
     return summaries, tests
+
+
+def draw_corrected_f(study, show):
+    """Returns some summaries and Welch's F, which only its decimal places mark as corrected."""
+    sizes = random.choices([4, 8, 25, 150], k=random.choice([3, 4, 6]))
+    groups = {f"W{study}G{index}": draw_scores(size, 1) for index, size in enumerate(sizes)}
+    summaries = [
+        f"{label}: n = {len(scores)}, M = {show(mean(scores))}, SD = {show(stdev(scores))}"
+        for label, scores in groups.items()
+    ]
+
+    _, df, f, p = welch_anova(list(groups.values()))
+    headline = f"F({df[0]}, {df[1]:.{random.choice([1, 2])}f}) = {show(f)}"
+    return [*summaries, f"{headline}, p = {show(p)}, groups = " + " vs ".join(groups)]
 
 
 def queried_lines(lines, *options):
@@ -106,6 +120,7 @@ def check_correct_reports(rounding, modes, alpha):
             headline = f"{name}({', '.join(map(show, df))}) = {show(statistic)}"
             lines.append(f"{headline}, p = {show(p)}, {design}")
         lines += [another_true_report(test, design, show, alpha) for test, design in tests]
+        lines += draw_corrected_f(study, show)
 
     # A correct report is still correct if it leaves out a sample size.
     for version in lines, list(map(without_some_sizes, lines)):
