@@ -45,6 +45,8 @@
 - A 2 by 2 chi-squared may have Yates's correction.
 - Whole degrees of freedom are exact, unless they could be Welch's estimate. In a t-test that names
   its groups, that may also have been rounded down, even if a group's n is missing.
+- An F is taken to be corrected, and isn't recomputed, if its degrees of freedom have a fraction, or
+  have decimal places and are below a one-way ANOVA's.
 - A whole `mu` is exact, and one with decimal places is a rounded figure.
 - One method has to explain a test's degrees of freedom, statistic and p together, though p may have
   been looked up from the rounded figures. If either of the others is queried, p passes if it follows

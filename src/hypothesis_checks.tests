@@ -124,4 +124,6 @@ test "no rounding lifts Welch's degrees of freedom above Student's" {
 
 test "corrected degrees of freedom may end in a zero" {
   expect judged("F(2, {each("23.1", "23.0")}) = 7.4, groups = A vs B vs C") == "corrected_df"
+  expect judged("F(2.0, 47.0) = 7.4, groups = A vs B vs C") == "consistent, changes"
+  expect judged("F(2, {each("23", "74.0")}) = 7.4, groups = A vs B vs C") == "changes, changes"
 }

@@ -97,10 +97,20 @@ fn looks_paired(df: [Figure], sizes: [Int]) -> Bool {
 }
 
 fn anova_method(test: Test, summaries: [Summary], sizes: [Int], rounding: Rounding) -> Method {
-  if test.df.any(df => df.float() != df.float().floor()) { fail Gap.corrected_df }
-  method("a one-way ANOVA", :counted([sizes.size - 1, sizes.sum() - sizes.size]), () => {
+  counts = [sizes.size - 1, sizes.sum() - sizes.size]
+  for i, df in test.df {
+    if looks_corrected(df, counts[i]) { fail Gap.corrected_df }
+  }
+
+  method("a one-way ANOVA", :counted(counts), () => {
     anova.one_way(summaries.map(summary => group_of(summary, rounding)))
   })
+}
+
+// A correction lowers the degrees of freedom to a fraction, which may be printed as 23.0.
+fn looks_corrected(df: Figure, uncorrected: Int) -> Bool {
+  value = df.float()
+  value != value.floor() or (df.places > 0 and value < F64(uncorrected))
 }
 
 fn table_methods(rows: [List<Int>]) -> List<Method> {
