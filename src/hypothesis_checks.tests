@@ -127,3 +127,7 @@ test "corrected degrees of freedom may end in a zero" {
   expect judged("F(2.0, 47.0) = 7.4, groups = A vs B vs C") == "consistent, changes"
   expect judged("F(2, {each("23", "74.0")}) = 7.4, groups = A vs B vs C") == "changes, changes"
 }
+
+test "a test that's said to be Welch's may round its df down without naming its groups" {
+  expect judged("t(5) = 2.49, p = .048, welch") == "no_data, consistent"
+}
