@@ -34,6 +34,8 @@ def draw_study(study, show):
         (student(a, b), two),
         (welch(a, b), two),
         (welch(a, b), f"N = {len(a + b)}"),
+        (welch(a, b), two + ", welch"),
+        (welch(a, b), f"N = {len(a + b)}, welch"),
         (one_sample(a, 4), f"group = {labels[0]}, mu = 4"),
         (anova(groups), every),
         (pearson(rows, 0), every),
@@ -84,7 +86,8 @@ def another_true_report(test, design, show, alpha):
     """Reports a test with any of: bounds, ns, one tail, its own level and a rounded-down df."""
     name, df, statistic, p = test
     clauses = [design]
-    if name == "t" and design.startswith("groups") and random.random() < 0.5:
+    may_round_down = design.startswith("groups") or design.endswith("welch")
+    if name == "t" and may_round_down and random.random() < 0.5:
         df_text = math.floor(round(df[0], 8))
     else:
         df_text = ", ".join(map(show, df))
