@@ -43,8 +43,8 @@
   if both groups have the same n and the degrees of freedom are n - 1.
 - If a paired test's groups differ in size, its N is only queried if it's more than both together.
 - A 2 by 2 chi-squared may have Yates's correction.
-- Whole degrees of freedom are exact, unless they could be Welch's estimate. In a t-test that names
-  its groups, that may also have been rounded down, even if a group's n is missing.
+- Whole degrees of freedom are exact, unless they could be Welch's estimate. In a t-test that says
+  `welch` or names its groups, that may also have been rounded down, even if a group's n is missing.
 - An F is taken to be corrected, and isn't recomputed, if its degrees of freedom have a fraction, or
   have decimal places and are below a one-way ANOVA's.
 - A whole `mu` is exact, and one with decimal places is a rounded figure.

@@ -240,10 +240,10 @@ fn printed_bases(test: Test, comparisons: [Comparison], rounding: Rounding) -> L
   }
 
   // Welch's tests estimate their last degrees of freedom, so even a whole number may be rounded.
-  // A test of groups may have it rounded down, and mustn't lose that because a size is missing.
+  may_round_down = test.form is some(:welch) or (test.kind is :t and test.design is :groups(_))
   df = List.filled_by(test.df.size, i => {
     is_estimate = i == test.df.size - 1 and may_be_welch(test)
-    values = if is_estimate and test.kind is :t and test.design is :groups(_) {
+    values = if is_estimate and may_round_down {
       estimates_behind(test.df[i], rounding)
     } else if is_estimate {
       test.df[i].interval(rounding)

@@ -181,6 +181,7 @@ def try_p(trial):
         ("t", second, [[second]], "student"),
         ("t", second, [[second]], "paired, one-tailed"),
         ("t", second, [trial.ends(str(second))], ""),
+        ("t", second, [[trial.ends(str(second))[0], second + 1]], "welch"),
         ("t", rounded, [trial.ends(rounded)], ""),
         ("F", f"{first}, {rounded}", [[first], trial.ends(rounded)], ""),
         ("chi2", first, [[first]], ""),
