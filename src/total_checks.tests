@@ -42,3 +42,8 @@ test "complete pairs may be fewer than the cases at either time" {
   expect judged("D: n = 12\nt(9) = 3.00, N = 23, paired, groups = A vs D") == "none_seen"
   expect judged("t(9) = 3.00, N = 9, paired, groups = A vs B") == "none_seen"
 }
+
+test "a result that's only significant with too many degrees of freedom comes first" {
+  // Ten cases allow at most t(9), which gives .077.
+  expect judged("t(280) = 2.00, p = .046, N = 10") == "changes"
+}
