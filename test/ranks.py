@@ -108,6 +108,12 @@ def misprints(design, methods, general_alpha, rounding):
             either_way = None if is_one_tailed and recomputed else recomputed
             yield "statistic and ns", line(*start, "ns"), rank(False, either_way)
 
+    # With no design, too small an N is ranked by the most degrees of freedom that it allows.
+    if name != "chi2":
+        most = [*df[:-1], 2 * (df[0] if name == "F" else 1)]
+        recomputed = tail(name, most, statistic) / divisor < alpha
+        yield "df and N", line(df, right, f"p = {p:.7f}", "N = 3"), rank(p < alpha, recomputed)
+
     wrong_df = [*df[:-1], 3 if df[-1] > 6 else 9]
     wrong_p = tail(name, wrong_df, statistic) / divisor
     wrong = line(wrong_df, right, f"p = {wrong_p:.7f}", design)
@@ -130,6 +136,7 @@ def check_ranks(general_alpha, rounding, *options):
     for kind in "p", "coarse", "statistic alone", "statistic and p", "statistic and ns":
         assert all(tried[kind, heading] >= 5 for heading in ("would", "might", "no effect")), tried
     assert tried["df and p", "would"] >= 5 and tried["statistic, not p", "no effect"] >= 5, tried
+    assert tried["df and N", "would"] >= 5 and tried["df and N", "no effect"] >= 5, tried
 
 
 random.seed(3)
