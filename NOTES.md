@@ -33,7 +33,8 @@
 - A strict bound isn't rounded, so .052 isn't `p < .05`. `p <= .05` allows all that `p = .05` does.
 - `ns` means a p above the significance level, and `p = .000` means one that rounds to zero.
 - A query "might" change a conclusion if the reported or the recomputed p could be on either side of
-  the level. Queries about a mean, an SD, a percentage or a total are in the last group.
+  the level. Queries about a mean, an SD, a percentage or the total of some groups or a table are in the
+  last group.
 - At the usual level, `p <= .05` claims significance, `p >= .05` denies it, and `p = .05` could be
   either.
 - The sign of t is ignored, so a one-tailed p may be either tail, and a one-tailed `ns` always passes.
@@ -51,6 +52,7 @@
 - One method has to explain a test's degrees of freedom, statistic and p together, though p may have
   been looked up from the rounded figures. If either of the others is queried, p passes if it follows
   from the printed test or from the recomputed one.
-- With no groups, a test's N only sets an upper limit on the degrees of freedom of t or F.
+- With no groups, a test's N only sets an upper limit on the degrees of freedom of t or F. A query
+  about them is ranked by the p-value at that limit, or as "might" if N is 1.
 - The recomputed range is a little wider than it need be for an F of more than 12 groups, and for a
   chi-squared of three or more percentages that each allow several counts.

@@ -54,7 +54,7 @@ pub fn check_test(test: Test, general: Policy) -> List<Finding> {
   policy = Policy { ..general, alpha: test.alpha else general.alpha }
   findings = check_result(test, policy)
   total = test.total else return findings
-  verdict = check_total(test, total, policy.rounding)
+  verdict = check_total(test, total, policy.rounding, df => impact_of_df(test, df, policy))
   [Finding { subject: :total, figure: "N = {total}", verdict }] + findings
 }
 
@@ -201,6 +201,15 @@ fn statistic_verdict(test: Test, comparisons: [Comparison], effect: Impact) -> V
     "{opening} obtain {results.join(", or ")}",
     "these figures, and say if another test was used",
   )
+}
+
+// What it would do to the conclusion if the printed statistic had these degrees of freedom instead.
+fn impact_of_df(test: Test, df: [Interval], policy: Policy) -> Impact {
+  require test.df.size > 0
+
+  printed = printed_bases(test, [], policy.rounding)
+  changed = printed.map(basis => Basis { ..basis, distribution: distribution(test.kind, df) })
+  impact(reported_conclusion(test, printed, policy), conclusion_from(test, changed, policy))
 }
 
 // With no p-value and no "ns", a reader would go by the printed statistic.

@@ -1,11 +1,17 @@
 // Checks a sample size that's stated with a test, as in "chi2(1, N = 90)".
 import ./figure { Rounding }
-import ./finding { Verdict, query }
+import ./finding { Impact, Verdict, query }
 import ./hypothesis { Test }
 import ./interval { Interval }
 
-pub fn check_total(test: Test, total: Int, rounding: Rounding) -> Verdict {
-  if test.design is :unstated { return check_against_df(test, total, rounding) }
+// `impact_of` says what other degrees of freedom would do to the test's conclusion.
+pub fn check_total(
+  test: Test,
+  total: Int,
+  rounding: Rounding,
+  impact_of: fn([Interval]) -> Impact,
+) -> Verdict {
+  if test.design is :unstated { return check_against_df(test, total, rounding, impact_of) }
 
   sizes = test.design.sizes() else return :unchecked(:no_sample_size)
   may_be_paired = test.kind is :t and test.form is none | some(:paired)
@@ -26,7 +32,12 @@ pub fn check_total(test: Test, total: Int, rounding: Rounding) -> Verdict {
 }
 
 // With the design unknown, there's only an upper limit, which repeated measures reach.
-fn check_against_df(test: Test, total: Int, rounding: Rounding) -> Verdict {
+fn check_against_df(
+  test: Test,
+  total: Int,
+  rounding: Rounding,
+  impact_of: fn([Interval]) -> Impact,
+) -> Verdict {
   if test.kind is :chi_squared { return :unchecked(:no_data) }
 
   error_df = test.df.last() else return :unchecked(:no_df)
@@ -39,8 +50,16 @@ fn check_against_df(test: Test, total: Int, rounding: Rounding) -> Verdict {
   limit = effect_df.times(Interval.of(total - 1))
   if error_df.exact_if_whole(rounding).low <= limit.high { return :consistent }
 
+  // One case allows no test at all, so there's no p-value to go by.
+  most_df: List<Interval> = if test.kind is :f { [effect_df, limit] } else { [limit] }
+  impact: Impact = if total == 1 {
+    :may_change
+  } else {
+    impact_of(most_df.map(df => df.at_least(1.0)))
+  }
+
   query(
-    :none_seen,
+    impact,
     "the degrees of freedom in {test.headline()} from N = {total}",
     "We obtain at most {limit.high.to_fixed(2).without_trailing_zeros()} in place of {error_df}",
     "them and the number of cases",

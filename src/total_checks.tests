@@ -45,5 +45,7 @@ test "complete pairs may be fewer than the cases at either time" {
 
 test "a result that's only significant with too many degrees of freedom comes first" {
   // Ten cases allow at most t(9), which gives .077.
-  expect judged("t(280) = 2.00, p = .046, N = 10") == "changes"
+  expect judged("t(280) = 2.00, {each("p = .046", "")}, N = 10") == "changes"
+  expect judged("t(280) = 3.00, p = .003, N = 10") == "none_seen"
+  expect judged("t(280) = 3.00, p = .003, N = 1") == "may_change"
 }
