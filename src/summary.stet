@@ -58,7 +58,7 @@ pub fn Summary.read(line: Line) -> Summary {
 pub fn read_size(text: Str) -> PositiveCount? {
   claim if succeeds { is_size_in(text, result) }
 
-  if text.to_int() is none and says_missing(text) { return none }
+  if not text.bytes.any(byte => byte.is_digit()) and says_missing(text) { return none }
   read_positive_count(:size, text)
 }
 
