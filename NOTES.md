@@ -7,6 +7,19 @@
   are all that a p-value needs. Whatever does need an n that's missing is unchecked.
 - **What changes a conclusion?** A test that moves to the other side of the significance level,
   in either direction. The level is .05 unless the editor gives another.
+- **Should every impossible SD be queried?** A few pass, such as `n = 2, M = 5.00, SD = 2.00, whole`.
+  Catching them all would take a search for answers that fit.
+- **Should a percentage in a label be refused?** `Dropout 33.3%: n = 40` checks nothing and has no row
+  in the record. Refusing it would refuse `Saline 0.9%:` too. Likewise `# of errors: n = 28, …` is a
+  comment, and refusing it would stop an editor from commenting out a line.
+- **Should more unstated methods be tried?** These can be queried though they're correct: a paired t with
+  neither `paired` nor degrees of freedom; Welch's t with its degrees of freedom rounded down, and
+  neither `welch` nor groups; Welch's F of some groups, with degrees of freedom that are whole or equal
+  an ANOVA's; and a continuity correction on one row of counts. Allowing them would hide real slips.
+- **Should a one-tailed p above .5 be ranked by both tails?** `t(28) = 3.0, p = .60, one-tailed` is
+  compared with .997 and comes last, though the other tail is significant.
+- **Should p and `ns` be checked against each other?** Each is only held to the statistic, so
+  `t(28) = 2.0, p < .05, ns` passes.
 
 ## Rules that must always hold
 1. No author is queried about a figure that some permitted rounding explains.
@@ -32,6 +45,7 @@
   its point, and 5,000 digits or places in all.
 - A strict bound isn't rounded, so .052 isn't `p < .05`. `p <= .05` allows all that `p = .05` does.
 - `ns` means a p above the significance level, and `p = .000` means one that rounds to zero.
+- P-values below about 1e-300 aren't told apart.
 - A query "might" change a conclusion if the reported or the recomputed p could be on either side of
   the level. Queries about a mean, an SD, a percentage or the total of some groups or a table are in the
   last group.

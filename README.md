@@ -33,7 +33,8 @@ Its report begins:
        used?
 
 With no file, the program reads standard input. It exits with 0 if there are no queries, 1 if there
-are some, 2 if the input can't be read, and 3 if the output can't be written.
+are some, 2 if the input can't be read, and 3 if the output can't be written. A closed pipe, as after
+`| head`, ends it quietly with 141.
 
 | Option | Meaning |
 |-|-|
@@ -63,7 +64,7 @@ label and a colon. A line that begins with `#` is a comment. Copy each figure as
 | `group = A, mu = 4` | A one-sample t-test against 4 |
 | `table = 10 20 / 30 30` | The counts for chi2, by rows. A single row is tested against equal shares |
 | `N = 90`, `chi2(1, N = 90) = 4.2` | The number of cases in the test |
-| `student`, `welch`, `paired` | The kind of t-test, if the authors say. Otherwise any that fits will do |
+| `student`, `welch`, `paired` | The kind of t-test, if the authors say. Otherwise any that fits will do, but paired only if the degrees of freedom are n - 1 |
 | `one-tailed` | For t, which is otherwise two-tailed |
 | `alpha = .0167` | This test's own significance level |
 
@@ -74,8 +75,9 @@ There's often an innocent reason, such as a missing answer or an adjusted p-valu
 
 *Consistent* means that no contradiction was found, and not that one set of data gives every figure.
 An SD is held to conditions that are necessary but not sufficient. Each test is checked apart from
-the others, across the whole rounding range of its summaries. Factorial and repeated-measures F
-can't be recomputed from summaries, so enter those without `groups`, and their p-values are checked.
+the others, across the whole rounding range of its summaries. Only an ordinary one-way F is
+recomputed. Enter a factorial, repeated-measures or Welch's F without `groups`, and its p-value is
+checked.
 
 ## What's proved, and what's tested
 
@@ -87,7 +89,7 @@ can't be recomputed from summaries, so enter those without `groups`, and their p
 
 Finding where lines and labels end, replacing typeset characters, recognizing a clause's name, and
 listing every bad line are only tested. So is reading what's inside parentheses, a scale, a list of
-groups or a table, and that valid input is accepted.
+groups or a table, and that valid input is accepted, including a line whose n is missing.
 
 **Means, SDs and percentages.** It's proved that:
 - Each gets one verdict of its own, beside its own text, line and label.
@@ -124,4 +126,4 @@ own statistics:
   code is 1 exactly when a figure is inconsistent. If a line can't be read, there's no report.
 
 The words of the headings and the rest of each query, the numbering and wrapping of paragraphs, the
-editor's record and reading the options are only tested.
+editor's record, reading the options and which number stands for each kind of exit are only tested.
