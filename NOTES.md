@@ -1,25 +1,14 @@
 # Notes
 
 ## Open questions about the spec
-- **Which roundings are permitted?** By default, to the nearest, with a tie going either way.
-  `--rounding any` also permits rounding up or down, which covers figures that were cut short.
-- **Does `t(28) = 2.20, p = .40` lack a sample size?** It's checked, since the degrees of freedom
-  are all that a p-value needs. Whatever does need an n that's missing is unchecked.
-- **What changes a conclusion?** A test that moves to the other side of the significance level,
-  in either direction. The level is .05 unless the editor gives another.
-- **Should every impossible SD be queried?** A few pass, such as `n = 2, M = 5.00, SD = 2.00, whole`.
-  Catching them all would take a search for answers that fit.
-- **Should a percentage in a label be refused?** `Dropout 33.3%: n = 40` checks nothing and has no row
-  in the record. Refusing it would refuse `Saline 0.9%:` too. Likewise `# of errors: n = 28, …` is a
-  comment, and refusing it would stop an editor from commenting out a line.
-- **Should more unstated methods be tried?** These can be queried though they're correct: a paired t with
-  neither `paired` nor degrees of freedom; Welch's t with its degrees of freedom rounded down, and
-  neither `welch` nor groups; Welch's F of some groups, with degrees of freedom that are whole or equal
-  an ANOVA's; and a continuity correction on one row of counts. Allowing them would hide real slips.
-- **Should a one-tailed p above .5 be ranked by both tails?** `t(28) = 3.0, p = .60, one-tailed` is
-  compared with .997 and comes last, though the other tail is significant.
-- **Should p and `ns` be checked against each other?** Each is only held to the statistic, so
-  `t(28) = 2.0, p < .05, ns` passes.
+- **Is an estimate held to its own interval when it has groups or a table?** No, only to those. So a
+  query about it comes last even if it's outside its interval too, and if it's unchecked, it stays so.
+- **What if a p with no statistic fits nothing, but a test that it may be from lacks a figure?** It's
+  unchecked, since the report may be correct. An example is groups with percentages and means but no SD.
+- **Is a paired `diff` queried if its groups differ in size?** No. The complete pairs have means of
+  their own, so it passes if the reported means give it, and is otherwise unchecked.
+- **What does `one-tailed` mean with no statistic?** Either tail of a test that has a direction: t,
+  Wald's, Fisher's or a chi-squared of one degree of freedom. Any other test keeps its usual p.
 
 ## Rules that must always hold
 1. No author is queried about a figure that some permitted rounding explains.
@@ -30,21 +19,31 @@
 5. Queries that would change a conclusion come first, and no query is lost.
 6. A line that can't be read is never skipped or guessed at.
 7. A query says what was computed and asks for a check. It never blames anyone.
+8. A correct report of real data, by any method that README.md names, draws no query.
+9. The order in which two groups are given never changes a verdict or a rank.
+10. Every estimate and interval has its own row in the record.
 
 ## Other rules
+- A tie may be rounded either way. A conclusion changes if a test crosses the level in either direction.
+- A p-value is checked against printed degrees of freedom even if there's no n.
+- A few impossible SDs pass, such as `n = 2, M = 5.00, SD = 2.00, whole`.
 - If any line can't be read, every such line is listed and no report is printed.
 - A line ends at any of Unicode's line breaks, such as a lone carriage return or a form feed.
+- A line that begins with `#` is a comment, even `# of errors: n = 28`.
 - A label is refused if it holds `=`, a clause such as `F < 1`, or among its other words a bound on p
-  or on a statistic with degrees of freedom. A percentage or `ns` there is part of the label, as in
-  `Saline, 0.9%:`, and isn't checked.
+  or on a statistic with degrees of freedom, or `% CI` and two numbers. A percentage, `ns` or a bound
+  on an estimate's name is part of the label, as in `Saline, 0.9%:` or `HR > 100:`, and isn't checked.
 - An n is also missing if it's a dash, NA, unknown, missing, or not reported, stated or given, with or
   without dots, slashes or brackets. Other words are refused, since they may spell a number.
-- A negative SD, F or chi-squared, a p above 1, an n of 0 and degrees of freedom below 1 are taken
-  for slips in entry, and refused.
+- A negative SD, F, chi-squared, ratio or end of a ratio's interval, a p above 1, an n of 0 and degrees
+  of freedom below 1 are taken for slips in entry, and refused. So are two estimates on a line, and an
+  interval with no estimate, or whose first end is printed as more than its second.
+- `student`, `welch` and `paired` are refused with a table or with more than two groups.
 - Sizes, counts and degrees of freedom go up to ten billion. A figure has at most 100 digits before
   its point, and 5,000 digits or places in all.
 - A strict bound isn't rounded, so .052 isn't `p < .05`. `p <= .05` allows all that `p = .05` does.
 - `ns` means a p above the significance level, and `p = .000` means one that rounds to zero.
+- p and `ns` aren't checked against each other, so `t(28) = 2.0, p < .05, ns` passes.
 - P-values below about 1e-300 aren't told apart.
 - A query "might" change a conclusion if the reported or the recomputed p could be on either side of
   the level. Queries about a mean, an SD, a percentage or the total of some groups or a table are in the
@@ -53,11 +52,11 @@
   either.
 - The sign of t is ignored, so a one-tailed p may be either tail, and a one-tailed `ns` always passes.
   A query is ranked by the tail that p is in, by both after `ns` or `p > .05`, and by the predicted
-  one if nothing is said of p.
+  one if nothing is said of p. So a p above .5 is ranked by the far tail alone.
 - A t-test of no stated kind may be Student's or Welch's. It may be paired too, with any correlation,
   if both groups have the same n and the degrees of freedom are n - 1.
 - If a paired test's groups differ in size, its N is only queried if it's more than both together.
-- A 2 by 2 chi-squared may have Yates's correction.
+- A chi-squared may have Yates's correction if it's 2 by 2, but not on one row of counts.
 - Whole degrees of freedom are exact, unless they could be Welch's estimate. In a t-test that says
   `welch` or names its groups, that may also have been rounded down, even if a group's n is missing.
 - An F is taken to be corrected, and isn't recomputed, if its degrees of freedom have a fraction, or
@@ -69,4 +68,25 @@
 - With no groups, a test's N only sets an upper limit on the degrees of freedom of t or F. A query
   about them is ranked by the p-value at that limit, or as "might" if N is 1.
 - The recomputed range is a little wider than it need be for an F of more than 12 groups, and for a
-  chi-squared of three or more percentages that each allow several counts.
+  chi-squared of three or more percentages that each allow several counts. So is that of Welch's
+  interval, whose degrees of freedom and standard error are bounded separately.
+- With no statistic, p passes if it fits any test that t, F or chi-squared would try. On 2 by 2 counts,
+  Fisher's exact test is tried too, and beside `OR` or `RR` the Wald test of its logarithm, on any
+  counts for which that's defined. If a kind of t-test is named, only that is tried.
+- Fisher's test is tried on up to 100,000 cases. Beyond that, a p that nothing else fits is unchecked.
+- An estimate passes if the means, or some whole counts that the percentages allow, give it exactly,
+  with the groups in either order. So a ratio can be queried inside the range that its query shows.
+- The interval of `diff` is Student's or Welch's, or the one named. It's unchecked if the test is paired,
+  or is a t that may be. A ratio's is Wald's. Each end is held to its own range, both by one method and
+  in one order, which is the estimate's if that fits in just one.
+- Welch's interval, or Welch's p with no statistic, may use degrees of freedom that were rounded down.
+  A query shows, and is ranked by, the unrounded ones.
+- If a cell may be zero, a ratio and its interval are unchecked. If a named group has no n, so are
+  any estimate, its interval and a p with no statistic.
+- With no groups or table, an estimate is queried if it's outside its interval under every permitted
+  rounding, and "might" change a conclusion. Other queries about an estimate come last.
+- With no groups, table or statistic, a two-tailed p or `ns` is queried if it contradicts the interval.
+  A 95% interval means p < .05 if it excludes the null value, p > .05 if it includes it, and nothing if
+  rounding leaves that in doubt. The null value is 0 for `diff` and 1 for a ratio.
+- A query about an interval would change a conclusion if just one of the reported and recomputed
+  intervals includes the null value. It might if rounding or the method leaves either in doubt.
