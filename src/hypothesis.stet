@@ -19,10 +19,14 @@ pub table Form | field: Field {
   paired       | :paired
 }
 
-pub data Test {
+pub data Statistic {
   kind: Kind,
   df: List<Figure>,  // empty if the manuscript gives no degrees of freedom
-  statistic: Stated,
+  value: Stated,
+} where df.size == 0 or df.size == kind.df_count
+
+pub data Test {
+  statistic: Statistic,
   p: Stated?,
   is_marked_ns: Bool,
   is_one_tailed: Bool,
@@ -30,7 +34,7 @@ pub data Test {
   design: Design,
   form: Form?,
   total: PositiveCount?,
-} where df.size == 0 or df.size == kind.df_count
+}
 
 // Which clauses go with which test. A line that has no test is a summary.
 pub table belongs(field: Field, kind: Kind?) -> Bool {
@@ -48,9 +52,9 @@ pub table belongs(field: Field, kind: Kind?) -> Bool {
 // Whether this test holds what a clause says.
 pub spec fn Test.records(self, field: Field, clause: Clause) -> Bool {
   match field {
-    :t | :f | :chi_squared => @kind.field == field
-      and is_stated_in(clause, @statistic)
-      and (@df.size == 0) == (clause.arguments is none)
+    :t | :f | :chi_squared => @statistic.kind.field == field
+      and is_stated_in(clause, @statistic.value)
+      and (@statistic.df.size == 0) == (clause.arguments is none)
     :p => @p is some(p) and is_stated_in(clause, p)
     :ns => @is_marked_ns
     :one_tailed => @is_one_tailed
@@ -76,11 +80,8 @@ pub fn Test.read(line: Line, kind: Kind, labels: Labels) -> Test {
   }
 
   line.allows_one_of([:student, :welch, :paired, :tested_mean])
-  clause = line.clauses.get(kind.field) else panic("the kind comes from this line")
   Test {
-    kind,
-    df: if clause.arguments is some(text) { read_df(text, kind) } else { [] },
-    statistic: read_stated(clause, kind.field),
+    statistic: read_statistic(line, kind),
     p: if line.clauses.get(:p) is some(p) { read_p(p) } else { none },
     is_marked_ns: line.has_flag(:ns),
     is_one_tailed: line.has_flag(:one_tailed),
@@ -88,6 +89,15 @@ pub fn Test.read(line: Line, kind: Kind, labels: Labels) -> Test {
     total: read_size(line.value(:size) else ""),
     design: Design.read(line, kind, labels),
     form: read_form(line),
+  }
+}
+
+fn read_statistic(line: Line, kind: Kind) -> Statistic {
+  clause = line.clauses.get(kind.field) else panic("the kind comes from this line")
+  Statistic {
+    kind,
+    df: if clause.arguments is some(text) { read_df(text, kind) } else { [] },
+    value: read_stated(clause, kind.field),
   }
 }
 
@@ -140,9 +150,9 @@ fn read_alpha(text: Str) -> Alpha {
 }
 
 // Prints the statistic with its degrees of freedom, as in "F(2, 84) = 3.10".
-pub fn Test.headline(self) -> Text {
+pub fn Statistic.headline(self) -> Text {
   df = if @df.is_empty() { "" } else { "({@df_text()})" }
-  "{@kind.field.title}{df} {@statistic}"
+  "{@kind.field.title}{df} {@value}"
 }
 
-pub fn Test.df_text(self) -> Text { @df.map(df => df.printed).join(", ") }
+pub fn Statistic.df_text(self) -> Text { @df.map(df => df.printed).join(", ") }

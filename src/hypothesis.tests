@@ -1,10 +1,10 @@
 import ./helpers { mistakes, test_in }
 
 test "tests are read as journals print them" {
-  expect test_in("t(28) = −2.20, p = .036").headline() == "t(28) = -2.20"
-  expect test_in("F (1.62,45.4)<1").headline() == "F(1.62, 45.4) < 1"
-  expect test_in("t = 2.2").headline() == "t = 2.2"
-  expect test_in("{each("chi2", "chi²", "χ²", "Χ2", "X2", "X²")}(3) = 9.0").headline()
+  expect test_in("t(28) = −2.20, p = .036").statistic.headline() == "t(28) = -2.20"
+  expect test_in("F (1.62,45.4)<1").statistic.headline() == "F(1.62, 45.4) < 1"
+  expect test_in("t = 2.2").statistic.headline() == "t = 2.2"
+  expect test_in("{each("chi2", "chi²", "χ²", "Χ2", "X2", "X²")}(3) = 9.0").statistic.headline()
     == "chi2(3) = 9.0"
 }
 

@@ -2,14 +2,16 @@
 // its p-value. Each narrows the methods that the next may use, so one method has to explain them
 // all.
 import big { Integer }
+import ./design { Design }
 import ./figure { Figure, Rounding }
 import ./finding { Finding, Impact, Subject, Verdict, query }
-import ./hypothesis { Kind, Test }
+import ./hypothesis { Kind, Statistic, Test }
 import ./interval { Interval }
 import ./methods { Method, methods_for }
 import ./p_checks { Basis, check_p, conclusion_from }
 import ./printing { statistic_range }
 import ./significance { Conclusion, Policy, impact }
+import ./stated { Stated }
 import ./tails { Distribution }
 import ./total_checks { check_total }
 
@@ -22,7 +24,7 @@ pub spec fn accounts_for(findings: [Finding], test: Test) -> Bool {
   }
 
   // The degrees of freedom have their own finding, unless they're unchecked with the statistic.
-  subjects == subjects_of(test, test.df.size > 0)
+  subjects == subjects_of(test, test.statistic.df.size > 0)
     or (subjects == subjects_of(test, false) and every found in findings {
       if found.subject is :statistic { found.verdict is :unchecked(_) }
     })
@@ -43,7 +45,7 @@ spec fn p_subjects(test: Test) -> [Subject] {
 // Only a p-value can be checked without a sample size, and that takes printed degrees of freedom.
 spec fn is_fair_without_a_size(found: Finding, test: Test) -> Bool {
   match found.subject {
-    :p | :ns => (found.verdict is :unchecked(_)) == (test.df.size == 0)
+    :p | :ns => (found.verdict is :unchecked(_)) == (test.statistic.df.size == 0)
     else => found.verdict is :unchecked(:no_sample_size)
   }
 }
@@ -52,46 +54,53 @@ pub fn check_test(test: Test, general: Policy) -> List<Finding> {
   claim accounts_for(result, test)
 
   policy = Policy { ..general, alpha: test.alpha else general.alpha }
-  findings = check_result(test, policy)
+  findings = check_result(test, test.statistic, policy)
   total = test.total else return findings
-  verdict = check_total(test, total, policy.rounding, df => impact_of_df(test, df, policy))
+  verdict =
+    check_total(test, total, policy.rounding, df => impact_of_df(test, test.statistic, df, policy))
   [Finding { subject: :total, figure: "N = {total}", verdict }] + findings
 }
 
-fn check_result(test: Test, policy: Policy) -> List<Finding> {
-  methods = methods_for(test, policy.rounding) catch gap {
-    unchecked = Finding { subject: :statistic, figure: test.headline(), verdict: :unchecked(gap) }
-    return [unchecked] + check_p_values(test, printed_bases(test, [], policy.rounding), policy)
+fn check_result(test: Test, statistic: Statistic, policy: Policy) -> List<Finding> {
+  methods = methods_for(test, statistic.kind, statistic.df, policy.rounding) catch gap {
+    figure = statistic.headline()
+    return [Finding { subject: :statistic, figure, verdict: :unchecked(gap) }]
+      + check_p_values(test, printed_bases(test, statistic, [], policy.rounding), policy)
   }
 
-  check_against(test, methods, policy)
+  check_against(test, statistic, methods, policy)
 }
 
-fn check_against(test: Test, methods: [Method], policy: Policy) -> List<Finding> {
-  claim result.map(found => found.subject) == result_subjects(test, test.df.size > 0)
+fn check_against(
+  test: Test,
+  statistic: Statistic,
+  methods: [Method],
+  policy: Policy,
+) -> List<Finding> {
+  claim result.map(found => found.subject) == result_subjects(test, statistic.df.size > 0)
 
-  all = methods.map(method => Comparison.of(test, method, policy.rounding))
+  all = methods.map(method => Comparison.of(statistic, method, policy.rounding))
   by_df = preferring(all, tried => tried.fits_df)
   best = preferring(by_df, tried => tried.fits_statistic)
 
-  printed = printed_bases(test, best, policy.rounding)
+  printed = printed_bases(test, statistic, best, policy.rounding)
   recomputed = best.map(tried => tried.basis)
   effect =
     impact(reported_conclusion(test, printed, policy), conclusion_from(test, recomputed, policy))
 
   var findings = List<Finding>()
-  if not test.df.is_empty() {
+  if not statistic.df.is_empty() {
     findings.push(Finding {
       subject: :df,
-      figure: "df = {test.df_text()}",
-      verdict: df_verdict(test, all, effect),
+      figure: "df = {statistic.df_text()}",
+      verdict: df_verdict(statistic, all, effect),
     })
   }
 
   findings.push(Finding {
     subject: :statistic,
-    figure: test.headline(),
-    verdict: statistic_verdict(test, best, effect),
+    figure: statistic.headline(),
+    verdict: statistic_verdict(statistic, test.design, best, effect),
   })
 
   // If the statistic is misprinted, the p-value could follow from either version of it.
@@ -104,11 +113,11 @@ fn check_against(test: Test, methods: [Method], policy: Policy) -> List<Finding>
 // method gives.
 data Comparison { method: Method, fits_df: Bool, fits_statistic: Bool, basis: Basis }
 
-fn Comparison.of(test: Test, method: Method, rounding: Rounding) -> Comparison {
-  (fits_df, df) = compare_df(test.df, method, rounding)
-  (fits_statistic, statistics) = compare_statistic(test, method, rounding)
+fn Comparison.of(statistic: Statistic, method: Method, rounding: Rounding) -> Comparison {
+  (fits_df, df) = compare_df(statistic.df, method, rounding)
+  (fits_statistic, statistics) = compare_statistic(statistic.value, method, rounding)
   name = "{method.name} on the reported figures"
-  basis = Basis { name, distribution: distribution(test.kind, df), statistics }
+  basis = Basis { name, distribution: distribution(statistic.kind, df), statistics }
   Comparison { method, fits_df, fits_statistic, basis }
 }
 
@@ -147,14 +156,14 @@ fn estimates_behind(df: Figure, rounding: Rounding) -> Interval {
   }
 }
 
-fn compare_statistic(test: Test, method: Method, rounding: Rounding) -> (Bool, Interval) {
-  reported = test.statistic.sizes(rounding)
+fn compare_statistic(stated: Stated, method: Method, rounding: Rounding) -> (Bool, Interval) {
+  reported = stated.sizes(rounding)
   :within(range) = method.statistics else return (true, reported)
   shared = reported.overlap(range) else return (false, range)
-  if test.statistic.relation is not :equals { return (true, shared) }
+  if stated.relation is not :equals { return (true, shared) }
 
   // The authors may have looked up p after they rounded the statistic.
-  (true, shared.hull(Interval.at(test.statistic.figure.float().abs())))
+  (true, shared.hull(Interval.at(stated.figure.float().abs())))
 }
 
 // Returns those that fit, or all of them if none does.
@@ -162,13 +171,13 @@ fn preferring(comparisons: [Comparison], fits: fn(Comparison) -> Bool) -> List<C
   if comparisons.any(fits) { comparisons.filter(fits) } else { comparisons }
 }
 
-fn df_verdict(test: Test, comparisons: [Comparison], effect: Impact) -> Verdict {
+fn df_verdict(statistic: Statistic, comparisons: [Comparison], effect: Impact) -> Verdict {
   if comparisons.any(tried => tried.fits_df) { return :consistent }
 
   results = comparisons.map(tried => {
     df = match tried.method.df {
       :counted(counts) => counts.map(count => "{count}").join(" and ")
-      :estimated(range) => statistic_range(range, test.df[0])
+      :estimated(range) => statistic_range(range, statistic.df[0])
     }
 
     "{df} for {tried.method.name}"
@@ -176,39 +185,44 @@ fn df_verdict(test: Test, comparisons: [Comparison], effect: Impact) -> Verdict 
 
   query(
     effect,
-    "the degrees of freedom in {test.headline()}",
+    "the degrees of freedom in {statistic.headline()}",
     "We obtain {results.join(", or ")}",
     "them, and say if cases were left out or another test was used",
   )
 }
 
-fn statistic_verdict(test: Test, comparisons: [Comparison], effect: Impact) -> Verdict {
+fn statistic_verdict(
+  statistic: Statistic,
+  design: Design,
+  comparisons: [Comparison],
+  effect: Impact,
+) -> Verdict {
   var results = List<Text>()
   for tried in comparisons {
     match tried.method.statistics {
       :unknown(gap) => return :unchecked(gap)
       :within(_) if tried.fits_statistic => return :consistent
       :within(range) =>
-        results.push("{statistic_range(range, test.statistic.figure)} by {tried.method.name}")
+        results.push("{statistic_range(range, statistic.value.figure)} by {tried.method.name}")
     }
   }
 
-  source = if test.design is :counts(_) { "counts" } else { "summaries" }
-  opening = if test.kind is :t { "Leaving the sign aside, we" } else { "We" }
+  source = if design is :counts(_) { "counts" } else { "summaries" }
+  opening = if statistic.kind is :t { "Leaving the sign aside, we" } else { "We" }
   query(
     effect,
-    "{test.headline()} from the reported {source}",
+    "{statistic.headline()} from the reported {source}",
     "{opening} obtain {results.join(", or ")}",
     "these figures, and say if another test was used",
   )
 }
 
 // What it would do to the conclusion if the printed statistic had these degrees of freedom instead.
-fn impact_of_df(test: Test, df: [Interval], policy: Policy) -> Impact {
-  require test.df.size > 0
+fn impact_of_df(test: Test, statistic: Statistic, df: [Interval], policy: Policy) -> Impact {
+  require statistic.df.size > 0
 
-  printed = printed_bases(test, [], policy.rounding)
-  changed = printed.map(basis => Basis { ..basis, distribution: distribution(test.kind, df) })
+  printed = printed_bases(test, statistic, [], policy.rounding)
+  changed = printed.map(basis => Basis { ..basis, distribution: distribution(statistic.kind, df) })
   impact(reported_conclusion(test, printed, policy), conclusion_from(test, changed, policy))
 }
 
@@ -240,34 +254,39 @@ fn check_p_values(test: Test, bases: [Basis], policy: Policy) -> List<Finding> {
 }
 
 // Returns the statistic as it's printed. If it has no degrees of freedom, it takes each method's.
-fn printed_bases(test: Test, comparisons: [Comparison], rounding: Rounding) -> List<Basis> {
-  statistics = test.statistic.sizes(rounding)
-  if test.df.is_empty() {
+fn printed_bases(
+  test: Test,
+  statistic: Statistic,
+  comparisons: [Comparison],
+  rounding: Rounding,
+) -> List<Basis> {
+  statistics = statistic.value.sizes(rounding)
+  if statistic.df.is_empty() {
     return comparisons.map(tried => {
-      Basis { ..tried.basis, name: "{test.headline()} by {tried.method.name}", statistics }
+      Basis { ..tried.basis, name: "{statistic.headline()} by {tried.method.name}", statistics }
     })
   }
 
   // Welch's tests estimate their last degrees of freedom, so even a whole number may be rounded.
-  may_round_down = test.form is some(:welch) or (test.kind is :t and test.design is :groups(_))
-  df = List.filled_by(test.df.size, i => {
-    is_estimate = i == test.df.size - 1 and may_be_welch(test)
+  may_round_down = test.form is some(:welch) or (statistic.kind is :t and test.design is :groups(_))
+  df = List.filled_by(statistic.df.size, i => {
+    is_estimate = i == statistic.df.size - 1 and may_be_welch(test, statistic.kind)
     values = if is_estimate and may_round_down {
-      estimates_behind(test.df[i], rounding)
+      estimates_behind(statistic.df[i], rounding)
     } else if is_estimate {
-      test.df[i].interval(rounding)
+      statistic.df[i].interval(rounding)
     } else {
-      test.df[i].exact_if_whole(rounding)
+      statistic.df[i].exact_if_whole(rounding)
     }
 
     values.at_least(1.0)
   })
 
-  [Basis { name: test.headline(), distribution: distribution(test.kind, df), statistics }]
+  [Basis { name: statistic.headline(), distribution: distribution(statistic.kind, df), statistics }]
 }
 
-fn may_be_welch(test: Test) -> Bool {
-  match test.kind {
+fn may_be_welch(test: Test, kind: Kind) -> Bool {
+  match kind {
     :t => test.form is none | some(:welch) and test.design is not :one_sample(_, _)
     :f => true
     :chi_squared => false

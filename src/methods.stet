@@ -4,7 +4,7 @@ import ./averages { counts_behind }
 import ./chi_squared { Correction, Share }
 import ./figure { Figure, Rounding }
 import ./finding { Gap }
-import ./hypothesis { Test }
+import ./hypothesis { Kind, Test }
 import ./interval { Interval }
 import ./summary { Summary }
 import ./t_statistics { Group }
@@ -14,8 +14,14 @@ pub data Method { name: Text, df: Df, statistics: Statistics }
 pub type Df = counted(List<Int>) | estimated(Interval)
 pub type Statistics = within(Interval) | unknown(Gap)
 
+// Returns the ways to compute this kind of statistic, with any degrees of freedom that are printed.
 // Fails with the Gap that leaves the whole test unchecked.
-pub fn methods_for(test: Test, rounding: Rounding) -> List<Method> {
+pub fn methods_for(
+  test: Test,
+  kind: Kind,
+  printed_df: [Figure],
+  rounding: Rounding,
+) -> List<Method> {
   claim if test.design.lacks_a_size() { fails :no_sample_size }
 
   match test.design {
@@ -24,10 +30,10 @@ pub fn methods_for(test: Test, rounding: Rounding) -> List<Method> {
     :counts(rows) => table_methods(rows)
     :groups(summaries) => {
       sizes = test.design.sizes() else fail Gap.no_sample_size
-      if test.kind is not :chi_squared and sizes.has(1) { fail Gap.too_few_cases }
-      match test.kind {
-        :t => two_sample_methods(test, summaries, sizes, rounding)
-        :f => [anova_method(test, summaries, sizes, rounding)]
+      if kind is not :chi_squared and sizes.has(1) { fail Gap.too_few_cases }
+      match kind {
+        :t => two_sample_methods(test, printed_df, summaries, sizes, rounding)
+        :f => [anova_method(printed_df, summaries, sizes, rounding)]
         :chi_squared => percentage_methods(summaries, rounding)
       }
     }
@@ -61,6 +67,7 @@ fn one_sample_method(summary: Summary, tested_mean: Figure, rounding: Rounding) 
 
 fn two_sample_methods(
   test: Test,
+  printed_df: [Figure],
   summaries: [Summary],
   sizes: [Int],
   rounding: Rounding,
@@ -82,7 +89,7 @@ fn two_sample_methods(
     }))
   }
 
-  if test.form is some(:paired) or (test.form is none and looks_paired(test.df, sizes)) {
+  if test.form is some(:paired) or (test.form is none and looks_paired(printed_df, sizes)) {
     if sizes[0] != sizes[1] { fail Gap.unequal_pairs }
     methods.push(method("a paired test", :counted([sizes[0] - 1]), () => {
       t_statistics.paired(group_of(a, rounding), group_of(b, rounding))
@@ -96,9 +103,14 @@ fn looks_paired(df: [Figure], sizes: [Int]) -> Bool {
   sizes[0] == sizes[1] and df is [printed] and printed.float() == F64(sizes[0] - 1)
 }
 
-fn anova_method(test: Test, summaries: [Summary], sizes: [Int], rounding: Rounding) -> Method {
+fn anova_method(
+  printed_df: [Figure],
+  summaries: [Summary],
+  sizes: [Int],
+  rounding: Rounding,
+) -> Method {
   counts = [sizes.size - 1, sizes.sum() - sizes.size]
-  for i, df in test.df {
+  for i, df in printed_df {
     if looks_corrected(df, counts[i]) { fail Gap.corrected_df }
   }
 

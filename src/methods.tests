@@ -11,7 +11,12 @@ const groups = """
 
 // Names each method for a test, with what it lacks, or else why there are no methods.
 fn tried(line: Str) -> Text {
-  methods = methods_for(test_in(groups + line), :nearest) catch Gap(gap) { return gap.name }
+  reported = test_in(groups + line)
+  statistic = reported.statistic
+  methods = methods_for(reported, statistic.kind, statistic.df, :nearest) catch Gap(gap) {
+    return gap.name
+  }
+
   names = methods.map(found => match found.statistics {
     :within(_) => "{found.name}"
     :unknown(gap) => "{found.name} ({gap.name})"

@@ -51,7 +51,7 @@ pub fn check_p(test: Test, p: Stated, bases: [Basis], policy: Policy) -> Verdict
 
   shown_tail = likeliest_tail(test)
   results = bases.map(basis => "{p_range(basis.p_values(shown_tail), p.figure)} from {basis.name}")
-  note: Str = if test.kind is not :t {
+  note: Str = if test.statistic.kind is not :t {
     ""
   } else if test.is_one_tailed {
     ", one-tailed"

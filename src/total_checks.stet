@@ -1,7 +1,7 @@
 // Checks a sample size that's stated with a test, as in "chi2(1, N = 90)".
 import ./figure { Rounding }
 import ./finding { Impact, Verdict, query }
-import ./hypothesis { Test }
+import ./hypothesis { Statistic, Test }
 import ./interval { Interval }
 
 // `impact_of` says what other degrees of freedom would do to the test's conclusion.
@@ -11,10 +11,12 @@ pub fn check_total(
   rounding: Rounding,
   impact_of: fn([Interval]) -> Impact,
 ) -> Verdict {
-  if test.design is :unstated { return check_against_df(test, total, rounding, impact_of) }
+  if test.design is :unstated {
+    return check_against_df(test.statistic, total, rounding, impact_of)
+  }
 
   sizes = test.design.sizes() else return :unchecked(:no_sample_size)
-  may_be_paired = test.kind is :t and test.form is none | some(:paired)
+  may_be_paired = test.statistic.kind is :t and test.form is none | some(:paired)
   if total == sizes.sum() or (may_be_paired and sizes.all(size => size == total)) {
     return :consistent
   }
@@ -25,7 +27,7 @@ pub fn check_total(
 
   query(
     :none_seen,
-    "N = {total} for {test.headline()}",
+    "N = {total} for {test.statistic.headline()}",
     "The cases that it's based on add up to {sizes.sum()}",
     "the number of cases",
   )
@@ -33,16 +35,16 @@ pub fn check_total(
 
 // With the design unknown, there's only an upper limit, which repeated measures reach.
 fn check_against_df(
-  test: Test,
+  statistic: Statistic,
   total: Int,
   rounding: Rounding,
   impact_of: fn([Interval]) -> Impact,
 ) -> Verdict {
-  if test.kind is :chi_squared { return :unchecked(:no_data) }
+  if statistic.kind is :chi_squared { return :unchecked(:no_data) }
 
-  error_df = test.df.last() else return :unchecked(:no_df)
-  effect_df = if test.kind is :f {
-    test.df[0].exact_if_whole(rounding).at_least(1.0)
+  error_df = statistic.df.last() else return :unchecked(:no_df)
+  effect_df = if statistic.kind is :f {
+    statistic.df[0].exact_if_whole(rounding).at_least(1.0)
   } else {
     Interval.of(1)
   }
@@ -51,7 +53,7 @@ fn check_against_df(
   if error_df.exact_if_whole(rounding).low <= limit.high { return :consistent }
 
   // One case allows no test at all, so there's no p-value to go by.
-  most_df: List<Interval> = if test.kind is :f { [effect_df, limit] } else { [limit] }
+  most_df: List<Interval> = if statistic.kind is :f { [effect_df, limit] } else { [limit] }
   impact: Impact = if total == 1 {
     :may_change
   } else {
@@ -60,7 +62,7 @@ fn check_against_df(
 
   query(
     impact,
-    "the degrees of freedom in {test.headline()} from N = {total}",
+    "the degrees of freedom in {statistic.headline()} from N = {total}",
     "We obtain at most {limit.high.to_fixed(2).without_trailing_zeros()} in place of {error_df}",
     "them and the number of cases",
   )
