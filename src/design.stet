@@ -1,7 +1,6 @@
 // What a test is said to have been computed from.
 import ./clauses { Line, Mistake, plain }
 import ./figure { Figure }
-import ./hypothesis { Kind }
 import ./summary { Summary, read_count, read_figure }
 
 pub type Design =
@@ -26,7 +25,7 @@ fn Labels.find(self, label: Str) -> Summary {
   summary
 }
 
-pub fn Design.read(line: Line, kind: Kind, labels: Labels) -> Design {
+pub fn Design.read(line: Line, is_t: Bool, labels: Labels) -> Design {
   claim if succeeds and line.clauses.has(:counts) { result is :counts(_) }
   claim if succeeds and line.clauses.has(:groups) { result is :groups(_) | :one_sample(_, _) }
   claim if succeeds and line.clauses.get(:tested_mean) is some(clause) {
@@ -40,7 +39,7 @@ pub fn Design.read(line: Line, kind: Kind, labels: Labels) -> Design {
   names = line.value(:groups) else return :unstated
   groups = read_groups(names, labels)
   tested_mean = read_figure(line, :tested_mean)
-  if kind is :t and groups.size != if tested_mean is none { 2 } else { 1 } {
+  if is_t and groups.size != if tested_mean is none { 2 } else { 1 } {
     fail Mistake { message: "t needs two groups, or one group and mu" }
   }
 
@@ -77,6 +76,22 @@ pub spec fn Design.lacks_a_size(self) -> Bool {
     :one_sample(summary, _) => summary.size is none
     :groups(summaries) => any summary in summaries { summary.size is none }
     :unstated | :counts(_) => false
+  }
+}
+
+// Puts the groups or rows in a fixed order, so that not even a rounding error depends on theirs.
+pub fn Design.sorted(self) -> Design {
+  match self {
+    :groups(summaries) => :groups(summaries.sorted_by(summary => {
+      figures = [summary.mean, summary.deviation, summary.percent]
+      (
+        summary.size else 0,
+        summary.count else -1,
+        figures.map(figure => "{figure?.printed else ""}"),
+      )
+    }))
+    :counts(rows) => :counts(rows.sorted())
+    :unstated | :one_sample(_, _) => self
   }
 }
 

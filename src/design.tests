@@ -32,3 +32,10 @@ test "a design has to suit its test" {
   expect mistakes("chi2 = 2, table = 1 2, groups = A") == "1: groups and table can't go together"
   expect mistakes("chi2 = 2, table = {each("", "1 / 2", "1 2 / 3")}").starts_with("1: each row")
 }
+
+test "a kind of t-test needs a design for t, even with no statistic" {
+  expect mistakes(
+    "{groups}C: n = 5\np = .2, {each("welch", "mu = 1")}, groups = A vs B (18–25) vs C"
+  ) == "4: t needs two groups, or one group and mu"
+  expect mistakes("p = .2, paired, table = 1 2 / 3 4") == "1: paired and table can't go together"
+}

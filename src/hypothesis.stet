@@ -2,14 +2,24 @@
 import ./clauses { Clause, Field, Line, Mistake }
 import ./design { Design, Labels }
 import ./figure { Figure }
+import ./interval { Interval }
 import ./significance { Alpha }
 import ./stated { Stated }
 import ./summary { PositiveCount, is_size_in, max_count, read_size }
+import ./tails { Distribution }
 
 pub table Kind | field: Field | df_count: Int | example: Str {
   t            | :t           | 1             | "t(28)"
   f            | :f           | 2             | "F(2, 84)"
   chi_squared  | :chi_squared | 1             | "chi2(1)"
+}
+
+pub fn Kind.distribution(self, df: [Interval]) -> Distribution {
+  match self {
+    :t => :t(df[0])
+    :f => :f(df[0], df[1])
+    :chi_squared => :chi_squared(df[0])
+  }
 }
 
 // The kinds of t-test for two sets of scores.
@@ -26,7 +36,7 @@ pub data Statistic {
 } where df.size == 0 or df.size == kind.df_count
 
 pub data Test {
-  statistic: Statistic,
+  statistic: Statistic?,
   p: Stated?,
   is_marked_ns: Bool,
   is_one_tailed: Bool,
@@ -36,25 +46,28 @@ pub data Test {
   total: PositiveCount?,
 }
 
-// Which clauses go with which test. A line that has no test is a summary.
+// Any of these makes a line a test. A line that has none is a summary.
+pub const result_fields: List<Field> = [:t, :f, :chi_squared, :p, :ns]
+
+// Which clauses go with which kind of statistic, or with a test that gives none.
 pub table belongs(field: Field, kind: Kind?) -> Bool {
-  :size                                  | _                  => true
-  :mean or :deviation                    | none               => true
-  :whole or :items or :percent or :count | none               => true
-  :p or :ns or :alpha or :groups         | some(_)            => true
-  :student or :welch or :paired          | some(:t)           => true
-  :t or :one_tailed or :tested_mean      | some(:t)           => true
-  :f                                     | some(:f)           => true
-  :chi_squared or :counts                | some(:chi_squared) => true
-  _                                      | _                  => false
+  :size or :p or :ns or :alpha or :groups | _                          => true
+  :student or :welch or :paired           | none or some(:t)           => true
+  :one_tailed or :tested_mean             | none or some(:t)           => true
+  :counts                                 | none or some(:chi_squared) => true
+  :t                                      | some(:t)                   => true
+  :f                                      | some(:f)                   => true
+  :chi_squared                            | some(:chi_squared)         => true
+  _                                       | _                          => false
 }
 
 // Whether this test holds what a clause says.
 pub spec fn Test.records(self, field: Field, clause: Clause) -> Bool {
   match field {
-    :t | :f | :chi_squared => @statistic.kind.field == field
-      and is_stated_in(clause, @statistic.value)
-      and (@statistic.df.size == 0) == (clause.arguments is none)
+    :t | :f | :chi_squared => @statistic is some(statistic)
+      and statistic.kind.field == field
+      and is_stated_in(clause, statistic.value)
+      and (statistic.df.size == 0) == (clause.arguments is none)
     :p => @p is some(p) and is_stated_in(clause, p)
     :ns => @is_marked_ns
     :one_tailed => @is_one_tailed
@@ -72,22 +85,23 @@ spec fn is_stated_in(clause: Clause, stated: Stated) -> Bool {
   clause.relation == stated.relation and stated.figure.printed == clause.value
 }
 
-pub fn Test.read(line: Line, kind: Kind, labels: Labels) -> Test {
+pub fn Test.read(line: Line, kind: Kind?, labels: Labels) -> Test {
   claim if succeeds {
     every field, clause in line.clauses {
       if belongs(field, kind) { result.records(field, clause) }
     }
   }
 
-  line.allows_one_of([:student, :welch, :paired, :tested_mean])
+  line.allows_one_of([:student, :welch, :paired, :tested_mean, :counts])
+  is_t = [Field.t, :student, :welch, :paired, :tested_mean].any(field => line.clauses.has(field))
   Test {
-    statistic: read_statistic(line, kind),
+    statistic: if kind is some(given) { read_statistic(line, given) } else { none },
     p: if line.clauses.get(:p) is some(p) { read_p(p) } else { none },
     is_marked_ns: line.has_flag(:ns),
     is_one_tailed: line.has_flag(:one_tailed),
     alpha: if line.value(:alpha) is some(text) { read_alpha(text) } else { none },
     total: read_size(line.value(:size) else ""),
-    design: Design.read(line, kind, labels),
+    design: Design.read(line, is_t, labels),
     form: read_form(line),
   }
 }
@@ -147,6 +161,16 @@ fn read_p(clause: Clause) -> Stated {
 
 fn read_alpha(text: Str) -> Alpha {
   Alpha.read(text) else fail Mistake.expected("alpha", "between 0 and 1", text)
+}
+
+// Whether a test that gives no statistic shows signs of comparing its groups' means.
+pub fn Test.may_compare_means(self) -> Bool {
+  @form is not none or (@design is :groups(groups) and groups.all(group => group.mean is not none))
+}
+
+// The same, for their percentages.
+pub fn Test.may_compare_shares(self) -> Bool {
+  @design is :groups(groups) and groups.all(group => group.percent is not none)
 }
 
 // Prints the statistic with its degrees of freedom, as in "F(2, 84) = 3.10".

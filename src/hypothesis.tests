@@ -1,10 +1,10 @@
 import ./helpers { mistakes, test_in }
 
 test "tests are read as journals print them" {
-  expect test_in("t(28) = −2.20, p = .036").statistic.headline() == "t(28) = -2.20"
-  expect test_in("F (1.62,45.4)<1").statistic.headline() == "F(1.62, 45.4) < 1"
-  expect test_in("t = 2.2").statistic.headline() == "t = 2.2"
-  expect test_in("{each("chi2", "chi²", "χ²", "Χ2", "X2", "X²")}(3) = 9.0").statistic.headline()
+  expect test_in("t(28) = −2.20, p = .036").statistic?.headline() == "t(28) = -2.20"
+  expect test_in("F (1.62,45.4)<1").statistic?.headline() == "F(1.62, 45.4) < 1"
+  expect test_in("t = 2.2").statistic?.headline() == "t = 2.2"
+  expect test_in("{each("chi2", "chi²", "χ²", "Χ2", "X2", "X²")}(3) = 9.0").statistic?.headline()
     == "chi2(3) = 9.0"
 }
 
@@ -27,7 +27,8 @@ test "mistakes in a test" {
 }
 
 test "a clause on the wrong kind of line isn't ignored" {
-  expect mistakes("p = .03") == "1: p doesn't belong on a line with no t, F or chi2"
+  expect mistakes("n = 9, welch") == "1: welch doesn't belong on a line with no statistic or p"
+  expect mistakes("n = 9, M = 2, p = .03") == "1: M doesn't belong on a line with p"
   expect mistakes("t(9) = 3, M = 2") == "1: M doesn't belong on a line with t"
   expect mistakes("t(9) = 3, F(1, 9) = 9") == "1: F doesn't belong on a line with t"
 }

@@ -7,12 +7,12 @@ import ./figure { Figure, Rounding }
 import ./finding { Finding, Impact, Subject, Verdict, query }
 import ./hypothesis { Kind, Statistic, Test }
 import ./interval { Interval }
+import ./lone_p { check_lone_p }
 import ./methods { Method, methods_for }
 import ./p_checks { Basis, check_p, conclusion_from }
 import ./printing { statistic_range }
 import ./significance { Conclusion, Policy, impact }
 import ./stated { Stated }
-import ./tails { Distribution }
 import ./total_checks { check_total }
 
 // Whether each of a test's figures has one finding, and a missing size is held against none.
@@ -24,18 +24,21 @@ pub spec fn accounts_for(findings: [Finding], test: Test) -> Bool {
   }
 
   // The degrees of freedom have their own finding, unless they're unchecked with the statistic.
-  subjects == subjects_of(test, test.statistic.df.size > 0)
+  subjects == subjects_of(test, prints_df(test))
     or (subjects == subjects_of(test, false) and every found in findings {
       if found.subject is :statistic { found.verdict is :unchecked(_) }
     })
 }
 
 spec fn subjects_of(test: Test, with_df: Bool) -> [Subject] {
-  Subject.total.only_if(test.total is not none) + result_subjects(test, with_df)
+  Subject.total.only_if(test.total is not none)
+    + Subject.df.only_if(with_df)
+    + Subject.statistic.only_if(test.statistic is not none)
+    + p_subjects(test)
 }
 
-spec fn result_subjects(test: Test, with_df: Bool) -> [Subject] {
-  Subject.df.only_if(with_df) + [Subject.statistic] + p_subjects(test)
+spec fn prints_df(test: Test) -> Bool {
+  test.statistic is some(statistic) and statistic.df.size > 0
 }
 
 spec fn p_subjects(test: Test) -> [Subject] {
@@ -45,7 +48,7 @@ spec fn p_subjects(test: Test) -> [Subject] {
 // Only a p-value can be checked without a sample size, and that takes printed degrees of freedom.
 spec fn is_fair_without_a_size(found: Finding, test: Test) -> Bool {
   match found.subject {
-    :p | :ns => (found.verdict is :unchecked(_)) == (test.statistic.df.size == 0)
+    :p | :ns if test.statistic is not none => (found.verdict is :unchecked(_)) != prints_df(test)
     else => found.verdict is :unchecked(:no_sample_size)
   }
 }
@@ -54,18 +57,31 @@ pub fn check_test(test: Test, general: Policy) -> List<Finding> {
   claim accounts_for(result, test)
 
   policy = Policy { ..general, alpha: test.alpha else general.alpha }
-  findings = check_result(test, test.statistic, policy)
+  findings = check_result(test, policy)
   total = test.total else return findings
-  verdict =
-    check_total(test, total, policy.rounding, df => impact_of_df(test, test.statistic, df, policy))
+  verdict = check_total(test, total, policy.rounding, (statistic, df) => {
+    impact_of_df(test, statistic, df, policy)
+  })
+
   [Finding { subject: :total, figure: "N = {total}", verdict }] + findings
 }
 
-fn check_result(test: Test, statistic: Statistic, policy: Policy) -> List<Finding> {
+fn check_result(test: Test, policy: Policy) -> List<Finding> {
+  statistic =
+    test.statistic else return check_p_values(test, policy, p => check_lone_p(test, p, policy))
+  (findings, bases) = check_statistic(test, statistic, policy)
+  findings + check_p_values(test, policy, p => check_p(test, p, bases, policy))
+}
+
+// Returns the findings on a statistic and its degrees of freedom, and what its p may follow from.
+fn check_statistic(
+  test: Test,
+  statistic: Statistic,
+  policy: Policy,
+) -> (List<Finding>, List<Basis>) {
   methods = methods_for(test, statistic.kind, statistic.df, policy.rounding) catch gap {
-    figure = statistic.headline()
-    return [Finding { subject: :statistic, figure, verdict: :unchecked(gap) }]
-      + check_p_values(test, printed_bases(test, statistic, [], policy.rounding), policy)
+    found = Finding { subject: :statistic, figure: statistic.headline(), verdict: :unchecked(gap) }
+    return ([found], printed_bases(test, statistic, [], policy.rounding))
   }
 
   check_against(test, statistic, methods, policy)
@@ -76,8 +92,9 @@ fn check_against(
   statistic: Statistic,
   methods: [Method],
   policy: Policy,
-) -> List<Finding> {
-  claim result.map(found => found.subject) == result_subjects(test, statistic.df.size > 0)
+) -> (List<Finding>, List<Basis>) {
+  claim result.0.map(found => found.subject)
+    == Subject.df.only_if(statistic.df.size > 0) + [Subject.statistic]
 
   all = methods.map(method => Comparison.of(statistic, method, policy.rounding))
   by_df = preferring(all, tried => tried.fits_df)
@@ -105,8 +122,7 @@ fn check_against(
 
   // If the statistic is misprinted, the p-value could follow from either version of it.
   is_reproduced = best.any(tried => tried.fits_df and tried.fits_statistic)
-  findings
-    + check_p_values(test, if is_reproduced { recomputed } else { printed + recomputed }, policy)
+  (findings, if is_reproduced { recomputed } else { printed + recomputed })
 }
 
 // A reported test beside one method. The basis has what they agree on, and otherwise what the
@@ -117,7 +133,7 @@ fn Comparison.of(statistic: Statistic, method: Method, rounding: Rounding) -> Co
   (fits_df, df) = compare_df(statistic.df, method, rounding)
   (fits_statistic, statistics) = compare_statistic(statistic.value, method, rounding)
   name = "{method.name} on the reported figures"
-  basis = Basis { name, distribution: distribution(statistic.kind, df), statistics }
+  basis = Basis { name, distribution: statistic.kind.distribution(df), statistics }
   Comparison { method, fits_df, fits_statistic, basis }
 }
 
@@ -131,7 +147,7 @@ fn compare_df(printed: [Figure], method: Method, rounding: Rounding) -> (Bool, L
         }
       }
 
-      (fits, counts.map(count => Interval.of(count)))
+      (fits, method.df.ranges())
     }
     :estimated(range) => {
       df = printed.first() else return (true, [range])
@@ -222,7 +238,7 @@ fn impact_of_df(test: Test, statistic: Statistic, df: [Interval], policy: Policy
   require statistic.df.size > 0
 
   printed = printed_bases(test, statistic, [], policy.rounding)
-  changed = printed.map(basis => Basis { ..basis, distribution: distribution(statistic.kind, df) })
+  changed = printed.map(basis => Basis { ..basis, distribution: statistic.kind.distribution(df) })
   impact(reported_conclusion(test, printed, policy), conclusion_from(test, changed, policy))
 }
 
@@ -233,21 +249,24 @@ fn reported_conclusion(test: Test, printed: [Basis], policy: Policy) -> Conclusi
   conclusion_from(test, printed, policy)
 }
 
-fn check_p_values(test: Test, bases: [Basis], policy: Policy) -> List<Finding> {
+fn check_p_values(test: Test, policy: Policy, check: fn(Stated) -> Verdict) -> List<Finding> {
   claim result.map(found => found.subject) == p_subjects(test)
   claim every found in result {
-    found.subject is :p | :ns and (found.verdict is :unchecked(_)) == (bases.size == 0)
+    (found.subject is :p and test.p is some(p) and found.verdict == check(p))
+      or (found.subject is :ns and found.verdict == check(policy.alpha.not_reached()))
   }
 
   var findings = List<Finding>()
   if test.p is some(p) {
-    verdict = check_p(test, p, bases, policy)
-    findings.push(Finding { subject: :p, figure: "p {p}", verdict })
+    findings.push(Finding { subject: :p, figure: "p {p}", verdict: check(p) })
   }
 
   if test.is_marked_ns {
-    verdict = check_p(test, policy.alpha.not_reached(), bases, policy)
-    findings.push(Finding { subject: :ns, figure: "ns", verdict })
+    findings.push(Finding {
+      subject: :ns,
+      figure: "ns",
+      verdict: check(policy.alpha.not_reached()),
+    })
   }
 
   findings
@@ -282,7 +301,7 @@ fn printed_bases(
     values.at_least(1.0)
   })
 
-  [Basis { name: statistic.headline(), distribution: distribution(statistic.kind, df), statistics }]
+  [Basis { name: statistic.headline(), distribution: statistic.kind.distribution(df), statistics }]
 }
 
 fn may_be_welch(test: Test, kind: Kind) -> Bool {
@@ -290,13 +309,5 @@ fn may_be_welch(test: Test, kind: Kind) -> Bool {
     :t => test.form is none | some(:welch) and test.design is not :one_sample(_, _)
     :f => true
     :chi_squared => false
-  }
-}
-
-fn distribution(kind: Kind, df: [Interval]) -> Distribution {
-  match kind {
-    :t => :t(df[0])
-    :f => :f(df[0], df[1])
-    :chi_squared => :chi_squared(df[0])
   }
 }

@@ -31,6 +31,8 @@ pub fn Interval.at_least(self, floor: F64) -> Interval {
   Interval { low: max(@low, floor), high: max(@high, floor) }
 }
 
+pub fn Interval.floor(self) -> Interval { Interval { low: @low.floor(), high: @high.floor() } }
+
 pub fn Interval.plus(self, other: Interval) -> Interval {
   // Rounding never changes a sum's sign, so a sum of squares mustn't be pushed below zero.
   sum = Interval.around(@low + other.low, @high + other.high)

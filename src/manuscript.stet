@@ -1,8 +1,8 @@
 // Reads the file in which an editor has entered a manuscript's figures, one result on each line.
 import unicode
-import ./clauses { Line, Mistake }
+import ./clauses { Field, Line, Mistake }
 import ./design { Labels }
-import ./hypothesis { Kind, Test, belongs }
+import ./hypothesis { Kind, Test, belongs, result_fields }
 import ./summary { Summary }
 
 pub data Entry { line_number: Int, label: Text, reported: Reported }
@@ -85,21 +85,25 @@ fn read_entry(line_number: Int, text: Str, labels: Labels) -> Entry {
   claim if succeeds { Line.read(text) returns line and result.records(line) }
 
   line = Line.read(text)
-  kind = Kind.all.first_where(candidate => line.clauses.has(candidate.field))
-  refuse_stray_clauses(line, kind)
-  reported: Reported = match kind {
-    some(found) => :test(Test.read(line, found, labels))
-    none => :summary(Summary.read(line))
+  reported: Reported = match result_fields.first_where(field => line.clauses.has(field)) {
+    some(main) => {
+      kind = Kind.all.first_where(candidate => line.clauses.has(candidate.field))
+      refuse_stray_clauses(line, main.title, field => belongs(field, kind))
+      :test(Test.read(line, kind, labels))
+    }
+    none => {
+      refuse_stray_clauses(line, "no statistic or p", field => Summary.takes(field))
+      :summary(Summary.read(line))
+    }
   }
 
   Entry { line_number, label: line.label, reported }
 }
 
-fn refuse_stray_clauses(line: Line, kind: Kind?) {
+fn refuse_stray_clauses(line: Line, topic: Str, is_wanted: fn(Field) -> Bool) {
   for field, _ in line.clauses {
-    if not belongs(field, kind) {
-      statistic = if kind is some(found) { found.field.title } else { "no t, F or chi2" }
-      fail Mistake { message: "{field.title} doesn't belong on a line with {statistic}" }
+    if not is_wanted(field) {
+      fail Mistake { message: "{field.title} doesn't belong on a line with {topic}" }
     }
   }
 }

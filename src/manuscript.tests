@@ -90,8 +90,8 @@ test "every clause of a t-test is read as it's typed" (
   ])
 
   found = test_in("A: n = 10\nB: n = 20\n{line}")
-  expect found.statistic.df == [printed(df)]
-  expect found.statistic.value == Stated { relation: :equals, figure: printed(t) }
+  expect found.statistic?.df == [printed(df)]
+  expect found.statistic?.value == Stated { relation: :equals, figure: printed(t) }
   expect found.p == Stated { relation, figure: printed(p) }
   expect found.is_marked_ns and found.is_one_tailed and found.form == form and found.total == 30
   expect found.alpha?.level == printed(".010")
@@ -100,10 +100,10 @@ test "every clause of a t-test is read as it's typed" (
 
 test "a size is read from among the degrees of freedom" (style: Style, fraction: Fraction) {
   f = test_in(style.line(["F(1{fraction},~40{fraction},~N~=~90)~<=~2{fraction}", "ns"]))
-  expect f.statistic.headline() == "F(1{fraction}, 40{fraction}) <= 2{fraction}" and f.total == 90
+  expect f.statistic?.headline() == "F(1{fraction}, 40{fraction}) <= 2{fraction}" and f.total == 90
 
   counted = test_in(style.line(["χ²(2,~N~=~90)~=~2{fraction}", "table~=~10 20 0~/~30 25 5"]))
-  expect counted.statistic.headline() == "chi2(2) = 2{fraction}" and counted.total == 90
+  expect counted.statistic?.headline() == "chi2(2) = 2{fraction}" and counted.total == 90
   expect counted.design == :counts([[10, 20, 0], [30, 25, 5]])
 }
 
@@ -113,7 +113,7 @@ table Typed       | text: Str {
   summary         | "n = 40, 33.3%"
   result          | "Test #2: t(28) = 2.20"
   unknown_clause  | "n = 40, SE = 2"
-  stray_clause    | "n = 40, p = .2"
+  stray_clause    | "n = 40, 5%, p = .2"
   repeated_clause | "n = 40, 10%, 20%"
 }
 

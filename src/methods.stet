@@ -14,6 +14,19 @@ pub data Method { name: Text, df: Df, statistics: Statistics }
 pub type Df = counted(List<Int>) | estimated(Interval)
 pub type Statistics = within(Interval) | unknown(Gap)
 
+pub fn Df.ranges(self) -> List<Interval> {
+  match self {
+    :counted(counts) => counts.map(count => Interval.of(count))
+    :estimated(range) => [range]
+  }
+}
+
+// Textbooks round Welch's estimate down to a whole number. Returns none for any other method.
+pub fn Df.rounded_down(self) -> Interval? {
+  :estimated(range) = self else return none
+  range.floor().at_least(1.0)
+}
+
 // Returns the ways to compute this kind of statistic, with any degrees of freedom that are printed.
 // Fails with the Gap that leaves the whole test unchecked.
 pub fn methods_for(

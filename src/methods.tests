@@ -12,7 +12,7 @@ const groups = """
 // Names each method for a test, with what it lacks, or else why there are no methods.
 fn tried(line: Str) -> Text {
   reported = test_in(groups + line)
-  statistic = reported.statistic
+  statistic = reported.statistic else panic("the line has a statistic")
   methods = methods_for(reported, statistic.kind, statistic.df, :nearest) catch Gap(gap) {
     return gap.name
   }

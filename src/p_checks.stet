@@ -16,6 +16,7 @@ type Tail = both | near | far
 
 fn Basis.p_values(self, tail: Tail) -> Interval {
   both = @distribution.p_values(@statistics)
+  if not @distribution.has_direction() { return both }
   near = both.over(Interval.of(2))
   match tail {
     :both => both
@@ -26,6 +27,11 @@ fn Basis.p_values(self, tail: Tail) -> Interval {
 
 fn explains(bases: [Basis], tail: Tail, reported: Interval) -> Bool {
   bases.any(basis => basis.p_values(tail).meets(reported))
+}
+
+pub fn is_explained(test: Test, p: Stated, bases: [Basis], policy: Policy) -> Bool {
+  tails: List<Tail> = if test.is_one_tailed { [:near, :far] } else { [:both] }
+  tails.any(tail => explains(bases, tail, p.sizes(policy.rounding)))
 }
 
 pub fn check_p(test: Test, p: Stated, bases: [Basis], policy: Policy) -> Verdict {
@@ -44,28 +50,26 @@ pub fn check_p(test: Test, p: Stated, bases: [Basis], policy: Policy) -> Verdict
   }
 
   if bases.is_empty() { return :unchecked(:no_df) }
-
-  reported = p.sizes(policy.rounding)
-  tails: List<Tail> = if test.is_one_tailed { [:near, :far] } else { [:both] }
-  if tails.any(tail => explains(bases, tail, reported)) { return :consistent }
+  if is_explained(test, p, bases, policy) { return :consistent }
 
   shown_tail = likeliest_tail(test)
   results = bases.map(basis => "{p_range(basis.p_values(shown_tail), p.figure)} from {basis.name}")
-  note: Str = if test.statistic.kind is not :t {
-    ""
-  } else if test.is_one_tailed {
+  note: Str = if test.is_one_tailed and bases.all(basis => basis.distribution.has_direction()) {
     ", one-tailed"
-  } else if explains(bases, :near, reported) {
+  } else if test.statistic?.kind is not some(:t) {
+    ""
+  } else if explains(bases, :near, p.sizes(policy.rounding)) {
     ", two-tailed. The reported value would fit a one-tailed test"
   } else {
     ", two-tailed"
   }
 
+  question = if test.statistic is none { "which test was used" } else { "if it was adjusted" }
   query(
     impact(policy.reported_conclusion(p), conclusion_from(test, bases, policy)),
     "p {p}",
     "We obtain {results.join(", or ")}{note}",
-    "the p-value, and say if it was adjusted",
+    "the p-value, and say {question}",
   )
 }
 

@@ -21,6 +21,10 @@ pub data Summary {
   count: Count?,  // the number of cases that the percentage is said to be
 }
 
+pub fn Summary.takes(field: Field) -> Bool {
+  field is :size | :mean | :deviation | :whole | :items | :percent | :count
+}
+
 // Whether this summary holds what a clause says.
 pub spec fn Summary.records(self, field: Field, clause: Clause) -> Bool {
   text = clause.value

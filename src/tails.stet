@@ -7,6 +7,11 @@ const convergence = 1e-14
 // Each case holds its degrees of freedom. They're 1 or more, and may be rounded figures too.
 pub type Distribution = t(Interval) | f(Interval, Interval) | chi_squared(Interval)
 
+// Whether the statistic is the size or the square of a difference, so that one tail can be tested.
+pub fn Distribution.has_direction(self) -> Bool {
+  self is :t(_) or (self is :chi_squared(df) and df == Interval.of(1))
+}
+
 // Returns the p-values of all these statistics, none of which is negative. For t, they're
 // two-tailed.
 pub fn Distribution.p_values(self, statistics: Interval) -> Interval {

@@ -9,14 +9,20 @@ pub fn check_total(
   test: Test,
   total: Int,
   rounding: Rounding,
-  impact_of: fn([Interval]) -> Impact,
+  impact_of: fn(Statistic, [Interval]) -> Impact,
 ) -> Verdict {
   if test.design is :unstated {
-    return check_against_df(test.statistic, total, rounding, impact_of)
+    statistic = test.statistic else return :unchecked(:no_data)
+    return check_against_df(statistic, total, rounding, impact_of)
   }
 
   sizes = test.design.sizes() else return :unchecked(:no_sample_size)
-  may_be_paired = test.statistic.kind is :t and test.form is none | some(:paired)
+  may_be_t = match test.statistic {
+    some(statistic) => statistic.kind is :t
+    none => sizes.size == 2 and test.may_compare_means()
+  }
+
+  may_be_paired = may_be_t and test.form is none | some(:paired)
   if total == sizes.sum() or (may_be_paired and sizes.all(size => size == total)) {
     return :consistent
   }
@@ -25,9 +31,10 @@ pub fn check_total(
     return :unchecked(:unequal_pairs)
   }
 
+  which = if test.statistic is some(statistic) { " for {statistic.headline()}" } else { "" }
   query(
     :none_seen,
-    "N = {total} for {test.statistic.headline()}",
+    "N = {total}{which}",
     "The cases that it's based on add up to {sizes.sum()}",
     "the number of cases",
   )
@@ -38,7 +45,7 @@ fn check_against_df(
   statistic: Statistic,
   total: Int,
   rounding: Rounding,
-  impact_of: fn([Interval]) -> Impact,
+  impact_of: fn(Statistic, [Interval]) -> Impact,
 ) -> Verdict {
   if statistic.kind is :chi_squared { return :unchecked(:no_data) }
 
@@ -57,7 +64,7 @@ fn check_against_df(
   impact: Impact = if total == 1 {
     :may_change
   } else {
-    impact_of(most_df.map(df => df.at_least(1.0)))
+    impact_of(statistic, most_df.map(df => df.at_least(1.0)))
   }
 
   query(

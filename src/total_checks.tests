@@ -49,3 +49,10 @@ test "a result that's only significant with too many degrees of freedom comes fi
   expect judged("t(280) = 3.00, p = .003, N = 10") == "none_seen"
   expect judged("t(280) = 3.00, p = .003, N = 1") == "may_change"
 }
+
+test "a total is checked with no statistic too" {
+  expect judged("p = .2, N = 20, groups = A vs B") == "consistent"
+  expect judged("p = .2, N = 10, groups = A vs B, paired") == "consistent"
+  expect judged("p = .2, N = 10, table = 4 6 / 5 5") == "none_seen"
+  expect judged("p = .2, N = 10") == "no_data"
+}

@@ -1,0 +1,71 @@
+import ./helpers { checked_test, queries, verdicts }
+
+// A against B has p = .129 by Student's test, .023 by Welch's, .042 by Pearson's and .097 by
+// Yates's.
+const groups = """
+  A: n = 10, M = 5.50, SD = 1.00, 70%
+  B: n = 30, M = 4.00, SD = 3.00, 33%
+  C: n = 10, M = 3.00, SD = 2.00
+  D: n = 30, 33%
+  No SD: n = 30, M = 4.00, 33%
+  No n: M = 4.00, SD = 3.00, 33%
+  Bare: n = 20
+
+  """
+
+fn judged(line: Str) -> Text { verdicts(checked_test(groups + line)) }
+
+test "a p with no statistic may come from any test that its figures allow" {
+  expect judged("p = {each(".129", ".023", ".042", ".097")}, groups = A vs B") == "consistent"
+  expect judged("p = .09, groups = A vs B vs C") == "consistent"
+  expect judged("p = .001, group = A, mu = 4") == "consistent"
+  expect judged("p = .134, table = 10 20 / 30 30") == "consistent"
+  expect judged("p = .007, table = 10 20 30") == "consistent"
+  expect judged("ns, p > .1, groups = A vs B") == "consistent, consistent"
+}
+
+test "a p that fits none of them is ranked by them all" {
+  expect judged("p = .50, groups = A vs B") == "may_change"
+  expect judged("p = .50, groups = A vs B vs C") == "none_seen"
+  expect judged("ns, groups = A vs C") == "changes"
+  expect judged("ns, alpha = .001, groups = A vs C") == "consistent"
+  expect queries(checked_test("{groups}p = .50, group = A, mu = 4"))
+    == "We could not reproduce p = .50. We obtain .000997 to .00111 from a one-sample test on the "
+      + "reported figures. Could you please check the p-value, and say which test was used?"
+}
+
+test "a kind of t-test that's named is the only one tried" {
+  expect judged("p = .129, student, groups = A vs B") == "consistent"
+  expect judged("p = {each(".023", ".042")}, student, groups = A vs B") == "changes"
+  expect judged("p = .129, welch, groups = A vs B") == "changes"
+  expect judged("p = .020, paired, groups = A vs C") == "consistent"
+  expect judged("p = .020, groups = A vs C") == "none_seen"
+  expect judged("p = .020, paired, groups = A vs B") == "unequal_pairs"
+}
+
+test "Welch's degrees of freedom may have been rounded down" {
+  // The estimate of 5.9 gives .048, and 5 gives .055.
+  small = "E: n = 4, M = 5.00, SD = 1.00\nF: n = 4, M = 3.10, SD = 1.15\n"
+  expect judged("{small}p = {each(".048", ".055")}, welch, groups = E vs F") == "consistent"
+  expect judged("{small}p = .052, welch, groups = E vs F") == "changes"
+}
+
+test "one tail is taken of any test that has a direction" {
+  expect judged("p = {each(".064", ".936", ".021")}, one-tailed, groups = A vs B") == "consistent"
+  expect judged("p = .129, one-tailed, groups = A vs B") == "may_change"
+  expect judged("p = .09, one-tailed, groups = A vs B vs C") == "consistent"
+  expect judged("p = .046, one-tailed, groups = A vs B vs C") == "changes"
+}
+
+test "a p is unchecked if a test that it may be from lacks a figure" {
+  expect judged("p = .042, groups = A vs No SD") == "consistent"
+  expect judged("p = .50, groups = {each("A vs No SD", "No SD vs A", "C vs No SD")}")
+    == "no_deviation"
+  expect judged("p = .50, groups = A vs D") == "may_change"
+  expect judged("p = .50, groups = C vs Bare") == "no_mean"
+  expect judged("p = .50, groups = D vs Bare") == "no_percent"
+  expect judged("p = .50, table = 1 2 0 / 3 4 0") == "empty_category"
+  expect judged("p = .50, ns, {each("groups = A vs No n", "group = No n, mu = 1")}")
+    == "no_sample_size, no_sample_size"
+  expect judged("p = .50, ns") == "no_data, no_data"
+}
