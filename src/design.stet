@@ -79,6 +79,9 @@ pub spec fn Design.lacks_a_size(self) -> Bool {
   }
 }
 
+// Whether it's two groups, or a table of two rows and two columns.
+pub fn Design.is_two_by_two(self) -> Bool { self is :groups([_, _]) | :counts([[_, _], [_, _]]) }
+
 // Puts the groups or rows in a fixed order, so that not even a rounding error depends on theirs.
 pub fn Design.sorted(self) -> Design {
   match self {

@@ -27,6 +27,7 @@ pub table Gap     | reason: Str {
   unequal_pairs   | "the number of pairs isn't known"
   corrected_df    | "a corrected F can't be recomputed"
   empty_category  | "a row or column has no cases"
+  too_many_cases  | "too many cases for Fisher's exact test"
 }
 
 // A question for the authors. No other module can word one for itself.

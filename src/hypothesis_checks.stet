@@ -127,14 +127,20 @@ fn check_against(
 
 // A reported test beside one method. The basis has what they agree on, and otherwise what the
 // method gives.
-data Comparison { method: Method, fits_df: Bool, fits_statistic: Bool, basis: Basis }
+data Comparison {
+  method: Method,
+  fits_df: Bool,
+  fits_statistic: Bool,
+  df: List<Interval>,
+  basis: Basis,
+}
 
 fn Comparison.of(statistic: Statistic, method: Method, rounding: Rounding) -> Comparison {
   (fits_df, df) = compare_df(statistic.df, method, rounding)
   (fits_statistic, statistics) = compare_statistic(statistic.value, method, rounding)
   name = "{method.name} on the reported figures"
-  basis = Basis { name, distribution: statistic.kind.distribution(df), statistics }
-  Comparison { method, fits_df, fits_statistic, basis }
+  basis = Basis { name, evidence: :statistics(statistic.kind.distribution(df), statistics) }
+  Comparison { method, fits_df, fits_statistic, df, basis }
 }
 
 fn compare_df(printed: [Figure], method: Method, rounding: Rounding) -> (Bool, List<Interval>) {
@@ -238,7 +244,7 @@ fn impact_of_df(test: Test, statistic: Statistic, df: [Interval], policy: Policy
   require statistic.df.size > 0
 
   printed = printed_bases(test, statistic, [], policy.rounding)
-  changed = printed.map(basis => Basis { ..basis, distribution: statistic.kind.distribution(df) })
+  changed = [as_printed(statistic, statistic.headline(), df, policy.rounding)]
   impact(reported_conclusion(test, printed, policy), conclusion_from(test, changed, policy))
 }
 
@@ -279,10 +285,9 @@ fn printed_bases(
   comparisons: [Comparison],
   rounding: Rounding,
 ) -> List<Basis> {
-  statistics = statistic.value.sizes(rounding)
   if statistic.df.is_empty() {
     return comparisons.map(tried => {
-      Basis { ..tried.basis, name: "{statistic.headline()} by {tried.method.name}", statistics }
+      as_printed(statistic, "{statistic.headline()} by {tried.method.name}", tried.df, rounding)
     })
   }
 
@@ -301,7 +306,12 @@ fn printed_bases(
     values.at_least(1.0)
   })
 
-  [Basis { name: statistic.headline(), distribution: statistic.kind.distribution(df), statistics }]
+  [as_printed(statistic, statistic.headline(), df, rounding)]
+}
+
+fn as_printed(statistic: Statistic, name: Str, df: [Interval], rounding: Rounding) -> Basis {
+  sizes = statistic.value.sizes(rounding)
+  Basis { name, evidence: :statistics(statistic.kind.distribution(df), sizes) }
 }
 
 fn may_be_welch(test: Test, kind: Kind) -> Bool {

@@ -1,17 +1,20 @@
 // Checks a p-value that's given with no statistic, against every test that it may have come from.
 import ./figure { Rounding }
 import ./finding { Gap, Verdict }
+import ./fisher
 import ./hypothesis { Kind, Test }
-import ./methods { methods_for }
-import ./p_checks { Basis, check_p, is_explained }
+import ./methods { methods_for, shares_of }
+import ./p_checks { Basis, Evidence, check_p, is_explained }
 import ./significance { Policy }
 import ./stated { Stated }
+import ./summary { Summary }
 
 pub fn check_lone_p(test: Test, p: Stated, policy: Policy) -> Verdict {
   claim if test.design.lacks_a_size() { result is :unchecked(:no_sample_size) }
 
-  if test.design is :unstated { return :unchecked(:no_data) }
-  if test.design.sizes() is none { return :unchecked(:no_sample_size) }
+  if test.design is not :unstated and test.design.sizes() is none {
+    return :unchecked(:no_sample_size)
+  }
 
   tried = try_all(Test { ..test, design: test.design.sorted() }, policy.rounding)
   if is_explained(test, p, tried.bases + tried.rounded_down, policy) { return :consistent }
@@ -27,27 +30,44 @@ data Tried {
 
 fn try_all(test: Test, rounding: Rounding) -> Tried {
   var tried = Tried {}
-  :groups(groups) = test.design else {
-    kind: Kind = if test.design is :counts(_) { :chi_squared } else { :t }
-    tried.add(test, kind, rounding) catch gap { tried.gap = gap }
-    return tried
+  match test.design {
+    :unstated => tried.gap = :no_data
+    :one_sample(_, _) => tried.add(test, :t, rounding) catch gap { tried.gap = gap }
+    :counts(_) => tried.add_counts(test, rounding) catch gap { tried.gap = gap }
+    :groups(groups) => tried.add_groups(test, groups, rounding)
   }
 
+  tried
+}
+
+// Groups that give only means aren't held to lack percentages, nor the other way round.
+fn Tried.add_groups(edit self, test: Test, groups: [Summary], rounding: Rounding) {
   // The F of two groups is Student's test again.
   var lacking: Gap? = none
-  tried.add(test, if groups.size == 2 { :t } else { :f }, rounding) catch gap {
+  @add(test, if groups.size == 2 { :t } else { :f }, rounding) catch gap {
     lacking = gap
-    if test.may_compare_means() { tried.gap = gap }
+    if test.may_compare_means() { @gap = gap }
   }
 
-  if test.form is not none { return tried }
-  tried.add(test, :chi_squared, rounding) catch gap {
+  if test.form is not none { return }
+  @add_counts(test, rounding) catch gap {
     if groups.any(group => group.percent is not none) { lacking = gap }
-    if test.may_compare_shares() { tried.gap = tried.gap else gap }
+    if test.may_compare_shares() { @gap = @gap else gap }
   }
 
-  if tried.bases.is_empty() { tried.gap = tried.gap else lacking }
-  tried
+  if @bases.is_empty() { @gap = @gap else lacking }
+}
+
+fn Tried.add_counts(edit self, test: Test, rounding: Rounding) {
+  if not test.design.is_two_by_two() { return @add(test, :chi_squared, rounding) }
+
+  // An empty column has no chi-squared, but Fisher's test still applies.
+  (a, b) = shares_of(test.design, rounding)
+  @add(test, :chi_squared, rounding) catch :empty_category {}
+  match fisher.p_values(a, b) {
+    some(tails) => @bases.push(basis("Fisher's exact test", :exact(tails)))
+    none => @gap = @gap else :too_many_cases
+  }
 }
 
 // Adds each way to compute this kind of statistic, or fails with the Gap that prevents it.
@@ -58,10 +78,13 @@ fn Tried.add(edit self, test: Test, kind: Kind, rounding: Rounding) {
       :unknown(gap) => fail gap
     }
 
-    name = "{method.name} on the reported figures"
-    @bases.push(Basis { name, distribution: kind.distribution(method.df.ranges()), statistics })
+    @bases.push(basis(method.name, :statistics(kind.distribution(method.df.ranges()), statistics)))
     if method.df.rounded_down() is some(df) {
-      @rounded_down.push(Basis { name, distribution: :t(df), statistics })
+      @rounded_down.push(basis(method.name, :statistics(:t(df), statistics)))
     }
   }
+}
+
+fn basis(test_name: Str, evidence: Evidence) -> Basis {
+  Basis { name: "{test_name} on the reported figures", evidence }
 }

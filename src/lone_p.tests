@@ -69,3 +69,22 @@ test "a p is unchecked if a test that it may be from lacks a figure" {
     == "no_sample_size, no_sample_size"
   expect judged("p = .50, ns") == "no_data, no_data"
 }
+
+test "Fisher's exact test is tried on 2 by 2 counts" {
+  expect judged("p = .028, table = {each("9 51 / 2 60", "2 60 / 9 51")}") == "consistent"
+  expect judged("p = .066, groups = {each("A vs D", "D vs A")}") == "consistent"
+  expect judged("p = {each(".0235", ".9964")}, one-tailed, table = 9 51 / 2 60") == "consistent"
+  expect judged("chi2 = 5.15, p = .028, table = 9 51 / 2 60") == "consistent, none_seen"
+}
+
+test "with no events at all, only Fisher's test applies" {
+  expect judged("p = 1.00, table = 0 40 / 0 30") == "consistent"
+  expect judged("p = .03, table = 0 40 / 0 30") == "changes"
+  expect judged("p = .03, table = 0 0 / 10 30") == "empty_category"
+}
+
+test "beyond the limit of Fisher's test, a p that nothing else fits is unchecked" {
+  expect judged("p = .9, table = 9 49991 / 2 49998") == "may_change"
+  expect judged("p = .9, table = 9 49992 / 2 49998") == "too_many_cases"
+  expect judged("p = .035, table = 9 49992 / 2 49998") == "consistent"
+}

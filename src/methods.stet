@@ -2,6 +2,7 @@
 import ./anova
 import ./averages { counts_behind }
 import ./chi_squared { Correction, Share }
+import ./design { Design }
 import ./figure { Figure, Rounding }
 import ./finding { Gap }
 import ./hypothesis { Kind, Test }
@@ -171,6 +172,25 @@ fn percentage_methods(summaries: [Summary], rounding: Rounding) -> List<Method> 
 // Some software corrects a 2 by 2 table without being asked, so authors often don't mention it.
 fn corrections(df: Int) -> List<Correction> {
   if df == 1 { [:uncorrected, :yates] } else { [:uncorrected] }
+}
+
+// Returns how many cases may have the outcome, in each group or row.
+pub fn shares_of(design: Design, rounding: Rounding) -> (Share, Share) {
+  require design.is_two_by_two()
+
+  shares = match design {
+    :groups(summaries) => {
+      if summaries.any(summary => summary.percent is none) { fail Gap.no_percent }
+      summaries.map(summary => share_of(summary, rounding))
+    }
+    :counts(rows) => rows.map(row => {
+      if row.sum() == 0 { fail Gap.empty_category }
+      Share { size: row.sum(), fewest: row[0], most: row[0] }
+    })
+    :unstated | :one_sample(_, _) => panic("it's two by two")
+  }
+
+  (shares[0], shares[1])
 }
 
 fn share_of(summary: Summary, rounding: Rounding) -> Share {

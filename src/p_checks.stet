@@ -5,24 +5,31 @@ import ./interval { Interval, hull_of }
 import ./printing { p_range }
 import ./significance { Conclusion, Policy, impact }
 import ./stated { Stated }
-import ./tails { Distribution }
+import ./tails { Distribution, Tails }
 
 // Something that the authors could have computed a p-value from, with its name for a query.
-pub data Basis { name: Text, distribution: Distribution, statistics: Interval }
+pub data Basis { name: Text, evidence: Evidence }
+pub type Evidence = statistics(Distribution, Interval) | exact(Tails)
 
-// A one-tailed test takes the near tail if the effect went the way that was predicted, and the far
-// one if it didn't. The figures don't say which way that was.
+// The figures don't say which way an effect was predicted, so a single tail may be near or far.
 type Tail = both | near | far
 
 fn Basis.p_values(self, tail: Tail) -> Interval {
-  both = @distribution.p_values(@statistics)
-  if not @distribution.has_direction() { return both }
-  near = both.over(Interval.of(2))
-  match tail {
-    :both => both
-    :near => near
-    :far => Interval.of(1).minus(near)
+  tails = match @evidence {
+    :statistics(distribution, values) => distribution.tails(values)
+    :exact(known) => known
   }
+
+  match tail {
+    :both => tails.both
+    :near => tails.near
+    :far => tails.far
+  }
+}
+
+fn Basis.has_direction(self) -> Bool {
+  :statistics(distribution, _) = @evidence else return true
+  distribution.has_direction()
 }
 
 fn explains(bases: [Basis], tail: Tail, reported: Interval) -> Bool {
@@ -54,7 +61,7 @@ pub fn check_p(test: Test, p: Stated, bases: [Basis], policy: Policy) -> Verdict
 
   shown_tail = likeliest_tail(test)
   results = bases.map(basis => "{p_range(basis.p_values(shown_tail), p.figure)} from {basis.name}")
-  note: Str = if test.is_one_tailed and bases.all(basis => basis.distribution.has_direction()) {
+  note: Str = if test.is_one_tailed and bases.all(basis => basis.has_direction()) {
     ", one-tailed"
   } else if test.statistic?.kind is not some(:t) {
     ""

@@ -7,6 +7,18 @@ const convergence = 1e-14
 // Each case holds its degrees of freedom. They're 1 or more, and may be rounded figures too.
 pub type Distribution = t(Interval) | f(Interval, Interval) | chi_squared(Interval)
 
+// A one-tailed test takes the near tail if the effect went the way that was predicted, and the far
+// one if it didn't.
+pub data Tails { both: Interval, near: Interval, far: Interval }
+
+// A test that has no direction has only its usual p-values.
+pub fn Distribution.tails(self, statistics: Interval) -> Tails {
+  both = @p_values(statistics)
+  if not @has_direction() { return Tails { both, near: both, far: both } }
+  near = both.over(Interval.of(2))
+  Tails { both, near, far: Interval.of(1).minus(near) }
+}
+
 // Whether the statistic is the size or the square of a difference, so that one tail can be tested.
 pub fn Distribution.has_direction(self) -> Bool {
   self is :t(_) or (self is :chi_squared(df) and df == Interval.of(1))
@@ -42,7 +54,7 @@ fn Distribution.p_values_at(self, statistic: F64) -> Interval {
 
 // Widens two tails by more than their floating-point error, which grows with the degrees of freedom
 // because large logarithms cancel.
-fn with_margin(low: F64, high: F64, df: F64) -> Interval {
+pub fn with_margin(low: F64, high: F64, df: F64 = 0.0) -> Interval {
   share = 1e-9 + 1e-13 * df
   underflow = 1e-300
   Interval {
