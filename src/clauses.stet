@@ -31,7 +31,14 @@ pub table Field | title: Str     | spellings: Str {
   student       | "student"      | "student"
   welch         | "welch"        | "welch"
   paired        | "paired"       | "paired"
+  difference    | "diff"         | "diff"
+  odds_ratio    | "OR"           | "or"
+  risk_ratio    | "RR"           | "rr"
+  hazard_ratio  | "HR"           | "hr"
+  interval      | "an interval"  | ""
 }
+
+pub const estimate_fields: List<Field> = [:difference, :odds_ratio, :risk_ratio, :hazard_ratio]
 
 // A longer symbol comes before any that it starts with.
 pub table Relation | symbol: Str {
@@ -42,7 +49,8 @@ pub table Relation | symbol: Str {
   equals           | "="
 }
 
-// In "t(28) = 2.20", the arguments are "28" and the value is "2.20".
+// In "t(28) = 2.20", the arguments are "28" and the value is "2.20". In "95% CI 1 to 2", they're
+// "95" and "1 to 2".
 pub data Clause { arguments: Text?, relation: Relation?, value: Text }
 
 pub data Line { label: Text, clauses: Map<Field, Clause> }
@@ -52,6 +60,8 @@ const plain_forms: List<(Text, Text)> = [("−", "-"), ("–", "-"), ("≤", "<=
 
 const name_ends = ascii_set(" (<>=")
 const bound_signs = ascii_set("<>")
+const number_bytes = ascii_set("0123456789.+-eE")
+const before_ends = ascii_set(" [(,;+-")
 
 pub fn Line.read(text: Str) -> Line {
   // Every piece is read, and none takes the place of another.
@@ -63,7 +73,7 @@ pub fn Line.read(text: Str) -> Line {
 
   (before, after) = text.cut(':')
   label = if after is none { "" } else { unicode.trim(before) }
-  if label.has('=') or has_bound(label) or mentions_result(label) {
+  if label.has('=') or has_bound(label) or mentions_result(label) or mentions_interval(label) {
     fail Mistake { message: "figures go after the colon, not in the label" }
   }
 
@@ -87,10 +97,12 @@ fn pieces_of(line: Str) -> List<Text> {
   split_clauses(plain(after else before)).flat_map(clause => lift_size(clause))
 }
 
-// Whether a label holds a clause such as "p < .05", which would go unchecked there.
+// Whether a label holds a clause such as "p < .05", which would go unchecked there. An estimate
+// is never a bound, so "HR > 100" is just a label.
 fn has_bound(label: Str) -> Bool {
   split_clauses(plain(label)).any(piece => {
-    (_, clause) = read_clause(piece) catch _ { return false }
+    (field, clause) = read_clause(piece) catch _ { return false }
+    if estimate_fields.has(field) { return false }
     clause.relation is not none | some(:equals) and Figure.read(clause.value) is not none
   })
 }
@@ -101,12 +113,25 @@ fn mentions_result(label: Str) -> Bool {
   lowered = unicode.lower(plain(label))
   sides = lowered.split_in(bound_signs)
   for i in 1..sides.size {
-    value = sides[i].trim_prefix("=").trim().trim_prefix(".")
-    is_number = value.get(0) is some(byte) and byte.is_digit()
+    is_number = starts_with_number(sides[i].trim_prefix("=").trim())
     if is_number and ends_with_result_name(sides[i - 1].trim()) { return true }
   }
 
   false
+}
+
+// Whether a label has "% CI" and then two numbers. A heading such as "Change (95% CI)" has none.
+fn mentions_interval(label: Str) -> Bool {
+  lowered = plain(label).lower_ascii().replace("to", " ")
+  lowered.split('%').list()[1..].any(after => {
+    ends = after.trim().strip_prefix("ci") else return false
+    words = ends.split_in(before_ends).filter(word => word != "")
+    words is [low, high, ..] and starts_with_number(low) and starts_with_number(high)
+  })
+}
+
+fn starts_with_number(text: Str) -> Bool {
+  text.trim_prefix(".").get(0) is some(byte) and byte.is_digit()
 }
 
 // Whether some text ends with p, or with a statistic and its degrees of freedom.
@@ -133,7 +158,7 @@ pub fn plain(text: Str) -> Text {
   output
 }
 
-// Splits at the commas and semicolons that are outside parentheses.
+// Splits at the commas and semicolons that are outside parentheses and an interval's brackets.
 fn split_clauses(text: Str) -> List<Text> {
   // Nothing is lost but separators and spaces.
   claim result.flat_map(piece => content(piece)) == content(text)
@@ -144,6 +169,10 @@ fn split_clauses(text: Str) -> List<Text> {
       and pieces.flat_map(piece => content(piece)) == content(text.bytes[..start])
 
     if byte is '(' | ')' { is_inside = byte == '(' }
+    if byte is '[' | ']' and read_interval(text[start..at].trim()) is not none {
+      is_inside = byte == '['
+    }
+
     if byte is ',' | ';' and not is_inside {
       proof trim_keeps_content(text.bytes[start..at])
       prove text.bytes[..at + 1] == text.bytes[..start] + text.bytes[start..at] + [byte]
@@ -194,6 +223,7 @@ fn read_clause(text: Str) -> (Field, Clause) {
   name = text[..text.find_in(name_ends) else text.size]
   var rest = text[name.size..].trim()
   field = field_named(name) else {
+    if read_interval(text) is some(clause) { return (:interval, clause) }
     number = text.strip_suffix("%") else fail unknown_clause(text)
     return (:percent, Clause { arguments: none, relation: :equals, value: number.trim() })
   }
@@ -217,6 +247,19 @@ fn read_clause(text: Str) -> (Field, Clause) {
   }
 
   (field, Clause { arguments, relation: none, value: rest })
+}
+
+// Returns none unless the text begins as "95% CI" does.
+fn read_interval(text: Str) -> Clause? {
+  claim if result is some(clause) and text == text.trim() {
+    text.ends_with(clause.value) and clause.relation is none
+  }
+
+  level = text[..text.skip(0, number_bytes)]
+  rest = (try text[level.size..].trim().strip_prefix("%")).trim()
+  name = rest.first_bytes(2)
+  if not name.equals_no_case_ascii("ci") { return none }
+  Clause { arguments: level, relation: none, value: rest[name.size..].trim() }
 }
 
 fn field_named(name: Str) -> Field? {

@@ -59,3 +59,18 @@ test "a label may define its group or its contrast by a bound" {
   label = each("Schools (n > 500)", "Fever (T > 38)", "BP > 140", "Sleep (h) < 6", "P > N", "<5")
   expect Line.read("{label}: n = 9").label == label
 }
+
+test "an interval can't hide in a label" {
+  before = each("", "Pain ", "Pain (", "HR 0.8, ")
+  interval = each("95% CI 0.1 to 1.2", "90%CI [−1, .5]", "95 % ci (1e-3, 2)", "95% CI, 0.6–1.1")
+  expect mistake_in("{before}{interval}: n = 9") == "figures go after the colon, not in the label"
+}
+
+test "a label may name an estimate or an interval" {
+  label = each("HR > 100", "OR", "CI > 2", "Change (95% CI)", "Change (95% CI), 6 to 12 months")
+  expect Line.read("{label}: n = 9").label == label
+}
+
+test "a square bracket only holds a comma in an interval" {
+  expect Line.read("groups = A [1 vs B, n = 9").value(:size) == "9"
+}

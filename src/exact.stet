@@ -45,6 +45,20 @@ pub spec fn Fractions.has(self, numerator: Int, divisor: Int) -> Bool {
   }
 }
 
+pub fn Fractions.at(numerator: Integer, denominator: Integer) -> Fractions {
+  Fractions { low: numerator, high: numerator, denominator, includes_ends: true }
+}
+
+pub fn Fractions.of(number: Int) -> Fractions {
+  Fractions.at(Integer.from_int(number), Integer.from_int(1))
+}
+
+// Whether every value in this range is less than every value in the other.
+pub fn Fractions.is_below(self, other: Fractions) -> Bool {
+  order = @high.mul(other.denominator).compare(other.low.mul(@denominator))
+  order < 0 or (order == 0 and not (@includes_ends and other.includes_ends))
+}
+
 // Returns the whole numbers that land in this range when they're divided by `divisor`.
 pub fn Fractions.numerators_over(self, divisor: Integer) -> Span {
   proved require @denominator.value() > 0

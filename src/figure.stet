@@ -125,6 +125,9 @@ pub fn Figure.values(self, rounding: Rounding) -> Fractions {
   }
 }
 
+// Returns just the printed value.
+pub fn Figure.exactly(self) -> Fractions { Fractions.at(@numerator, @denominator) }
+
 // Returns the whole totals whose average over `count` may be printed as this figure.
 pub fn Figure.totals(self, count: Integer, rounding: Rounding) -> Span {
   claim every total: Whole {

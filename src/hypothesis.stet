@@ -1,6 +1,7 @@
 // What a manuscript reports about one significance test.
-import ./clauses { Clause, Field, Line, Mistake }
+import ./clauses { Clause, Field, Line, Mistake, estimate_fields }
 import ./design { Design, Labels }
+import ./estimate { Estimate }
 import ./figure { Figure }
 import ./interval { Interval }
 import ./significance { Alpha }
@@ -37,6 +38,7 @@ pub data Statistic {
 
 pub data Test {
   statistic: Statistic?,
+  estimate: Estimate?,
   p: Stated?,
   is_marked_ns: Bool,
   is_one_tailed: Bool,
@@ -47,11 +49,14 @@ pub data Test {
 }
 
 // Any of these makes a line a test. A line that has none is a summary.
-pub const result_fields: List<Field> = [:t, :f, :chi_squared, :p, :ns]
+pub const result_fields: List<Field> =
+  [:t, :f, :chi_squared, :p, :ns] + estimate_fields + [:interval]
 
 // Which clauses go with which kind of statistic, or with a test that gives none.
 pub table belongs(field: Field, kind: Kind?) -> Bool {
   :size or :p or :ns or :alpha or :groups | _                          => true
+  :difference or :odds_ratio or :interval | _                          => true
+  :risk_ratio or :hazard_ratio            | _                          => true
   :student or :welch or :paired           | none or some(:t)           => true
   :one_tailed or :tested_mean             | none or some(:t)           => true
   :counts                                 | none or some(:chi_squared) => true
@@ -68,6 +73,8 @@ pub spec fn Test.records(self, field: Field, clause: Clause) -> Bool {
       and statistic.kind.field == field
       and is_stated_in(clause, statistic.value)
       and (statistic.df.size == 0) == (clause.arguments is none)
+    :difference | :odds_ratio | :risk_ratio | :hazard_ratio | :interval =>
+      @estimate is some(estimate) and estimate.records(field, clause)
     :p => @p is some(p) and is_stated_in(clause, p)
     :ns => @is_marked_ns
     :one_tailed => @is_one_tailed
@@ -94,14 +101,16 @@ pub fn Test.read(line: Line, kind: Kind?, labels: Labels) -> Test {
 
   line.allows_one_of([:student, :welch, :paired, :tested_mean, :counts])
   is_t = [Field.t, :student, :welch, :paired, :tested_mean].any(field => line.clauses.has(field))
+  design = Design.read(line, is_t, labels)
   Test {
     statistic: if kind is some(given) { read_statistic(line, given) } else { none },
+    estimate: Estimate.read(line, design),
     p: if line.clauses.get(:p) is some(p) { read_p(p) } else { none },
     is_marked_ns: line.has_flag(:ns),
     is_one_tailed: line.has_flag(:one_tailed),
     alpha: if line.value(:alpha) is some(text) { read_alpha(text) } else { none },
     total: read_size(line.value(:size) else ""),
-    design: Design.read(line, is_t, labels),
+    design,
     form: read_form(line),
   }
 }
@@ -165,11 +174,14 @@ fn read_alpha(text: Str) -> Alpha {
 
 // Whether a test that gives no statistic shows signs of comparing its groups' means.
 pub fn Test.may_compare_means(self) -> Bool {
-  @form is not none or (@design is :groups(groups) and groups.all(group => group.mean is not none))
+  if @form is not none { return true }
+  if @estimate is some(estimate) { return estimate.measure is :difference }
+  @design is :groups(groups) and groups.all(group => group.mean is not none)
 }
 
 // The same, for their percentages.
 pub fn Test.may_compare_shares(self) -> Bool {
+  if @estimate is some(estimate) { return estimate.measure is not :difference }
   @design is :groups(groups) and groups.all(group => group.percent is not none)
 }
 

@@ -27,7 +27,8 @@ test "mistakes in a test" {
 }
 
 test "a clause on the wrong kind of line isn't ignored" {
-  expect mistakes("n = 9, welch") == "1: welch doesn't belong on a line with no statistic or p"
+  expect mistakes("n = 9, welch")
+    == "1: welch doesn't belong on a line with no statistic, p or estimate"
   expect mistakes("n = 9, M = 2, p = .03") == "1: M doesn't belong on a line with p"
   expect mistakes("t(9) = 3, M = 2") == "1: M doesn't belong on a line with t"
   expect mistakes("t(9) = 3, F(1, 9) = 9") == "1: F doesn't belong on a line with t"

@@ -3,6 +3,7 @@
 // all.
 import big { Integer }
 import ./design { Design }
+import ./estimate_checks { check_estimate, estimate_subjects }
 import ./figure { Figure, Rounding }
 import ./finding { Finding, Impact, Subject, Verdict, query }
 import ./hypothesis { Kind, Statistic, Test }
@@ -34,6 +35,7 @@ spec fn subjects_of(test: Test, with_df: Bool) -> [Subject] {
   Subject.total.only_if(test.total is not none)
     + Subject.df.only_if(with_df)
     + Subject.statistic.only_if(test.statistic is not none)
+    + estimate_subjects(test)
     + p_subjects(test)
 }
 
@@ -67,10 +69,11 @@ pub fn check_test(test: Test, general: Policy) -> List<Finding> {
 }
 
 fn check_result(test: Test, policy: Policy) -> List<Finding> {
-  statistic =
-    test.statistic else return check_p_values(test, policy, p => check_lone_p(test, p, policy))
+  estimated = check_estimate(test, policy.rounding)
+  statistic = test.statistic
+    else return estimated + check_p_values(test, policy, p => check_lone_p(test, p, policy))
   (findings, bases) = check_statistic(test, statistic, policy)
-  findings + check_p_values(test, policy, p => check_p(test, p, bases, policy))
+  findings + estimated + check_p_values(test, policy, p => check_p(test, p, bases, policy))
 }
 
 // Returns the findings on a statistic and its degrees of freedom, and what its p may follow from.

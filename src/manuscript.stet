@@ -92,7 +92,7 @@ fn read_entry(line_number: Int, text: Str, labels: Labels) -> Entry {
       :test(Test.read(line, kind, labels))
     }
     none => {
-      refuse_stray_clauses(line, "no statistic or p", field => Summary.takes(field))
+      refuse_stray_clauses(line, "no statistic, p or estimate", field => Summary.takes(field))
       :summary(Summary.read(line))
     }
   }
