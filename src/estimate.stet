@@ -2,7 +2,8 @@
 import ./clauses { Clause, Field, Line, Mistake, estimate_fields }
 import ./design { Design }
 import ./exact { Fractions, decimal_text }
-import ./figure { Figure }
+import ./figure { Figure, Rounding }
+import ./significance { Conclusion }
 
 // The null value is what a measure comes to if there's no effect.
 pub table Measure | field: Field  | null_value: Int | allows: Str {
@@ -23,6 +24,14 @@ pub data ConfidenceInterval { level: Figure, alpha: Figure, low: Figure, high: F
 
 pub ConfidenceInterval is Shown {
   fn text(self) -> Text { "{@level}% CI {@low} to {@high}" }
+}
+
+// An interval is significant, at its own level, if it excludes the null value however it's rounded.
+pub fn ConfidenceInterval.conclusion(self, measure: Measure, rounding: Rounding) -> Conclusion {
+  null = Fractions.of(measure.null_value)
+  (low, high) = (@low.values(rounding), @high.values(rounding))
+  if null.is_below(low) or high.is_below(null) { return :significant }
+  if low.is_below(null) and null.is_below(high) { :not_significant } else { :unclear }
 }
 
 // Whether this estimate holds what a clause says.

@@ -59,6 +59,10 @@ pub fn Fractions.is_below(self, other: Fractions) -> Bool {
   order < 0 or (order == 0 and not (@includes_ends and other.includes_ends))
 }
 
+pub fn Fractions.meets(self, other: Fractions) -> Bool {
+  not @is_below(other) and not other.is_below(self)
+}
+
 // Returns the whole numbers that land in this range when they're divided by `divisor`.
 pub fn Fractions.numerators_over(self, divisor: Integer) -> Span {
   proved require @denominator.value() > 0

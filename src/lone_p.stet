@@ -1,25 +1,47 @@
 // Checks a p-value that's given with no statistic, against every test that it may have come from.
 import ./figure { Rounding }
-import ./finding { Gap, Verdict }
+import ./finding { Gap, Verdict, query }
 import ./fisher
 import ./hypothesis { Kind, Test }
 import ./methods { methods_for, shares_of }
 import ./p_checks { Basis, Evidence, check_p, is_explained }
-import ./significance { Policy }
+import ./significance { Policy, impact }
 import ./stated { Stated }
 import ./summary { Summary }
 
 pub fn check_lone_p(test: Test, p: Stated, policy: Policy) -> Verdict {
   claim if test.design.lacks_a_size() { result is :unchecked(:no_sample_size) }
 
-  if test.design is not :unstated and test.design.sizes() is none {
-    return :unchecked(:no_sample_size)
-  }
+  if test.design is :unstated { return check_against_interval(test, p, policy) }
+  if test.design.sizes() is none { return :unchecked(:no_sample_size) }
 
   tried = try_all(Test { ..test, design: test.design.sorted() }, policy.rounding)
   if is_explained(test, p, tried.bases + tried.rounded_down, policy) { return :consistent }
   if tried.gap is some(gap) { return :unchecked(gap) }
   check_p(test, p, tried.bases, policy)
+}
+
+// An interval can contradict a p-value, but says too little to confirm one.
+fn check_against_interval(test: Test, p: Stated, policy: Policy) -> Verdict {
+  if test.is_one_tailed { return :unchecked(:no_data) }
+  estimate = test.estimate else return :unchecked(:no_data)
+  interval = estimate.interval else return :unchecked(:no_data)
+  conclusion = interval.conclusion(estimate.measure, policy.rounding)
+  if conclusion is :unclear { return :unchecked(:no_data) }
+
+  excludes = conclusion is :significant
+  implied = Stated { relation: if excludes { :below } else { :above }, figure: interval.alpha }
+  if p.probabilities(policy.rounding).meets(implied.probabilities(policy.rounding)) {
+    return :unchecked(:no_data)
+  }
+
+  verb = if excludes { "excludes" } else { "includes" }
+  query(
+    impact(policy.reported_conclusion(p), policy.reported_conclusion(implied)),
+    "p {p}",
+    "We obtain p {implied} from {interval}, which {verb} {estimate.measure.null_value}",
+    "the p-value and the interval",
+  )
 }
 
 data Tried {
@@ -31,7 +53,7 @@ data Tried {
 fn try_all(test: Test, rounding: Rounding) -> Tried {
   var tried = Tried {}
   match test.design {
-    :unstated => tried.gap = :no_data
+    :unstated => panic("there's nothing to try")
     :one_sample(_, _) => tried.add(test, :t, rounding) catch gap { tried.gap = gap }
     :counts(_) => tried.add_counts(test, rounding) catch gap { tried.gap = gap }
     :groups(groups) => tried.add_groups(test, groups, rounding)

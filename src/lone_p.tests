@@ -88,3 +88,36 @@ test "beyond the limit of Fisher's test, a p that nothing else fits is unchecked
   expect judged("p = .9, table = 9 49992 / 2 49998") == "too_many_cases"
   expect judged("p = .035, table = 9 49992 / 2 49998") == "consistent"
 }
+
+// Returns the verdict on a p-value beside an interval, with no groups or table.
+fn beside(interval: Str, p: Str) -> Text { verdicts(checked_test("{interval}, {p}").last_items(1)) }
+
+test "an interval that includes the null value contradicts a small p" {
+  interval = each("HR = 0.80, 95% CI 0.62 to 1.04", "diff = 0.5, 95% CI -0.1 to 1.1")
+  expect beside(interval, each("p = .03", "p < .05", "p = .049", "p <= .04")) == "changes"
+  expect beside(interval, each("p = .05", "p <= .05", "p < .051", "p = .1", "ns")) == "no_data"
+}
+
+test "an interval that excludes it contradicts a large one" {
+  interval = each("OR = 0.80, 95% CI 0.62 to 0.99", "diff = 1.0, 95% CI 0.1 to 1.9")
+  expect beside(interval, each("p = .06", "p > .05", "p = .051", "ns")) == "changes"
+  expect beside(interval, each("p = .05", "p >= .05", "p > .049", "p < .001")) == "no_data"
+
+  // Only .05 itself could be printed as .1, and that isn't below .05.
+  expect beside(interval, "p = .1") == "may_change"
+}
+
+test "an interval speaks of its own level" {
+  expect beside("diff = 1.0, 90% CI -0.1 to 2.1", "p = .07") == "none_seen"
+  expect beside("diff = 1.0, 90% CI 0.1 to 1.9", each("p = .07", "ns")) == "no_data"
+  expect beside("diff = 1.0, 90% CI 0.1 to 1.9", "p = .20") == "may_change"
+  expect beside("diff = 1.0, 99% CI 0.1 to 1.9", "p = .03") == "none_seen"
+  expect beside("diff = 1.0, 99% CI 0.1 to 1.9", "p = .03, alpha = .01") == "changes"
+}
+
+test "an interval says nothing if an end may be the null value, or of another kind of p" {
+  p = each("p = .001", "p = .90")
+  expect beside("RR = 1.0, 95% CI {each("0.62 to 1.00", "1.00 to 1.62", "1 to 2")}", p) == "no_data"
+  expect beside("RR = 0.8, 95% CI 0.62 to 1.04, one-tailed", "p = .03") == "no_data"
+  expect beside("RR = 0.8, 95% CI 0.62 to 1.04, chi2 = 4.7", "p = .03") == "no_df"
+}
