@@ -98,6 +98,19 @@ pub fn Design.sorted(self) -> Design {
   }
 }
 
+pub fn Design.reversed(self) -> Design {
+  match self {
+    :groups(summaries) => :groups(summaries.reversed())
+    :counts(rows) => :counts(rows.reversed())
+    :unstated | :one_sample(_, _) => self
+  }
+}
+
+// What a query says that a figure was recomputed from.
+pub fn Design.source(self) -> Str {
+  if self is :counts(_) { "counts" } else { "summaries" }
+}
+
 // Returns the size of each group or row, or none if any is missing.
 pub fn Design.sizes(self) -> List<Int>? {
   claim if @lacks_a_size() { result is none }

@@ -7,7 +7,7 @@ import ./significance { Conclusion }
 
 // The null value is what a measure comes to if there's no effect.
 pub table Measure | field: Field  | null_value: Int | allows: Str {
-  difference      | :difference   | 0               | "no groups or table"
+  difference      | :difference   | 0               | "only two groups"
   odds_ratio      | :odds_ratio   | 1               | "no groups or table"
   risk_ratio      | :risk_ratio   | 1               | "no groups or table"
   hazard_ratio    | :hazard_ratio | 1               | "no groups or table"
@@ -78,7 +78,9 @@ pub fn Estimate.read(line: Line, design: Design) -> Estimate? {
   none
 }
 
-fn suits(_measure: Measure, design: Design) -> Bool { design is :unstated }
+fn suits(measure: Measure, design: Design) -> Bool {
+  design is :unstated or (measure is :difference and design is :groups([_, _]))
+}
 
 fn read_value(subject: Str, text: Str, measure: Measure) -> Figure {
   figure = Figure.read(text) else fail Mistake.expected(subject, "a number", text)

@@ -50,3 +50,9 @@ test "mistakes in an interval" {
     "OR = 1, 95% CI {each("", "1-2", "[1, 2)", "(1, 2]", "[1, 2, 3]", "1 to 2 to 3")}"
   ).starts_with("1: write an interval as in")
 }
+
+test "a difference is between two groups" {
+  design = each("table = 1 2 / 3 4", "groups = A vs B vs C", "group = A, mu = 0")
+  expect mistakes("A: n = 5\nB: n = 5\nC: n = 5\ndiff = 1, {design}")
+    == "4: diff takes only two groups"
+}

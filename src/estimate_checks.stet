@@ -1,8 +1,10 @@
 // Checks an estimate and its confidence interval.
+import ./design { Design }
 import ./estimate { ConfidenceInterval, Estimate }
 import ./figure { Rounding }
-import ./finding { Finding, Subject, Verdict, query }
+import ./finding { Finding, Gap, Subject, Verdict, query }
 import ./hypothesis { Test }
+import ./printing { exact_range }
 
 pub spec fn estimate_subjects(test: Test) -> [Subject] {
   Subject.estimate.only_if(test.estimate is not none)
@@ -13,7 +15,7 @@ pub fn check_estimate(test: Test, rounding: Rounding) -> List<Finding> {
   claim result.map(found => found.subject) == estimate_subjects(test)
 
   estimate = test.estimate else return []
-  verdict = check_inside(estimate, rounding)
+  verdict = check_value(test, estimate, rounding) catch gap { :unchecked(gap) }
   var findings: List<Finding> = [Finding { subject: :estimate, figure: "{estimate}", verdict }]
   if estimate.interval is some(interval) {
     findings.push(Finding {
@@ -24,6 +26,40 @@ pub fn check_estimate(test: Test, rounding: Rounding) -> List<Finding> {
   }
 
   findings
+}
+
+fn check_value(test: Test, estimate: Estimate, rounding: Rounding) -> Verdict {
+  if test.design is :unstated { return check_inside(estimate, rounding) }
+
+  sizes = test.design.sizes() else fail Gap.no_sample_size
+  given = recompute(estimate, test.design, rounding)
+  reversed = recompute(estimate, test.design.reversed(), rounding)
+  if given.fits or reversed.fits { return :consistent }
+
+  // The complete pairs have means of their own.
+  if estimate.measure is :difference and test.form is some(:paired) and sizes.min() != sizes.max() {
+    fail Gap.unequal_pairs
+  }
+
+  query(
+    :none_seen,
+    "{estimate} from the reported {test.design.source()}",
+    "We obtain {given.text}, or {reversed.text} with the groups reversed",
+    "the estimate, and say if it was adjusted",
+  )
+}
+
+// What two groups give in one order, and whether that explains the estimate.
+data Recomputed { text: Text, fits: Bool }
+
+fn recompute(estimate: Estimate, design: Design, rounding: Rounding) -> Recomputed {
+  :groups([a, b]) = design else panic("diff is only read with two groups")
+  (some(first), some(second)) = (a.mean, b.mean) else fail Gap.no_mean
+  differences = first.values(rounding).minus(second.values(rounding))
+  Recomputed {
+    text: exact_range(differences, estimate.value),
+    fits: differences.meets(estimate.value.values(rounding)),
+  }
 }
 
 // With nothing to recompute it from, an estimate can only be held to its own interval.

@@ -1,4 +1,4 @@
-import ./helpers { checked_test, test_in, verdicts }
+import ./helpers { checked_test, queries, test_in, verdicts }
 
 test "with no groups or table, an estimate is only held to its interval" {
   expect verdicts(checked_test("HR = 0.80")) == "no_data"
@@ -24,4 +24,50 @@ test "an estimate and its interval have their rows between the statistic's and t
   expect findings.map(found => found.figure)
     == ["N = 30", "t(28) = 2.20", "diff = 3.1", "95% CI 0.1 to 2.1", "p = .036"]
   expect verdicts(findings) == "consistent, no_data, may_change, no_data, consistent"
+}
+
+const groups = """
+  A: n = 60, M = 3.41, SD = 1.80
+  B: n = 62, M = 4.02, SD = 1.96
+  No SD: n = 60, M = 4.0
+  No n: M = 4.02, SD = 1.96
+  Bare: n = 60
+
+  """
+
+fn judged(line: Str, rounding: Rounding = :nearest) -> Text {
+  verdicts(check_estimate(test_in(groups + line), rounding))
+}
+
+test "a difference passes if the means give it, in either order" {
+  (sign, design) = (each("", "-"), each("groups = A vs B", "groups = B vs A"))
+  expect judged("diff = {sign}{each("0.60", "0.62", "0.6", "0.600", "0.620")}, {design}")
+    == "consistent"
+  expect judged("diff = {sign}{each("0.59", "0.63", "0.599", "0.621")}, {design}") == "none_seen"
+}
+
+test "no float decides whether a difference is reached" {
+  expect judged("diff = 0.620000000000000000000, groups = A vs B") == "consistent"
+  expect judged("diff = 0.620000000000000000001, groups = A vs B") == "none_seen"
+  expect judged("diff = 0.63, groups = A vs B", :any) == "consistent"
+  expect judged("diff = 0.64, groups = A vs B", :any) == "none_seen"
+}
+
+test "a query about a difference gives both orders" {
+  expect queries(checked_test("{groups}diff = 0.7, groups = A vs B"))
+    == "We could not reproduce diff = 0.7 from the reported summaries. We obtain -0.62 to -0.60, or "
+      + "0.60 to 0.62 with the groups reversed. Could you please check the estimate, and say if it was "
+      + "adjusted?"
+}
+
+test "what a difference needs" {
+  expect judged("diff = 0.6, groups = A vs No SD") == "consistent"
+  expect judged("diff = 0.6, groups = A vs Bare") == "no_mean"
+  expect judged("diff = 0.6, groups = A vs No n") == "no_sample_size"
+}
+
+test "complete pairs may have other means than groups of unequal size" {
+  expect judged("diff = 0.61, paired, groups = A vs B") == "consistent"
+  expect judged("diff = 0.91, paired, groups = A vs B") == "unequal_pairs"
+  expect judged("diff = 0.91, paired, groups = A vs No SD") == "none_seen"
 }

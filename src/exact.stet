@@ -63,6 +63,16 @@ pub fn Fractions.meets(self, other: Fractions) -> Bool {
   not @is_below(other) and not other.is_below(self)
 }
 
+// Returns every difference between a value in this range and one in the other.
+pub fn Fractions.minus(self, other: Fractions) -> Fractions {
+  Fractions {
+    low: @low.mul(other.denominator).sub(other.high.mul(@denominator)),
+    high: @high.mul(other.denominator).sub(other.low.mul(@denominator)),
+    denominator: @denominator.mul(other.denominator),
+    includes_ends: @includes_ends and other.includes_ends,
+  }
+}
+
 // Returns the whole numbers that land in this range when they're divided by `divisor`.
 pub fn Fractions.numerators_over(self, divisor: Integer) -> Span {
   proved require @denominator.value() > 0

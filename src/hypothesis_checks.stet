@@ -232,11 +232,10 @@ fn statistic_verdict(
     }
   }
 
-  source = if design is :counts(_) { "counts" } else { "summaries" }
   opening = if statistic.kind is :t { "Leaving the sign aside, we" } else { "We" }
   query(
     effect,
-    "{statistic.headline()} from the reported {source}",
+    "{statistic.headline()} from the reported {design.source()}",
     "{opening} obtain {results.join(", or ")}",
     "these figures, and say if another test was used",
   )

@@ -1,4 +1,5 @@
 // Prints recomputed ranges with a digit more than the reported figure has, so the difference shows.
+import ./exact { Fractions, decimal_text }
 import ./figure { Figure }
 import ./interval { Interval }
 
@@ -12,6 +13,16 @@ pub fn statistic_range(values: Interval, reported: Figure) -> Text {
   low = values.low.to_fixed(places)
   if values.high == F64.infinity() { return "{low} or more" }
   from_to(low, values.high.to_fixed(places))
+}
+
+pub fn exact_range(values: Fractions, reported: Figure) -> Text {
+  proved require values.denominator.value() > 0
+
+  places = max(reported.places + 1, 2)
+  from_to(
+    decimal_text(values.low, values.denominator, places),
+    decimal_text(values.high, values.denominator, places),
+  )
 }
 
 pub fn p_range(values: Interval, reported: Figure) -> Text {
