@@ -1,4 +1,5 @@
 // Checks an estimate and its confidence interval.
+import ./confidence_checks { Order, check_interval }
 import ./design { Design }
 import ./estimate { ConfidenceInterval, Estimate }
 import ./figure { Rounding }
@@ -18,11 +19,8 @@ pub fn check_estimate(test: Test, rounding: Rounding) -> List<Finding> {
   verdict = check_value(test, estimate, rounding) catch gap { :unchecked(gap) }
   var findings: List<Finding> = [Finding { subject: :estimate, figure: "{estimate}", verdict }]
   if estimate.interval is some(interval) {
-    findings.push(Finding {
-      subject: :interval,
-      figure: "{interval}",
-      verdict: :unchecked(:no_data),
-    })
+    on_ends = check_ends(test, estimate, interval, rounding) catch gap { :unchecked(gap) }
+    findings.push(Finding { subject: :interval, figure: "{interval}", verdict: on_ends })
   }
 
   findings
@@ -47,6 +45,27 @@ fn check_value(test: Test, estimate: Estimate, rounding: Rounding) -> Verdict {
     "We obtain {given.text}, or {reversed.text} with the groups reversed",
     "the estimate, and say if it was adjusted",
   )
+}
+
+fn check_ends(
+  test: Test,
+  estimate: Estimate,
+  interval: ConfidenceInterval,
+  rounding: Rounding,
+) -> Verdict {
+  if test.design is :unstated { fail Gap.no_data }
+  if test.design.sizes() is none { fail Gap.no_sample_size }
+
+  // If the estimate fits in just one order, that's the one that the authors used.
+  fits =
+    [test.design, test.design.reversed()].map(design => recompute(estimate, design, rounding).fits)
+  orders: List<Order> = match fits {
+    [true, false] => [:given]
+    [false, true] => [:reversed]
+    else => Order.all
+  }
+
+  check_interval(test, estimate.measure, interval, orders, rounding)
 }
 
 // What two groups give in one order, and whether that explains the estimate.

@@ -35,6 +35,7 @@ pub table Gap     | reason: Str {
   no_percent      | "no percentage"
   percent_queried | "a percentage is queried"
   unequal_pairs   | "the number of pairs isn't known"
+  no_correlation  | "the correlation isn't known"
   corrected_df    | "a corrected F can't be recomputed"
   empty_category  | "a row or column has no cases"
   too_many_cases  | "too many cases for Fisher's exact test"

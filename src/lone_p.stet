@@ -8,6 +8,7 @@ import ./p_checks { Basis, Evidence, check_p, is_explained }
 import ./significance { Policy, impact }
 import ./stated { Stated }
 import ./summary { Summary }
+import ./t_statistics
 
 pub fn check_lone_p(test: Test, p: Stated, policy: Policy) -> Verdict {
   claim if test.design.lacks_a_size() { result is :unchecked(:no_sample_size) }
@@ -101,8 +102,10 @@ fn Tried.add(edit self, test: Test, kind: Kind, rounding: Rounding) {
     }
 
     @bases.push(basis(method.name, :statistics(kind.distribution(method.df.ranges()), statistics)))
-    if method.df.rounded_down() is some(df) {
-      @rounded_down.push(basis(method.name, :statistics(:t(df), statistics)))
+    if method.df is :estimated(df) {
+      @rounded_down.push(
+        basis(method.name, :statistics(:t(t_statistics.rounded_down(df)), statistics))
+      )
     }
   }
 }

@@ -5,7 +5,7 @@ import ./chi_squared { Correction, Share }
 import ./design { Design }
 import ./figure { Figure, Rounding }
 import ./finding { Gap }
-import ./hypothesis { Kind, Test }
+import ./hypothesis { Form, Kind, Test }
 import ./interval { Interval }
 import ./summary { Summary }
 import ./t_statistics { Group }
@@ -20,12 +20,6 @@ pub fn Df.ranges(self) -> List<Interval> {
     :counted(counts) => counts.map(count => Interval.of(count))
     :estimated(range) => [range]
   }
-}
-
-// Textbooks round Welch's estimate down to a whole number. Returns none for any other method.
-pub fn Df.rounded_down(self) -> Interval? {
-  :estimated(range) = self else return none
-  range.floor().at_least(1.0)
 }
 
 // Returns the ways to compute this kind of statistic, with any degrees of freedom that are printed.
@@ -56,7 +50,7 @@ pub fn methods_for(
 
 fn size_of(summary: Summary) -> Int { summary.size else fail Gap.no_sample_size }
 
-fn group_of(summary: Summary, rounding: Rounding) -> Group {
+pub fn group_of(summary: Summary, rounding: Rounding) -> Group {
   mean = summary.mean else fail Gap.no_mean
   deviation = summary.deviation else fail Gap.no_deviation
   Group {
@@ -103,7 +97,7 @@ fn two_sample_methods(
     }))
   }
 
-  if test.form is some(:paired) or (test.form is none and looks_paired(printed_df, sizes)) {
+  if may_be_paired(test.form, printed_df, sizes) {
     if sizes[0] != sizes[1] { fail Gap.unequal_pairs }
     methods.push(method("a paired test", :counted([sizes[0] - 1]), () => {
       t_statistics.paired(group_of(a, rounding), group_of(b, rounding))
@@ -113,7 +107,8 @@ fn two_sample_methods(
   methods
 }
 
-fn looks_paired(df: [Figure], sizes: [Int]) -> Bool {
+pub fn may_be_paired(form: Form?, df: [Figure], sizes: [Int]) -> Bool {
+  if form is some(named) { return named is :paired }
   sizes[0] == sizes[1] and df is [printed] and printed.float() == F64(sizes[0] - 1)
 }
 

@@ -17,13 +17,19 @@ pub fn one_sample(group: Group, tested_mean: Interval) -> Interval {
 }
 
 pub fn student(a: Group, b: Group) -> Interval {
-  pooled = a.squares_within().plus(b.squares_within()).over(Interval.of(a.size + b.size - 2))
-  variance = pooled.over(Interval.of(a.size)).plus(pooled.over(Interval.of(b.size)))
-  standardized(a.mean, b.mean, variance)
+  standardized(a.mean, b.mean, student_variance(a, b))
 }
 
-pub fn welch(a: Group, b: Group) -> Interval {
-  standardized(a.mean, b.mean, a.variance_of_mean().plus(b.variance_of_mean()))
+pub fn welch(a: Group, b: Group) -> Interval { standardized(a.mean, b.mean, welch_variance(a, b)) }
+
+// The variance of the difference between two means.
+pub fn student_variance(a: Group, b: Group) -> Interval {
+  pooled = a.squares_within().plus(b.squares_within()).over(Interval.of(a.size + b.size - 2))
+  pooled.over(Interval.of(a.size)).plus(pooled.over(Interval.of(b.size)))
+}
+
+pub fn welch_variance(a: Group, b: Group) -> Interval {
+  a.variance_of_mean().plus(b.variance_of_mean())
 }
 
 // Summaries don't say how the pairs are correlated, so this allows anything from -1 to 1.
@@ -44,6 +50,9 @@ pub fn welch_df(a: Group, b: Group) -> Interval {
   has_peak = share.meets(Interval.of(a.size - 1).over(pooled_df))
   if has_peak { Interval { ..ends, high: pooled_df.high } } else { ends }
 }
+
+// Textbooks round Welch's estimate down to a whole number.
+pub fn rounded_down(df: Interval) -> Interval { df.floor().at_least(1.0) }
 
 fn welch_df_at(share: F64, first_size: Int, second_size: Int) -> Interval {
   one = Interval.of(1)

@@ -30,6 +30,27 @@ pub fn Distribution.p_values(self, statistics: Interval) -> Interval {
   Interval { low: @p_values_at(statistics.high).low, high: @p_values_at(statistics.low).high }
 }
 
+// Returns a range that holds each statistic whose p-value is in `alpha`. If that's too small for a
+// float, the range has no upper limit.
+pub fn Distribution.critical_values(self, alpha: Interval) -> Interval {
+  Interval {
+    low: turning_point(statistic => @p_values_at(statistic).low > alpha.high).low,
+    high: turning_point(statistic => @p_values_at(statistic).high >= alpha.low).high,
+  }
+}
+
+// Returns the neighboring floats where `is_short` stops holding. From zero to infinity, floats are
+// in the order of their bits.
+fn turning_point(is_short: fn(F64) -> Bool) -> Interval {
+  var low = (0.0).bits(), high = F64.infinity().bits()
+  while high - low > 1 {
+    middle = low + (high - low) / 2
+    if is_short(F64.from_bits(middle)) { low = middle } else { high = middle }
+  }
+
+  Interval { low: F64.from_bits(low), high: F64.from_bits(high) }
+}
+
 fn Distribution.p_values_at(self, statistic: F64) -> Interval {
   match self {
     :t(df) => {

@@ -55,3 +55,20 @@ test "rounded degrees of freedom cover every value between their ends" {
   expect Distribution.f(range, other).p_values_at(statistic).has(f_tail(statistic, df, 9.0))
   expect Distribution.f(other, range).p_values_at(statistic).has(f_tail(statistic, 9.0, df))
 }
+
+test "critical values" {
+  (distribution, alpha, value) = each(
+    (Distribution.t(Interval.of(1)), 0.05, 12.706204736174705),
+    (Distribution.t(Interval.of(120)), 0.1, 1.657650899355236),
+    (Distribution.chi_squared(Interval.of(1)), 0.05, 3.841458820694124),
+  )
+
+  found = distribution.critical_values(Interval.at(alpha))
+  expect found.has(value) and found.high - found.low < 1e-7
+}
+
+test "critical values at the ends of what a float can hold" {
+  normal = Distribution.chi_squared(Interval.of(1))
+  expect normal.critical_values(Interval.at(1.0)).has(0.0)
+  expect normal.critical_values(Interval.at(0.0)).high == F64.infinity()
+}

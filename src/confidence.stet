@@ -1,0 +1,49 @@
+// The standard ways to compute a confidence interval from two groups, in the order that they're
+// named.
+import ./design { Design }
+import ./figure { Figure, Rounding }
+import ./finding { Gap }
+import ./hypothesis { Test }
+import ./interval { Interval }
+import ./methods { group_of, may_be_paired }
+import ./t_statistics { rounded_down, student_variance, welch_df, welch_variance }
+import ./tails { Distribution }
+
+// The range of each end by one method. A query doesn't show a textbook's rounded version of one.
+pub data Ends { method: Text, low: Interval, high: Interval, is_shown: Bool = true }
+
+// Fails with the Gap that leaves the interval unchecked.
+pub fn intervals_for(test: Test, design: Design, alpha: Figure, rounding: Rounding) -> List<Ends> {
+  :groups([a, b]) = design else panic("diff is only read with two groups")
+  sizes = design.sizes() else fail Gap.no_sample_size
+  printed_df = if test.statistic is some(t) and t.kind is :t { t.df } else { [] }
+  if may_be_paired(test.form, printed_df, sizes) { fail Gap.no_correlation }
+  if sizes.has(1) { fail Gap.too_few_cases }
+
+  (first, second) = (group_of(a, rounding), group_of(b, rounding))
+  difference = first.mean.minus(second.mean)
+  var found = List<Ends>()
+  if test.form is not some(:welch) {
+    margin = t_margin(Interval.of(sizes.sum() - 2), student_variance(first, second), alpha)
+    found.push(around("Student's test", difference, margin))
+  }
+
+  if test.form is not some(:student) {
+    (df, variance) = (welch_df(first, second), welch_variance(first, second))
+    found.push(around("Welch's test", difference, t_margin(df, variance, alpha)))
+    textbook = around("Welch's test", difference, t_margin(rounded_down(df), variance, alpha))
+    found.push(Ends { ..textbook, is_shown: false })
+  }
+
+  found
+}
+
+fn t_margin(df: Interval, variance: Interval, alpha: Figure) -> Interval {
+  Distribution.t(df)
+    .critical_values(Interval.around(alpha.float(), alpha.float()))
+    .times(variance.sqrt())
+}
+
+fn around(method: Str, center: Interval, margin: Interval) -> Ends {
+  Ends { method, low: center.minus(margin), high: center.plus(margin) }
+}
