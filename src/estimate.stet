@@ -8,8 +8,8 @@ import ./significance { Conclusion }
 // The null value is what a measure comes to if there's no effect.
 pub table Measure | field: Field  | null_value: Int | allows: Str {
   difference      | :difference   | 0               | "only two groups"
-  odds_ratio      | :odds_ratio   | 1               | "no groups or table"
-  risk_ratio      | :risk_ratio   | 1               | "no groups or table"
+  odds_ratio      | :odds_ratio   | 1               | "only two groups, or a 2 by 2 table"
+  risk_ratio      | :risk_ratio   | 1               | "only two groups, or a 2 by 2 table"
   hazard_ratio    | :hazard_ratio | 1               | "no groups or table"
 }
 
@@ -79,7 +79,11 @@ pub fn Estimate.read(line: Line, design: Design) -> Estimate? {
 }
 
 fn suits(measure: Measure, design: Design) -> Bool {
-  design is :unstated or (measure is :difference and design is :groups([_, _]))
+  design is :unstated or match measure {
+    :difference => design is :groups([_, _])
+    :odds_ratio | :risk_ratio => design.is_two_by_two()
+    :hazard_ratio => false
+  }
 }
 
 fn read_value(subject: Str, text: Str, measure: Measure) -> Figure {

@@ -56,3 +56,10 @@ test "a difference is between two groups" {
   expect mistakes("A: n = 5\nB: n = 5\nC: n = 5\ndiff = 1, {design}")
     == "4: diff takes only two groups"
 }
+
+test "an odds ratio or a risk ratio is of two groups, or a 2 by 2 table" {
+  name = each("OR", "RR")
+  design = each("table = 1 2", "table = 1 2 3 / 4 5 6", "groups = A vs B vs C", "group = A, mu = 0")
+  expect mistakes("A: n = 5\nB: n = 5\nC: n = 5\n{name} = 1, {design}")
+    == "4: {name} takes only two groups, or a 2 by 2 table"
+}

@@ -5,6 +5,7 @@ import ./estimate { ConfidenceInterval, Estimate }
 import ./figure { Rounding }
 import ./finding { Finding, Gap, Subject, Verdict, query }
 import ./hypothesis { Test }
+import ./methods { ratio_of }
 import ./printing { exact_range }
 
 pub spec fn estimate_subjects(test: Test) -> [Subject] {
@@ -53,7 +54,7 @@ fn check_ends(
   interval: ConfidenceInterval,
   rounding: Rounding,
 ) -> Verdict {
-  if test.design is :unstated { fail Gap.no_data }
+  if test.design is :unstated or estimate.measure is not :difference { fail Gap.no_data }
   if test.design.sizes() is none { fail Gap.no_sample_size }
 
   // If the estimate fits in just one order, that's the one that the authors used.
@@ -72,13 +73,19 @@ fn check_ends(
 data Recomputed { text: Text, fits: Bool }
 
 fn recompute(estimate: Estimate, design: Design, rounding: Rounding) -> Recomputed {
+  values = estimate.value.values(rounding)
+  if estimate.measure is not :difference {
+    ratio = ratio_of(estimate.measure, design, rounding)
+    return Recomputed {
+      text: exact_range(ratio.range(), estimate.value),
+      fits: ratio.reaches(values),
+    }
+  }
+
   :groups([a, b]) = design else panic("diff is only read with two groups")
   (some(first), some(second)) = (a.mean, b.mean) else fail Gap.no_mean
   differences = first.values(rounding).minus(second.values(rounding))
-  Recomputed {
-    text: exact_range(differences, estimate.value),
-    fits: differences.meets(estimate.value.values(rounding)),
-  }
+  Recomputed { text: exact_range(differences, estimate.value), fits: differences.meets(values) }
 }
 
 // With nothing to recompute it from, an estimate can only be held to its own interval.

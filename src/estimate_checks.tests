@@ -71,3 +71,34 @@ test "complete pairs may have other means than groups of unequal size" {
   expect judged("diff = 0.91, paired, groups = A vs B") == "unequal_pairs"
   expect judged("diff = 0.91, paired, groups = A vs No SD") == "none_seen"
 }
+
+test "a ratio passes if a table gives it in either order, with a tie going either way" {
+  counts = each("table = 25 75 / 20 80", "table = 20 80 / 25 75")
+  expect judged("RR = {each("1.2", "1.3", "1.250", "0.80")}, {counts}") == "consistent"
+  expect judged("OR = {each("1.33", "0.75")}, {counts}") == "consistent"
+  expect judged("{each("RR = 1.30", "RR = 1.33", "OR = 1.25")}, {counts}") == "none_seen"
+}
+
+test "a ratio has to come from whole counts that the percentages allow" {
+  // These allow 49 to 51 cases against 25, so the risk ratio is 1.96, 2 or 2.04.
+  shares = "C: n = 200, 25%\nD: n = 200, 12.5%\ngroups = {each("C vs D", "D vs C")}"
+  expect judged("{shares}, RR = {each("1.96", "2.00", "2.04", "0.49")}") == "consistent"
+  expect judged("{shares}, RR = {each("1.98", "2.05")}") == "none_seen"
+  expect judged("{shares.replace("25%", "25%, count = 50")}, RR = 1.96") == "none_seen"
+}
+
+test "a query about a ratio gives the range of both orders" {
+  expect queries(checked_test("C: n = 200, 25%\nD: n = 200, 12.5%\nRR = 3.0, groups = C vs D"))
+    .contains("We obtain 1.96 to 2.04, or 0.49 to 0.51 with the groups reversed.")
+}
+
+test "what a ratio needs" {
+  counts = each("0 40 / 6 34", "40 0 / 6 34", "6 34 / 0 0")
+  expect judged("{each("OR", "RR")} = 9, table = {counts}") == "empty_cell"
+
+  design = "OR = 9, groups = {each("C vs D", "D vs C")}"
+  expect judged("C: n = 300, 0%\nD: n = 20, 25%\n{design}") == "empty_cell"
+  expect judged("C: n = 20, 26%\nD: n = 20, 25%\n{design}") == "percent_queried"
+  expect judged("C: n = 20, 26%\nD: n = 20\n{design}") == "no_percent"
+  expect judged("C: 26%\nD: n = 20\n{design}") == "no_sample_size"
+}

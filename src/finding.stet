@@ -38,6 +38,7 @@ pub table Gap     | reason: Str {
   no_correlation  | "the correlation isn't known"
   corrected_df    | "a corrected F can't be recomputed"
   empty_category  | "a row or column has no cases"
+  empty_cell      | "a cell may have no cases"
   too_many_cases  | "too many cases for Fisher's exact test"
 }
 

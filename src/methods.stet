@@ -3,10 +3,12 @@ import ./anova
 import ./averages { counts_behind }
 import ./chi_squared { Correction, Share }
 import ./design { Design }
+import ./estimate { Measure }
 import ./figure { Figure, Rounding }
 import ./finding { Gap }
 import ./hypothesis { Form, Kind, Test }
 import ./interval { Interval }
+import ./ratios { Ratio }
 import ./summary { Summary }
 import ./t_statistics { Group }
 
@@ -186,6 +188,11 @@ pub fn shares_of(design: Design, rounding: Rounding) -> (Share, Share) {
   }
 
   (shares[0], shares[1])
+}
+
+pub fn ratio_of(measure: Measure, design: Design, rounding: Rounding) -> Ratio {
+  (a, b) = shares_of(design, rounding) catch :empty_category { fail Gap.empty_cell }
+  Ratio.between(measure, a, b) else fail Gap.empty_cell
 }
 
 fn share_of(summary: Summary, rounding: Rounding) -> Share {

@@ -1,0 +1,45 @@
+import ./figure { Rounding }
+import ./helpers { printed }
+
+type Few = Int where 1 <= it <= 40
+type Thousandths = Int where 0 <= it <= 4000
+type Places = Int where 0 <= it <= 3
+
+fn share_from(numbers: [Few; 3]) -> Share {
+  sorted = numbers.sorted()
+  Share { size: sorted[2] + 1, fewest: sorted[0], most: sorted[1] }
+}
+
+test "a figure is reached exactly when trying every count finds it" (
+  xs: [Few; 3],
+  ys: [Few; 3],
+  value: Thousandths,
+  places: Places,
+  rounding: Rounding,
+) {
+  (a, b, measure) = (share_from(xs), share_from(ys), each(Measure.odds_ratio, Measure.risk_ratio))
+  figure = printed((F64(value) / 1000.0).to_fixed(places))
+  var is_found = false
+  for x in a.fewest..=a.most {
+    for y in b.fewest..=b.most {
+      (above, below) = if measure is :odds_ratio {
+        (x * (b.size - y), y * (a.size - x))
+      } else {
+        (x * b.size, y * a.size)
+      }
+
+      if figure.matches(Integer.from_int(above), Integer.from_int(below), rounding) {
+        is_found = true
+      }
+    }
+  }
+
+  expect Ratio { measure, a, b }.reaches(figure.values(rounding)) == is_found
+}
+
+test "a hundred million counts in each group are searched at once" {
+  half = Share { size: 10_000_000_000, fewest: 4_950_000_000, most: 5_050_000_000 }
+  ratio = Ratio { measure: each(Measure.odds_ratio, Measure.risk_ratio), a: half, b: half }
+  expect ratio.reaches(printed(each("0.99", "1.0123456789")).values(:nearest))
+  expect not ratio.reaches(printed(each("0.95", "1.05")).values(:nearest))
+}
