@@ -45,7 +45,7 @@ fn enclose(number: i128) -> Interval { Interval.around(F64(number), F64(number))
 // Between `fewest` and `most` of a group's cases have some outcome.
 pub data Share { size: Int, fewest: Int, most: Int } where 0 <= fewest <= most <= size and size > 0
 
-fn Share.proportions(self) -> Interval {
+pub fn Share.proportions(self) -> Interval {
   Interval.of(@fewest).hull(Interval.of(@most)).over(Interval.of(@size))
 }
 

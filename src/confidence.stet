@@ -1,19 +1,35 @@
 // The standard ways to compute a confidence interval from two groups, in the order that they're
 // named.
 import ./design { Design }
+import ./estimate { Measure }
 import ./figure { Figure, Rounding }
 import ./finding { Gap }
 import ./hypothesis { Test }
 import ./interval { Interval }
-import ./methods { group_of, may_be_paired }
+import ./methods { group_of, may_be_paired, ratio_of }
 import ./t_statistics { rounded_down, student_variance, welch_df, welch_variance }
 import ./tails { Distribution }
+import ./wald
 
 // The range of each end by one method. A query doesn't show a textbook's rounded version of one.
 pub data Ends { method: Text, low: Interval, high: Interval, is_shown: Bool = true }
 
 // Fails with the Gap that leaves the interval unchecked.
-pub fn intervals_for(test: Test, design: Design, alpha: Figure, rounding: Rounding) -> List<Ends> {
+pub fn intervals_for(
+  test: Test,
+  design: Design,
+  measure: Measure,
+  alpha: Figure,
+  rounding: Rounding,
+) -> List<Ends> {
+  chance = Interval.around(alpha.float(), alpha.float())
+  if measure is :difference { return t_intervals(test, design, chance, rounding) }
+
+  (low, high) = wald.ends(ratio_of(measure, design, rounding), chance)
+  [Ends { method: "the Wald method", low, high }]
+}
+
+fn t_intervals(test: Test, design: Design, alpha: Interval, rounding: Rounding) -> List<Ends> {
   :groups([a, b]) = design else panic("diff is only read with two groups")
   sizes = design.sizes() else fail Gap.no_sample_size
   printed_df = if test.statistic is some(t) and t.kind is :t { t.df } else { [] }
@@ -38,10 +54,8 @@ pub fn intervals_for(test: Test, design: Design, alpha: Figure, rounding: Roundi
   found
 }
 
-fn t_margin(df: Interval, variance: Interval, alpha: Figure) -> Interval {
-  Distribution.t(df)
-    .critical_values(Interval.around(alpha.float(), alpha.float()))
-    .times(variance.sqrt())
+fn t_margin(df: Interval, variance: Interval, alpha: Interval) -> Interval {
+  Distribution.t(df).critical_values(alpha).times(variance.sqrt())
 }
 
 fn around(method: Str, center: Interval, margin: Interval) -> Ends {

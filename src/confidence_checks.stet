@@ -23,7 +23,7 @@ pub fn check_interval(
   var shown = List<Ends>(), results = List<Text>()
   for order in orders {
     design = if order is :given { test.design } else { test.design.reversed() }
-    for ends in intervals_for(test, design, reported.alpha, rounding) {
+    for ends in intervals_for(test, design, measure, reported.alpha, rounding) {
       if ends.low.meets(reported.low.interval(rounding))
           and ends.high.meets(reported.high.interval(rounding)) {
         return :consistent

@@ -64,3 +64,19 @@ test "what leaves the interval of a difference unchecked" {
   expect judged("{start}, groups = A vs Single") == "too_few_cases"
   expect judged("{start}, {each("", "paired")}, groups = A vs No n") == "no_sample_size"
 }
+
+test "the interval of a ratio is Wald's, in the estimate's order" {
+  counts = each("table = 12 48 / 22 40", "table = 22 40 / 12 48")
+  expect judged("RR = 0.56, 95% CI 0.31 to 1.03, {counts}") == "consistent"
+  expect judged("OR = 2.20, 95% CI 0.97 to 4.99, {counts}") == "consistent"
+  expect judged("OR = 2.20, 95% CI 0.20 to 1.03, {counts}") == "none_seen"
+  expect judged("OR = 2.20, 95% CI 1.01 to 4.99, {counts}") == "changes"
+  expect judged("OR = 2.20, 95% CI 1.00 to 4.99, {counts}") == "may_change"
+  expect judged("OR = 0.07, 95% CI 0.00 to 1.21, table = 0 40 / 6 34") == "empty_cell"
+}
+
+test "percentages may leave it in doubt whether an interval includes the null value" {
+  // The upper end is below 1 with 147 and 183 cases, and above it with 153 and 177.
+  shares = "D: n = 600, 25%\nE: n = 600, 30%\ngroups = D vs E"
+  expect judged("{shares}, RR = 0.83, 95% CI 0.69 to 1.10") == "may_change"
+}

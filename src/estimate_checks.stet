@@ -54,7 +54,7 @@ fn check_ends(
   interval: ConfidenceInterval,
   rounding: Rounding,
 ) -> Verdict {
-  if test.design is :unstated or estimate.measure is not :difference { fail Gap.no_data }
+  if test.design is :unstated { fail Gap.no_data }
   if test.design.sizes() is none { fail Gap.no_sample_size }
 
   // If the estimate fits in just one order, that's the one that the authors used.

@@ -69,6 +69,19 @@ pub fn Interval.sqrt(self) -> Interval {
   Interval.around(@low.sqrt(), @high.sqrt()).at_least(0.0)
 }
 
+pub fn Interval.ln(self) -> Interval {
+  require @low > 0.0
+
+  Interval.around(@low.ln(), @high.ln()).widened()
+}
+
+pub fn Interval.exp(self) -> Interval {
+  Interval.around(@low.exp(), @high.exp()).widened().at_least(0.0)
+}
+
+// A logarithm or a power may be one float off the nearest.
+fn Interval.widened(self) -> Interval { Interval.around(@low, @high) }
+
 pub fn sum_of<T>(items: [T], term: fn(T) -> Interval) -> Interval {
   var total = Interval.of(0)
   for item in items { total = total.plus(term(item)) }

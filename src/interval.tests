@@ -31,3 +31,8 @@ test "ranges that touch overlap" {
 test "dividing by what may be zero has no upper limit" {
   expect between(0, each(0, 1)).over(between(0, 1)).high == F64.infinity()
 }
+
+test "a logarithm and a power undo each other" (a: u16) {
+  number = Interval.of(Int(a) + 1)
+  expect number.ln().exp().has(number.low)
+}

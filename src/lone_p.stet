@@ -9,6 +9,7 @@ import ./significance { Policy, impact }
 import ./stated { Stated }
 import ./summary { Summary }
 import ./t_statistics
+import ./wald
 
 pub fn check_lone_p(test: Test, p: Stated, policy: Policy) -> Verdict {
   claim if test.design.lacks_a_size() { result is :unchecked(:no_sample_size) }
@@ -90,6 +91,12 @@ fn Tried.add_counts(edit self, test: Test, rounding: Rounding) {
   match fisher.p_values(a, b) {
     some(tails) => @bases.push(basis("Fisher's exact test", :exact(tails)))
     none => @gap = @gap else :too_many_cases
+  }
+
+  if test.estimate is some(estimate)
+      and estimate.measure is not :difference
+      and wald.statistics(estimate.measure, a, b) is some(statistics) {
+    @bases.push(basis("the Wald test", :statistics(wald.squares, statistics)))
   }
 }
 

@@ -121,3 +121,16 @@ test "an interval says nothing if an end may be the null value, or of another ki
   expect beside("RR = 0.8, 95% CI 0.62 to 1.04, one-tailed", "p = .03") == "no_data"
   expect beside("RR = 0.8, 95% CI 0.62 to 1.04, chi2 = 4.7", "p = .03") == "no_df"
 }
+
+test "the Wald test is tried beside the ratio that it's of" {
+  expect judged("OR = 5.29, p = .038, table = 9 51 / 2 60") == "consistent, consistent"
+  expect judged("RR = 4.65, p = .043, table = 9 51 / 2 60") == "consistent, consistent"
+  expect judged("RR = 4.65, p = .038, table = 9 51 / 2 60") == "consistent, may_change"
+  expect judged("p = .038, table = 9 51 / 2 60") == "may_change"
+  expect judged("OR = 5.29, p = .019, one-tailed, table = 9 51 / 2 60") == "consistent, consistent"
+}
+
+test "an estimate says which of its groups' figures a p is about" {
+  expect judged("OR = 4.67, p = .50, groups = A vs No SD") == "consistent, may_change"
+  expect judged("diff = 1.5, p = .50, groups = A vs D") == "no_mean, no_mean"
+}
