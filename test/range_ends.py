@@ -6,12 +6,13 @@ neither too narrow nor too wide.
 """
 import math
 import random
+import re
 from collections import Counter, namedtuple
 from fractions import Fraction
 from itertools import product
 
 from program import review
-from reference import pearson, tail
+from reference import critical_t, fisher, pearson, ratio, tail, wald_interval, wald_p
 
 STUDIES = 150
 NEAR = 1e-5  # How far from an end each figure is, as a share of it.
@@ -48,12 +49,12 @@ class Trial:
     def try_ends(self, kind, values, line, figure, slack=NEAR, others=()):
         """Puts a number near each end of `values` in the {} of a line, and of its figure.
 
-        `others` holds the values of another method that may explain the same line.
+        `others` holds the values of each other method that may explain the same line.
         """
         low, high = min(values), max(values)
         inside = [min(low * (1 + NEAR), high), max(high * (1 - NEAR), low)]
         beyond = [low / (1 + slack), high * (1 + slack)]
-        outside = [x for x in beyond if not (others and min(others) <= x <= max(others))]
+        outside = [x for x in beyond if not any(min(other) <= x <= max(other) for other in others)]
         for numbers, verdict in (inside, "consistent"), (outside, "inconsistent"):
             for number in numbers:
                 # Nine places can't show a smaller gap, and a p above 1 is refused.
@@ -164,14 +165,66 @@ def try_chi_squared(trial):
 
     two = groups[:2]
     plain, corrected = values(two, 0), values(two, 0.5)
-    trial.try_statistic("Pearson", plain, "chi2", design_of(two), others=corrected)
-    trial.try_statistic("Yates", corrected, "chi2", design_of(two), others=plain)
+    trial.try_statistic("Pearson", plain, "chi2", design_of(two), others=[corrected])
+    trial.try_statistic("Yates", corrected, "chi2", design_of(two), others=[plain])
 
     # NOTES.md allows a wider range for three, by as much as their pooled counts can vary.
     total = sum(group.size for group in groups)
     fewest, most = (sum(group.counts[end] for group in groups) for end in (0, -1))
     slack = NEAR + most * (total - fewest) / (fewest * (total - most)) - 1
     trial.try_statistic("three shares", values(groups, 0), "chi2", design_of(groups), slack=slack)
+
+
+def try_interval(trial, kind, start, level, intervals):
+    """Tries each end of an interval, with the other at a value that passes."""
+    lows, highs = zip(*intervals)
+    low, high = f"{min(lows):.6f}", f"{max(highs):.6f}"
+    for values, ends in (lows, "{} to " + high), (highs, low + " to {}"):
+        figure = f"{level}% CI {ends}"
+        if min(values) > 0:
+            trial.try_ends(kind, values, f"{start}, {figure}", figure)
+
+
+def try_difference(trial):
+    m, n = random.choices([3, 8, 25, 150], k=2)
+    a, b = sorted(map(trial.draw_group, (m, n)), key=lambda group: group.means, reverse=True)
+    least, greatest = gaps(a.means, b.means)
+    level, df = random.choice([50, 90, 95, 99.9]), m + n - 2
+    squares = [sum((g.size - 1) * g.deviations[end] ** 2 for g in (a, b)) for end in (0, 1)]
+    margins = [critical_t(df, level) * math.sqrt(total / df * (1 / m + 1 / n)) for total in squares]
+    if least > 1e-3:  # Otherwise the estimate wouldn't settle the order.
+        design = f"{design_of([a, b])}, student"
+        trial.try_ends("diff", [least, greatest], f"diff = {{}}, {design}", "diff = {}")
+        intervals = [(gap - x, gap + x) for gap in (least, greatest) for x in margins]
+        try_interval(trial, "Student's ends", f"diff = {least:.9f}, {design}", level, intervals)
+
+
+def try_counts(trial):
+    groups = [trial.draw_group(random.choice([25, 150, 400])) for _ in range(2)]
+    tables = list(product(*([[x, group.size - x] for x in group.counts] for group in groups)))
+    measure, level = random.choice(["OR", "RR"]), random.choice([50, 90, 95, 99.9])
+    values = [ratio(measure, table)[0] for table in tables]
+    start = f"{measure} = {float(values[0]):.9f}, {design_of(groups)}"
+    if min(values) <= 1 <= max(values):  # The estimate wouldn't settle the order.
+        return
+
+    intervals = [wald_interval(measure, table, level) for table in tables]
+    try_interval(trial, "Wald's ends", start, level, intervals)
+
+    # The groups' means are tested too, so they're made to give a p that's too small to try.
+    for group, mean in zip(groups, (-99, 99)):
+        line = int(group.label[1:])
+        trial.lines[line] = re.sub(r"M = [^,]+", f"M = {mean}", trial.lines[line])
+
+    methods = {
+        "p of Pearson": [pearson(table, 0)[3] for table in tables],
+        "p of Yates": [pearson(table, 0.5)[3] for table in tables],
+        "p of Fisher": [fisher(table)[0] for table in tables],
+        "p of Wald": [wald_p(measure, table) for table in tables],
+    }
+
+    for kind, p_values in methods.items():
+        trial.try_ends(kind, p_values, start + ", p = {}", "p = {}", others=methods.values())
 
 
 def try_p(trial):
@@ -191,8 +244,8 @@ def try_p(trial):
         far = []
         if "one-tailed" in clause:
             values, far = [p / 2 for p in values], [1 - p / 2 for p in values]
-            trial.try_ends("far tail", far, line + "p = {}", "p = {}", others=values)
-        trial.try_ends(kind, values, line + "p = {}", "p = {}", others=far)
+            trial.try_ends("far tail", far, line + "p = {}", "p = {}", others=[values])
+        trial.try_ends(kind, values, line + "p = {}", "p = {}", others=[far] if far else [])
 
         low, high = min(values), max(values + far)
         if 0.002 < low and high < 0.998:
@@ -217,5 +270,7 @@ random.seed(2)
 for rounding in "nearest", "any":
     trial = Trial(rounding)
     for _, add_lines in product(range(STUDIES), [try_t, try_f, try_chi_squared, try_p]):
+        add_lines(trial)
+    for _, add_lines in product(range(2 * STUDIES), [try_difference, try_counts]):
         add_lines(trial)
     trial.run()

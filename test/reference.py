@@ -3,7 +3,9 @@ method with the program. Each test returns its name, degrees of freedom, statist
 """
 import math
 import random
-from statistics import mean, variance
+from fractions import Fraction
+from functools import cache
+from statistics import NormalDist, mean, variance
 
 
 def integral(density, end):
@@ -89,6 +91,42 @@ def pearson(rows, correction):
             expected = sum(row) * sum(column) / sum(map(sum, rows))
             statistic += max(abs(count - expected) - correction, 0) ** 2 / expected
     return "chi2", [len(rows) - 1], statistic, chi_squared_tail(statistic, len(rows) - 1)
+
+
+def fisher(rows):
+    """Returns the two-tailed p-value, and that of each tail."""
+    (a, b), (c, d) = rows
+    ways = [math.comb(a + b, count) * math.comb(c + d, a + c - count) for count in range(a + c + 1)]
+    parts = [other for other in ways if other <= ways[a]], ways[: a + 1], ways[a:]
+    return [sum(part) / sum(ways) for part in parts]
+
+
+def ratio(measure, rows):
+    """Returns an odds ratio or a risk ratio, and the standard error of its logarithm."""
+    (a, b), (c, d) = rows
+    if measure == "OR":
+        return Fraction(a * d, b * c), math.sqrt(1 / a + 1 / b + 1 / c + 1 / d)
+    return Fraction(a, a + b) / Fraction(c, c + d), math.sqrt(b / a / (a + b) + d / c / (c + d))
+
+
+def wald_p(measure, rows):
+    value, error = ratio(measure, rows)
+    return 2 * NormalDist().cdf(-abs(math.log(value)) / error)
+
+
+def wald_interval(measure, rows, level):
+    value, error = ratio(measure, rows)
+    margin = NormalDist().inv_cdf(0.5 + level / 200) * error
+    return value * math.exp(-margin), value * math.exp(margin)
+
+
+@cache
+def critical_t(df, level):
+    low, high = 0, 1000
+    for _ in range(40):
+        middle = (low + high) / 2
+        low, high = (middle, high) if tail("t", [df], middle) > 1 - level / 100 else (low, middle)
+    return low
 
 
 def draw_scores(size, items):
