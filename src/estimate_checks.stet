@@ -2,19 +2,23 @@
 import ./confidence_checks { Order, check_interval }
 import ./design { Design }
 import ./estimate { ConfidenceInterval, Estimate }
-import ./figure { Rounding }
-import ./finding { Finding, Gap, Subject, Verdict, query }
+import ./estimate_rules {
+  estimate_subjects, has_same_values, is_right, may_be_apart_by, may_be_inside, may_differ_by,
+  stand_for,
+}
+import ./exact { Pair, has_each_difference, is_wholly_below }
+import ./figure { Figure, Rounding }
+import ./finding { Finding, Gap, Verdict, query }
 import ./hypothesis { Test }
 import ./methods { ratio_of }
 import ./printing { exact_range }
 
-pub spec fn estimate_subjects(test: Test) -> [Subject] {
-  Subject.estimate.only_if(test.estimate is not none)
-    + Subject.interval.only_if(test.estimate is some(estimate) and estimate.interval is not none)
-}
-
 pub fn check_estimate(test: Test, rounding: Rounding) -> List<Finding> {
   claim result.map(found => found.subject) == estimate_subjects(test)
+  claim every found in result { is_right(found, test, rounding) }
+  claim if test.design.lacks_a_size() {
+    every found in result { found.verdict is :unchecked(:no_sample_size) }
+  }
 
   estimate = test.estimate else return []
   verdict = check_value(test, estimate, rounding) catch gap { :unchecked(gap) }
@@ -73,25 +77,57 @@ fn check_ends(
 data Recomputed { text: Text, fits: Bool }
 
 fn recompute(estimate: Estimate, design: Design, rounding: Rounding) -> Recomputed {
-  values = estimate.value.values(rounding)
+  claim if estimate.measure is :difference
+      and design is :groups([a, b])
+      and may_differ_by(estimate.value, a, b, rounding) {
+    succeeds and result.fits
+  }
+
   if estimate.measure is not :difference {
     ratio = ratio_of(estimate.measure, design, rounding)
     return Recomputed {
       text: exact_range(ratio.range(), estimate.value),
-      fits: ratio.reaches(values),
+      fits: ratio.reaches(estimate.value.values(rounding)),
     }
   }
 
   :groups([a, b]) = design else panic("diff is only read with two groups")
   (some(first), some(second)) = (a.mean, b.mean) else fail Gap.no_mean
-  differences = first.values(rounding).minus(second.values(rounding))
-  Recomputed { text: exact_range(differences, estimate.value), fits: differences.meets(values) }
+  subtract(estimate.value, first, second, rounding)
+}
+
+fn subtract(difference: Figure, first: Figure, second: Figure, rounding: Rounding) -> Recomputed {
+  claim if may_be_apart_by(difference, first, second, rounding) { result.fits }
+
+  (a, b, reported) = (first.values(rounding), second.values(rounding), difference.values(rounding))
+  found = a.minus(b)
+  fits = found.meets(reported)
+  prove every pair: Pair {
+    if stand_for(first, second, pair, rounding)
+        and difference.stands_for(pair.x - pair.y, pair.divisor, rounding) {
+      fits
+    }
+  } by {
+    has_same_values(first, pair.x, pair.divisor, rounding)
+    has_same_values(second, pair.y, pair.divisor, rounding)
+    has_same_values(difference, pair.x - pair.y, pair.divisor, rounding)
+    has_each_difference(a, b, pair)
+    is_wholly_below(found, reported, Pair { ..pair, x: pair.x - pair.y, y: pair.x - pair.y })
+    is_wholly_below(reported, found, Pair { ..pair, x: pair.x - pair.y, y: pair.x - pair.y })
+  }
+
+  Recomputed { text: exact_range(found, difference), fits }
 }
 
 // With nothing to recompute it from, an estimate can only be held to its own interval.
 fn check_inside(estimate: Estimate, rounding: Rounding) -> Verdict {
+  claim result is :unchecked(:no_data)
+    or (result is :inconsistent(_) and not may_be_inside(estimate, rounding))
+
   interval = estimate.interval else return :unchecked(:no_data)
   values = estimate.value.values(rounding)
+  proof estimate_rules.order_is_never_missed(interval.low, estimate.value, rounding)
+  proof estimate_rules.order_is_never_missed(estimate.value, interval.high, rounding)
   is_outside = values.is_below(interval.low.values(rounding))
     or interval.high.values(rounding).is_below(values)
   if not is_outside { return :unchecked(:no_data) }

@@ -4,6 +4,9 @@ import big { Integer }
 // Lets a claim speak of every whole number, however large.
 pub spec data Whole { value: Int }
 
+// The same, for every two fractions: `x / divisor` and `y / divisor`.
+pub spec data Pair { x: Int, y: Int, divisor: Int } where divisor > 0
+
 // The whole numbers from `first` to `last`. It's empty if `first` is the larger.
 pub data Span { first: Integer, last: Integer }
 
@@ -59,6 +62,24 @@ pub fn Fractions.is_below(self, other: Fractions) -> Bool {
   order < 0 or (order == 0 and not (@includes_ends and other.includes_ends))
 }
 
+pub proof fn is_wholly_below(a: Fractions, b: Fractions, pair: Pair) {
+  require a.denominator.value() > 0 and b.denominator.value() > 0
+  claim if a.is_below(b) and a.has(pair.x, pair.divisor) and b.has(pair.y, pair.divisor) {
+    pair.x < pair.y
+  }
+
+  (first, second) = (a.denominator.value(), b.denominator.value())
+  scaling_keeps_order(pair.x * first, a.high.value() * pair.divisor, second)
+  scaling_keeps_order(a.high.value() * second, b.low.value() * first, pair.divisor)
+  scaling_keeps_order(b.low.value() * pair.divisor, pair.y * second, first)
+  scaling_keeps_order(pair.x, pair.y, first * second)
+}
+
+pub proof fn scaling_keeps_order(x: Int, y: Int, factor: Int) {
+  require factor > 0
+  claim (x < y) == (x * factor < y * factor) and (x <= y) == (x * factor <= y * factor)
+}
+
 pub fn Fractions.meets(self, other: Fractions) -> Bool {
   not @is_below(other) and not other.is_below(self)
 }
@@ -70,6 +91,13 @@ pub fn Fractions.minus(self, other: Fractions) -> Fractions {
     high: @high.mul(other.denominator).sub(other.low.mul(@denominator)),
     denominator: @denominator.mul(other.denominator),
     includes_ends: @includes_ends and other.includes_ends,
+  }
+}
+
+pub proof fn has_each_difference(a: Fractions, b: Fractions, pair: Pair) {
+  require a.denominator.value() > 0 and b.denominator.value() > 0
+  claim if a.has(pair.x, pair.divisor) and b.has(pair.y, pair.divisor) {
+    a.minus(b).has(pair.x - pair.y, pair.divisor)
   }
 }
 

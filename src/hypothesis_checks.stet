@@ -3,7 +3,8 @@
 // all.
 import big { Integer }
 import ./design { Design }
-import ./estimate_checks { check_estimate, estimate_subjects }
+import ./estimate_checks { check_estimate }
+import ./estimate_rules { estimate_subjects }
 import ./figure { Figure, Rounding }
 import ./finding { Finding, Impact, Subject, Verdict, query }
 import ./hypothesis { Kind, Statistic, Test }
@@ -57,6 +58,7 @@ spec fn is_fair_without_a_size(found: Finding, test: Test) -> Bool {
 
 pub fn check_test(test: Test, general: Policy) -> List<Finding> {
   claim accounts_for(result, test)
+  claim every found in result { estimate_rules.is_right(found, test, general.rounding) }
 
   policy = Policy { ..general, alpha: test.alpha else general.alpha }
   findings = check_result(test, policy)

@@ -2,7 +2,9 @@
 import big { Integer }
 import ./chi_squared { Share }
 import ./estimate { Measure }
-import ./exact { Fractions }
+import ./exact { Fractions, scaling_keeps_order }
+
+part proofs/ratios
 
 // Two groups that each have some cases with the outcome, and some without.
 pub data Ratio { measure: Measure, a: Share, b: Share }
@@ -40,15 +42,28 @@ pub fn Ratio.range(self) -> Fractions {
 
 // Whether some whole counts give one of these values.
 pub fn Ratio.reaches(self, values: Fractions) -> Bool {
+  proved require values.denominator.value() > 0
+  claim result == any x in @a.fewest..=@a.most {
+    any y in @b.fewest..=@b.most { @gives(x, y, values) }
+  }
+
   // A first count that gives too little does so with any later second count, and the other way
   // round.
   var first = @a.fewest, second = @b.fewest
   while first <= @a.most and second <= @b.most {
-    found = @at(first, second)
-    if found.is_below(values) {
-      first = leap(first, @a.most, count => @at(count, second).is_below(values)) + 1
-    } else if values.is_below(found) {
-      second = leap(second, @b.most, count => values.is_below(@at(first, count))) + 1
+    invariant first >= @a.fewest and second >= @b.fewest
+    invariant every x in @a.fewest..=@a.most {
+      every y in @b.fewest..=@b.most {
+        if @gives(x, y, values) { x >= first and y >= second }
+      }
+    }
+
+    if @is_short(first, second, values) {
+      first = leap(first, @a.most, count => @is_short(count, second, values)) + 1
+      proof so_do_fewer(self, first - 1, second, values)
+    } else if @is_over(first, second, values) {
+      second = leap(second, @b.most, count => @is_over(first, count, values)) + 1
+      proof so_do_more(self, first, second - 1, values)
     } else {
       return true
     }
@@ -57,8 +72,22 @@ pub fn Ratio.reaches(self, values: Fractions) -> Bool {
   false
 }
 
+fn Ratio.is_short(self, first: Int, second: Int, values: Fractions) -> Bool {
+  claim result == @gives_less(first, second, values)
+
+  @at(first, second).is_below(values)
+}
+
+fn Ratio.is_over(self, first: Int, second: Int, values: Fractions) -> Bool {
+  claim result == @gives_more(first, second, values)
+
+  values.is_below(@at(first, second))
+}
+
 // Returns `start`, or a later count that misses too. Its strides double, to get through billions.
 fn leap(start: Int, last: Int, misses: fn(Int) -> Bool) -> Int {
+  claim result == start or (start < result <= last and misses(result))
+
   var reached = start, stride = 1
   while reached + stride <= last and misses(reached + stride) {
     reached += stride

@@ -1,4 +1,5 @@
 // Checks a whole manuscript, and puts its queries in order.
+import ./estimate_rules
 import ./finding { Finding, Query }
 import ./hypothesis_checks { check_test }
 import ./manuscript { Entry }
@@ -39,6 +40,7 @@ spec fn accounts_for(findings: [Finding], entry: Entry, policy: Policy) -> Bool 
   match entry.reported {
     :summary(summary) => summary_rules.accounts_for(findings, summary, policy.rounding)
     :test(test) => hypothesis_checks.accounts_for(findings, test)
+      and every found in findings { estimate_rules.is_right(found, test, policy.rounding) }
   }
 }
 
