@@ -71,11 +71,9 @@ pub proof fn is_wholly_below(a: Fractions, b: Fractions, pair: Pair) {
   (first, second) = (a.denominator.value(), b.denominator.value())
   scaling_keeps_order(pair.x * first, a.high.value() * pair.divisor, second)
   scaling_keeps_order(a.high.value() * second, b.low.value() * first, pair.divisor)
-  scaling_keeps_order(b.low.value() * pair.divisor, pair.y * second, first)
-  scaling_keeps_order(pair.x, pair.y, first * second)
 }
 
-pub proof fn scaling_keeps_order(x: Int, y: Int, factor: Int) {
+proof fn scaling_keeps_order(x: Int, y: Int, factor: Int) {
   require factor > 0
   claim (x < y) == (x * factor < y * factor) and (x <= y) == (x * factor <= y * factor)
 }

@@ -2,7 +2,7 @@
 import big { Integer }
 import ./chi_squared { Share }
 import ./estimate { Measure }
-import ./exact { Fractions, scaling_keeps_order }
+import ./exact { Fractions }
 
 part proofs/ratios
 
@@ -52,6 +52,8 @@ pub fn Ratio.reaches(self, values: Fractions) -> Bool {
   var first = @a.fewest, second = @b.fewest
   while first <= @a.most and second <= @b.most {
     invariant first >= @a.fewest and second >= @b.fewest
+
+    // No counts that have been passed over give one of the values.
     invariant every x in @a.fewest..=@a.most {
       every y in @b.fewest..=@b.most {
         if @gives(x, y, values) { x >= first and y >= second }

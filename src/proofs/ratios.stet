@@ -34,8 +34,6 @@ proof fn so_do_fewer(ratio: Ratio, first: Int, second: Int, values: Fractions) {
     and ratio.gives_less(first, second, values)
   claim every x in ratio.a.fewest..=first {
     every y in second..=ratio.b.most { not ratio.gives(x, y, values) }
-  } by {
-    rises(ratio, x, y, first, second, values)
   }
 }
 
@@ -45,26 +43,5 @@ proof fn so_do_more(ratio: Ratio, first: Int, second: Int, values: Fractions) {
     and ratio.gives_more(first, second, values)
   claim every x in first..=ratio.a.most {
     every y in ratio.b.fewest..=second { not ratio.gives(x, y, values) }
-  } by {
-    rises(ratio, first, second, x, y, values)
-  }
-}
-
-proof fn rises(ratio: Ratio, x: Int, y: Int, more: Int, fewer: Int, values: Fractions) {
-  require ratio.allows(x, y) and ratio.allows(more, fewer) and x <= more and fewer <= y
-  require values.denominator.value() > 0
-  claim if ratio.gives_less(more, fewer, values) { ratio.gives_less(x, y, values) }
-  claim if ratio.gives_more(x, y, values) { ratio.gives_more(more, fewer, values) }
-
-  prove 0 < ratio.above(x, y) <= ratio.above(more, fewer)
-  prove 0 < ratio.below(more, fewer) <= ratio.below(x, y)
-
-  scaling_keeps_order(ratio.above(x, y), ratio.above(more, fewer), values.denominator.value())
-  prove if values.low.value() >= 0 {
-    values.low.value() * ratio.below(more, fewer) <= values.low.value() * ratio.below(x, y)
-  }
-
-  prove if values.high.value() >= 0 {
-    values.high.value() * ratio.below(more, fewer) <= values.high.value() * ratio.below(x, y)
   }
 }
