@@ -17,3 +17,23 @@ code=0
 "$PROGRAM" in > out || code=$?
 test "$code" = 1
 grep -qx 'For the editor: 100002 consistent, 20000 inconsistent, 0 unchecked' out
+
+# Results with no statistic: 20,000 small trials, the most cases that Fisher's test takes, and a
+# hundred million counts behind each of two percentages.
+awk 'BEGIN {
+  print "A: n = 60, M = 3.41, SD = 1.80\nB: n = 62, M = 4.02, SD = 1.96"
+  for (i = 0; i < 10000; i++) {
+    print "diff = -0.61, 95% CI -1.28 to 0.06, p = .075, groups = A vs B"
+    print "RR = 0.56, 95% CI 0.31 to 1.03, p = .064, table = 12 48 / 22 40"
+  }
+  print "C: n = 50000, 1%\nD: n = 50000, 1%\nE: n = 50000, 50%\nF: n = 50000, 52%"
+  print "OR = 1.10, 95% CI 0.95 to 1.25, p = .1, groups = C vs D"
+  print "p = .5, groups = E vs F"
+  print "G: n = 10000000000, 50%\nH: n = 10000000000, 50%"
+  print "OR = 1.012345678912345, 95% CI 1.01 to 1.02, p = .5, groups = G vs H"
+}' > in
+
+code=0
+"$PROGRAM" in > out || code=$?
+test "$code" = 1
+grep -qx 'For the editor: 60012 consistent, 1 inconsistent, 4 unchecked' out
