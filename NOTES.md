@@ -40,7 +40,7 @@
   interval with no estimate, or whose first end is printed as more than its second.
 - `student`, `welch` and `paired` are refused with a table or with more than two groups.
 - Sizes, counts and degrees of freedom go up to ten billion. A figure has at most 100 digits before
-  its point, and 5,000 digits or places in all.
+  its point, and 5,000 digits or places in all. An interval's level has two places fewer.
 - A strict bound isn't rounded, so .052 isn't `p < .05`. `p <= .05` allows all that `p = .05` does.
 - `ns` means a p above the significance level, and `p = .000` means one that rounds to zero.
 - p and `ns` aren't checked against each other, so `t(28) = 2.0, p < .05, ns` passes.

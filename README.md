@@ -1,9 +1,10 @@
 # check-stats
 
-Checks whether a manuscript's rounded means, deviations, percentages, test statistics and p-values
-could have come from its stated sample sizes. Each figure is treated as the range of values that it
-could stand for. The output is a list of neutral queries for the authors, led by those that would
-change a conclusion, and then a record of every check for the editor.
+Checks whether a manuscript's rounded means, deviations, percentages, test statistics, estimates,
+confidence intervals and p-values could have come from its stated sample sizes. Each figure is
+treated as the range of values that it could stand for. The output is a list of neutral queries for
+the authors, led by those that would change a conclusion, and then a record of every check for the
+editor.
 
     stet build                          # writes the program to tmp/main
     tmp/main examples/manuscript.txt
@@ -60,13 +61,21 @@ label and a colon. A line that begins with `#` is a comment. Copy each figure as
 |-|-|
 | `t(28) = 2.20`, `F(2, 84) < 1`, `chi2(1) = 4.2` | The statistic. The degrees of freedom may be left out |
 | `p = .036`, `p < 2.2e-16`, `ns` | The p-value |
-| `groups = A vs B` | The labels of summaries above. t and a one-way F use their M and SD, and chi2 their percentages |
+| `diff = 0.59`, `OR = 2.00`, `RR = 1.50`, `HR = 0.80` | One estimate: a difference between two means, or an odds, risk or hazard ratio |
+| `95% CI 0.10 to 1.08`, `95% CI [0.10, 1.08]` | The estimate's interval. The brackets may be round |
+| `groups = A vs B` | The labels of summaries above. t, a one-way F and diff use their M and SD, and chi2, OR and RR their percentages |
 | `group = A, mu = 4` | A one-sample t-test against 4 |
-| `table = 10 20 / 30 30` | The counts for chi2, by rows. A single row is tested against equal shares |
+| `table = 10 20 / 30 30` | The counts for chi2, by rows. A single row is tested against equal shares. For OR or RR, a row for each of two groups, events first |
 | `N = 90`, `chi2(1, N = 90) = 4.2` | The number of cases in the test |
 | `student`, `welch`, `paired` | The kind of t-test, if the authors say. Otherwise any that fits will do, but paired only if the degrees of freedom are n - 1 |
-| `one-tailed` | For t, which is otherwise two-tailed |
+| `one-tailed` | For t, or a p with no statistic, which are otherwise two-tailed |
 | `alpha = .0167` | This test's own significance level |
+
+A test needs a statistic, a p-value or an estimate, and may have all three:
+
+    Pain:     diff = -0.61, 95% CI [-1.28, 0.06], p = .075, groups = Drug vs Placebo
+    Relapse:  RR = 0.56, 95% CI 0.31 to 1.03, p = .064, table = 12 48 / 22 40
+    Survival: HR = 0.80, 95% CI 0.62 to 1.04, p = .09
 
 ## Reading the result
 
@@ -79,6 +88,18 @@ the others, across the whole rounding range of its summaries. Only an ordinary o
 recomputed. Enter a factorial, repeated-measures or Welch's F without `groups`, and its p-value is
 checked.
 
+| With groups or a table | Is compared with |
+|-|-|
+| A p with no statistic | Any test that t, F or chi2 would try. On 2 by 2 counts, also Fisher's exact test, up to 100,000 cases, and beside OR or RR the Wald test |
+| `diff`, `OR` or `RR` | The means, or the counts that the percentages allow, with the groups in either order |
+| The interval of `diff` | Student's and Welch's, or the one named. It's unchecked if the test is paired |
+| The interval of `OR` or `RR` | Wald's. It's unchecked, and so is the ratio, if a cell may be zero |
+
+With neither, as `HR` always has to be entered, these figures are unchecked unless the estimate is
+outside its interval, or the interval contradicts a two-tailed p with no statistic. Enter an
+adjusted estimate that way. A ratio with 15 or more digits can take minutes if its groups run to
+billions.
+
 ## What's proved, and what's tested
 
 **Reading.** It's proved that:
@@ -89,7 +110,8 @@ checked.
 
 Finding where lines and labels end, replacing typeset characters, recognizing a clause's name, and
 listing every bad line are only tested. So is reading what's inside parentheses, a scale, a list of
-groups or a table, and that valid input is accepted, including a line whose n is missing.
+groups, a table or an interval's ends, and that valid input is accepted, including a line whose n is
+missing.
 
 **Means, SDs and percentages.** It's proved that:
 - Each gets one verdict of its own, beside its own text, line and label.
@@ -100,22 +122,39 @@ groups or a table, and that valid input is accepted, including a line whose n is
 
 That an impossible SD is queried is only tested, and not all of them are.
 
-**t, F and chi-squared.** It's proved that:
+**Estimates and intervals.** It's proved that:
+- Each gets one verdict of its own, beside its own text, line and label.
+- If a named group has no sample size, they're both unchecked.
+- A difference passes if some true means, in either order, give it and round to the reported ones,
+  so long as both groups have a size.
+- With no groups or table, an estimate is never passed, and is only queried if it's below its interval
+  under every permitted rounding, or above it under every one.
+- Given the range of each group's counts, the search for an odds or risk ratio finds it exactly when
+  some whole counts give it. Going from a line to those ranges, and on to a verdict, is only tested.
+
+That a wrong estimate is queried is only tested. So are any other verdict on an interval, the rank
+of each query, and that the order of two groups changes nothing.
+
+**t, F, chi-squared and p.** It's proved that:
 - A test's statistic, p-value, `ns` and N each get one verdict.
 - If a group has no sample size, its test's statistic and N are unchecked, and the degrees of freedom
-  aren't queried. The p-value is then checked exactly when degrees of freedom are printed.
+  aren't queried. The p-value is then checked exactly when degrees of freedom are printed, so
+  never if there's no statistic.
 - If a query about a two-tailed p-value "would change a conclusion", no p-value that it was compared
-  with is on the reported side of the level. If it has "no known effect", they all are.
+  with is on the reported side of the level. If it has "no known effect", they all are. With no
+  statistic, this leaves out Welch's test on rounded-down degrees of freedom, and a p-value that's
+  only compared with an interval.
 
 Whether those verdicts are right is only tested. So is which side a reported p-value is on, which
 level applies, and the rank of any other query. The recomputing is in floating point, with each range
-widened to allow for that. It's tested against reference values, and by three scripts that do their
+widened to allow for that. It's tested against reference values, and by four scripts that do their
 own statistics:
 
 | In test/ | What it checks |
 |-|-|
 | simulated_studies.py | Correct reports of raw data raise no query, even with bounds, `ns`, one tail, another level or a missing n. Misprints raise one |
-| range_ends.py | A figure one part in 100,000 inside a range passes, and one as far outside it is queried. The two ranges that NOTES.md calls wider get more room |
+| simulated_trials.py | The same for p-values with no statistic, estimates and intervals, with the heading of each misprinted estimate or interval. Swapping two groups changes no verdict or rank |
+| range_ends.py | A figure one part in 100,000 inside a range passes, and one as far outside it is queried. The ranges of F and chi-squared that NOTES.md calls wider get more room, and Welch's interval is left out |
 | ranks.py | A misprinted p-value, statistic or number of degrees of freedom comes under the right heading |
 
 **The report.** It's proved that:
