@@ -1,14 +1,7 @@
 # Notes
 
 ## Open questions about the spec
-- **Is an estimate held to its own interval when it has groups or a table?** No, only to those. So a
-  query about it comes last even if it's outside its interval too, and if it's unchecked, it stays so.
-- **What if a p with no statistic fits nothing, but a test that it may be from lacks a figure?** It's
-  unchecked, since the report may be correct. An example is groups with percentages and means but no SD.
-- **Is a paired `diff` queried if its groups differ in size?** No. The complete pairs have means of
-  their own, so it passes if the reported means give it, and is otherwise unchecked.
-- **What does `one-tailed` mean with no statistic?** Either tail of a test that has a direction: t,
-  Wald's, Fisher's or a chi-squared of one degree of freedom. Any other test keeps its usual p.
+None.
 
 ## Rules that must always hold
 1. No author is queried about a figure that some permitted rounding explains.
@@ -73,9 +66,17 @@
 - With no statistic, p passes if it fits any test that t, F or chi-squared would try. On 2 by 2 counts,
   Fisher's exact test is tried too, and beside `OR` or `RR` the Wald test of its logarithm, on any
   counts for which that's defined. If a kind of t-test is named, only that is tried.
+- A p with no statistic that fits nothing is unchecked if a test that it may be from lacks a figure,
+  since the report may be correct. An example is groups with percentages and means but no SD.
+- With no statistic, `one-tailed` means either tail of a test that has a direction: t, Wald's, Fisher's
+  or a chi-squared of one degree of freedom. Any other test keeps its usual p.
 - Fisher's test is tried on up to 100,000 cases. Beyond that, a p that nothing else fits is unchecked.
 - An estimate passes if the means, or some whole counts that the percentages allow, give it exactly,
   with the groups in either order. So a ratio can be queried inside the range that its query shows.
+- An estimate that has groups or a table is held only to those, and not to its own interval. So a query
+  about it comes last even if it's outside its interval too, and if it's unchecked, it stays so.
+- A paired `diff` isn't queried if its groups differ in size. The complete pairs have means of their
+  own, so it passes if the reported means give it, and is otherwise unchecked.
 - The interval of `diff` is Student's or Welch's, or the one named. It's unchecked if the test is paired,
   or is a t that may be. A ratio's is Wald's. Each end is held to its own range, both by one method and
   in one order, which is the estimate's if that fits in just one.
