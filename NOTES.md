@@ -15,22 +15,28 @@ None.
 8. A correct report of real data, by any method that README.md names, draws no query.
 9. The order in which two groups are given never changes a verdict or a rank.
 10. Every estimate and interval has its own row in the record.
+11. Every SE has its own row in the record.
 
 ## Other rules
 - A tie may be rounded either way. A conclusion changes if a test crosses the level in either direction.
 - A p-value is checked against printed degrees of freedom even if there's no n.
 - A few impossible SDs pass, such as `n = 2, M = 5.00, SD = 2.00, whole`.
+- An SE stands for every value that rounds to it, and its SD for each of those times √n. The SD beside
+  it in the record is only shown, and no check uses it. It's the printed SE × √n, to the nearest at the
+  SE's decimal places even under `--rounding any`. With no n, the row has the SE alone.
 - If any line can't be read, every such line is listed and no report is printed.
 - A line ends at any of Unicode's line breaks, such as a lone carriage return or a form feed.
 - A line that begins with `#` is a comment, even `# of errors: n = 28`.
 - A label is refused if it holds `=`, a clause such as `F < 1`, or among its other words a bound on p
   or on a statistic with degrees of freedom, or `% CI` and two numbers. A percentage, `ns` or a bound
-  on an estimate's name is part of the label, as in `Saline, 0.9%:` or `HR > 100:`, and isn't checked.
+  on SE, SEM or an estimate's name is part of the label, as in `Saline, 0.9%:`, `Se < 70:` or
+  `HR > 100:`, and isn't checked.
 - An n is also missing if it's a dash, NA, unknown, missing, or not reported, stated or given, with or
   without dots, slashes or brackets. Other words are refused, since they may spell a number.
 - A negative SD, F, chi-squared, ratio or end of a ratio's interval, a p above 1, an n of 0 and degrees
   of freedom below 1 are taken for slips in entry, and refused. So are two estimates on a line, and an
   interval with no estimate, or whose first end is printed as more than its second.
+- A negative SE, a line with both an SE and an SD, and an SE on a test's line are refused.
 - `student`, `welch` and `paired` are refused with a table or with more than two groups.
 - Sizes, counts and degrees of freedom go up to ten billion. A figure has at most 100 digits before
   its point, and 5,000 digits or places in all. An interval's level has two places fewer.
@@ -39,8 +45,8 @@ None.
 - p and `ns` aren't checked against each other, so `t(28) = 2.0, p < .05, ns` passes.
 - P-values below about 1e-300 aren't told apart.
 - A query "might" change a conclusion if the reported or the recomputed p could be on either side of
-  the level. Queries about a mean, an SD, a percentage or the total of some groups or a table are in the
-  last group.
+  the level. Queries about a mean, an SD, an SE, a percentage or the total of some groups or a table
+  are in the last group.
 - At the usual level, `p <= .05` claims significance, `p >= .05` denies it, and `p = .05` could be
   either.
 - The sign of t is ignored, so a one-tailed p may be either tail, and a one-tailed `ns` always passes.
@@ -67,7 +73,7 @@ None.
   Fisher's exact test is tried too, and beside `OR` or `RR` the Wald test of its logarithm, on any
   counts for which that's defined. If a kind of t-test is named, only that is tried.
 - A p with no statistic that fits nothing is unchecked if a test that it may be from lacks a figure,
-  since the report may be correct. An example is groups with percentages and means but no SD.
+  since the report may be correct. An example is groups with percentages and means but no SD or SE.
 - With no statistic, `one-tailed` means either tail of a test that has a direction: t, Wald's, Fisher's
   or a chi-squared of one degree of freedom. Any other test keeps its usual p.
 - Fisher's test is tried on up to 100,000 cases. Beyond that, a p that nothing else fits is unchecked.
