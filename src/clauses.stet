@@ -10,32 +10,33 @@ pub fn Mistake.expected(subject: Str, wanted: Str, found: Str) -> Mistake {
 }
 
 // What a clause can be about. Its spellings are in lower case, and `title` is for messages.
-pub table Field | title: Str     | spellings: Str {
-  size          | "n"            | "n"
-  mean          | "M"            | "m mean"
-  deviation     | "SD"           | "sd"
-  whole         | "whole"        | "whole"
-  items         | "items"        | "items"
-  percent       | "a percentage" | "percent"
-  count         | "count"        | "count"
-  t             | "t"            | "t"
-  f             | "F"            | "f"
-  chi_squared   | "chi2"         | "chi2 chi² χ2 χ² x2 x² chi-square chi-squared"
-  p             | "p"            | "p"
-  ns            | "ns"           | "ns n.s."
-  one_tailed    | "one-tailed"   | "one-tailed one-sided"
-  alpha         | "alpha"        | "alpha α"
-  groups        | "groups"       | "groups group"
-  tested_mean   | "mu"           | "mu μ"
-  counts        | "table"        | "table"
-  student       | "student"      | "student"
-  welch         | "welch"        | "welch"
-  paired        | "paired"       | "paired"
-  difference    | "diff"         | "diff"
-  odds_ratio    | "OR"           | "or"
-  risk_ratio    | "RR"           | "rr"
-  hazard_ratio  | "HR"           | "hr"
-  interval      | "an interval"  | ""
+pub table Field  | title: Str     | spellings: Str {
+  size           | "n"            | "n"
+  mean           | "M"            | "m mean"
+  deviation      | "SD"           | "sd"
+  standard_error | "SE"           | "se sem"
+  whole          | "whole"        | "whole"
+  items          | "items"        | "items"
+  percent        | "a percentage" | "percent"
+  count          | "count"        | "count"
+  t              | "t"            | "t"
+  f              | "F"            | "f"
+  chi_squared    | "chi2"         | "chi2 chi² χ2 χ² x2 x² chi-square chi-squared"
+  p              | "p"            | "p"
+  ns             | "ns"           | "ns n.s."
+  one_tailed     | "one-tailed"   | "one-tailed one-sided"
+  alpha          | "alpha"        | "alpha α"
+  groups         | "groups"       | "groups group"
+  tested_mean    | "mu"           | "mu μ"
+  counts         | "table"        | "table"
+  student        | "student"      | "student"
+  welch          | "welch"        | "welch"
+  paired         | "paired"       | "paired"
+  difference     | "diff"         | "diff"
+  odds_ratio     | "OR"           | "or"
+  risk_ratio     | "RR"           | "rr"
+  hazard_ratio   | "HR"           | "hr"
+  interval       | "an interval"  | ""
 }
 
 pub const estimate_fields: List<Field> = [:difference, :odds_ratio, :risk_ratio, :hazard_ratio]
@@ -98,11 +99,11 @@ fn pieces_of(line: Str) -> List<Text> {
 }
 
 // Whether a label holds a clause such as "p < .05", which would go unchecked there. An estimate
-// is never a bound, so "HR > 100" is just a label.
+// or a standard error is never a bound, so "HR > 100" and "Se < 70" are just labels.
 fn has_bound(label: Str) -> Bool {
   split_clauses(plain(label)).any(piece => {
     (field, clause) = read_clause(piece) catch _ { return false }
-    if estimate_fields.has(field) { return false }
+    if estimate_fields.has(field) or field is :standard_error { return false }
     clause.relation is not none | some(:equals) and Figure.read(clause.value) is not none
   })
 }

@@ -25,7 +25,7 @@ fn mistake_in(text: Str) -> Text {
 
 test "a clause that can't be read is a mistake" {
   expect mistake_in("n = 1,200") == "can't read \"200\". Write numbers without commas"
-  expect mistake_in("SE = 0.2") == "can't read \"SE = 0.2\""
+  expect mistake_in("IQR = 0.2") == "can't read \"IQR = 0.2\""
   expect mistake_in("n = 1, N = 2") == "n is given twice"
   expect mistake_in(each("n < 5", "n 5", "n(1) = 5")) == "n has to be followed by ="
   expect mistake_in("n(1 = 5") == "a ( isn't closed"
@@ -68,6 +68,11 @@ test "an interval can't hide in a label" {
 
 test "a label may name an estimate or an interval" {
   label = each("HR > 100", "OR", "CI > 2", "Change (95% CI)", "Change (95% CI), 6 to 12 months")
+  expect Line.read("{label}: n = 9").label == label
+}
+
+test "a label may hold a bound on something that's spelled like a standard error" {
+  label = each("SE", "Se < 70", "Myopia, SE ≤ −0.5", "SEM > 3")
   expect Line.read("{label}: n = 9").label == label
 }
 

@@ -86,11 +86,12 @@ pub fn Design.is_two_by_two(self) -> Bool { self is :groups([_, _]) | :counts([[
 pub fn Design.sorted(self) -> Design {
   match self {
     :groups(summaries) => :groups(summaries.sorted_by(summary => {
-      figures = [summary.mean, summary.deviation, summary.percent]
+      figures = [summary.mean, summary.spread?.figure, summary.percent]
       (
         summary.size else 0,
         summary.count else -1,
         figures.map(figure => "{figure?.printed else ""}"),
+        summary.spread?.kind is some(:standard_error),
       )
     }))
     :counts(rows) => :counts(rows.sorted())

@@ -39,3 +39,9 @@ test "a kind of t-test needs a design for t, even with no statistic" {
   ) == "4: t needs two groups, or one group and mu"
   expect mistakes("p = .2, paired, table = 1 2 / 3 4") == "1: paired and table can't go together"
 }
+
+test "groups that differ only in their kind of spread still have a fixed order" {
+  twins = "A: n = 9, M = 1, SD = 2\nB: n = 9, M = 1, SE = 2\n"
+  design = test_in("{twins}p = .5, groups = A vs B").design
+  expect design.sorted() == design.reversed().sorted()
+}

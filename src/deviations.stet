@@ -1,10 +1,11 @@
-// Whether whole-number scores could have a reported standard deviation.
+// Whether whole-number scores could have a reported standard deviation or standard error.
 //
 // The work is done on a sample's *scatter*: its size times the sum of its squares, less the square
 // of its total. That's a whole number, and it equals the variance times n(n - 1).
 import big { Integer }
 import ./exact { Span, Whole, floor_div, floor_mod, larger, smaller }
 import ./figure { Figure, Rounding }
+import ./spread { Spread }
 
 part proofs/deviations
 
@@ -14,19 +15,21 @@ const max_totals_tried = 1000
 // What's known of a sample of whole-number scores. `allowed` is the scores that one person can get.
 pub data Sample { size: Int, totals: Span, allowed: Span? } where size >= 2
 
-// Returns the scatters that give `deviation`, where each score is divided by its number of items.
-pub fn scatters_behind(deviation: Figure, size: Int, items: Int, rounding: Rounding) -> Span {
+// Returns the scatters that give `spread`, where each score is divided by its number of items.
+pub fn scatters_behind(spread: Spread, size: Int, items: Int, rounding: Rounding) -> Span {
   require size >= 2 and items >= 1
+  spec count = (size - 1) * size * items * items * spread.variance_factor(size)
   claim every scatter: Whole {
-    if deviation.stands_for_root_of(scatter.value, (size - 1) * size * items * items, rounding) {
+    if spread.figure.stands_for_root_of(scatter.value, count, rounding) {
       result.has(scatter.value)
     }
   } by {
-    has_same_roots(deviation, rounding, scatter.value, (size - 1) * size * items * items)
+    has_same_roots(spread.figure, rounding, scatter.value, count)
   }
 
-  divisor = Integer.from_int(size).sub_int(1).mul_int(size).mul_int(items).mul_int(items)
-  deviation.values(rounding).signed_squares().numerators_over(divisor)
+  for_variance = Integer.from_int(size).sub_int(1).mul_int(size).mul_int(items).mul_int(items)
+  divisor = for_variance.mul_int(spread.variance_factor(size))
+  spread.figure.values(rounding).signed_squares().numerators_over(divisor)
 }
 
 pub spec fn Sample.describes(self, scores: [Int]) -> Bool {

@@ -1,8 +1,9 @@
-import ./helpers { printed }
+import ./helpers { printed, standard_deviation, standard_error }
 
 fn is_possible(size: Int, mean: Str, deviation: Str, allowed: Span? = none) -> Bool {
   totals = printed(mean).totals(Integer.from_int(size), :nearest)
-  Sample { size, totals, allowed }.may_have(scatters_behind(printed(deviation), size, 1, :nearest))
+  scatters = scatters_behind(standard_deviation(deviation), size, 1, :nearest)
+  Sample { size, totals, allowed }.may_have(scatters)
 }
 
 test "only some deviations go with a mean" {
@@ -29,7 +30,8 @@ test "a scale limits the deviation" {
 
 test "the deviation of a mean of items is that of their sum, divided" {
   // Two people's sums are 4 and 10, so their means over three items differ by 2.
-  expect scatters_behind(printed("1.414"), 2, 3, :nearest) == Span.of(36, 36)
+  expect scatters_behind(standard_deviation("1.414"), 2, 3, :nearest) == Span.of(36, 36)
+  expect scatters_behind(standard_error("1.000"), 2, 3, :nearest) == Span.of(36, 36)
 }
 
 test "every sample of four answers from -1 to 3 is possible" {

@@ -160,6 +160,14 @@ pub fn floor_mod(dividend: Integer, divisor: Integer) -> Integer {
   dividend.sub(floor_div(dividend, divisor).mul(divisor))
 }
 
+// Returns the whole number that's nearest to a square root. That's never a tie.
+pub fn nearest_root(square: Integer) -> Integer {
+  require not square.negative
+
+  halves = Integer.from_sign_and_magnitude(false, square.mul_int(4).magnitude.sqrt())
+  floor_div(halves.add_int(1), Integer.from_int(2))
+}
+
 pub fn larger(a: Integer, b: Integer) -> Integer {
   if a.compare(b) >= 0 { a } else { b }
 }

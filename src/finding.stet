@@ -3,17 +3,7 @@
 pub data Finding { subject: Subject, figure: Text, verdict: Verdict }
 
 // Which of a line's figures a finding is about, however it's worded.
-pub type Subject =
-  | mean
-  | deviation
-  | percent
-  | total
-  | df
-  | statistic
-  | estimate
-  | interval
-  | p
-  | ns
+pub type Subject = mean | spread | percent | total | df | statistic | estimate | interval | p | ns
 
 // Lets a claim list the subjects that a line has.
 pub spec fn Subject.only_if(self, is_stated: Bool) -> [Subject] {

@@ -6,9 +6,18 @@ import ./hypothesis_checks { check_test }
 import ./interval { Interval }
 import ./manuscript { read_entries }
 import ./significance { Alpha, Policy }
+import ./spread { Spread }
 import ./t_statistics { Group }
 
 pub fn printed(text: Str) -> Figure { Figure.read(text) else panic("a test's figure is valid") }
+
+pub fn standard_deviation(text: Str) -> Spread {
+  Spread { kind: :deviation, figure: printed(text) }
+}
+
+pub fn standard_error(text: Str) -> Spread {
+  Spread { kind: :standard_error, figure: printed(text) }
+}
 
 // Names each verdict: an unchecked figure by what's lacking, and a queried one by its impact.
 pub fn verdicts(findings: [Finding]) -> Text {

@@ -2,6 +2,7 @@ import ./averages { Scale }
 import ./clauses { Relation }
 import ./helpers { mistakes, printed, test_in }
 import ./hypothesis { Form }
+import ./spread { Spread, SpreadKind }
 import ./stated { Stated }
 import ./summary { WholeAnswers }
 
@@ -49,10 +50,11 @@ fn Style.line(self, clauses: [Text]) -> Text {
 
 test "every clause of a summary is read as it's typed" (style: Style, figures: [Fraction; 3]) {
   (mean, deviation, percent) = ("-1{figures[0]}", "0{figures[1]}", "20{figures[2]}")
+  (name, kind) = each(("SD", SpreadKind.deviation), ("SE", SpreadKind.standard_error))
   line = style.line([
     "n~=~280",
     "M~=~{mean}",
-    "SD~=~{deviation}",
+    "{name}~=~{deviation}",
     "whole -30 to 30",
     "items~=~20",
     "{percent}~%",
@@ -64,7 +66,7 @@ test "every clause of a summary is read as it's typed" (style: Style, figures: [
   expect entry.reported == :summary(Summary {
     size: 280,
     mean: printed(mean),
-    deviation: printed(deviation),
+    spread: Spread { kind, figure: printed(deviation) },
     answers: WholeAnswers { items: 20, scale: Scale { lowest: -30, highest: 30 } },
     percent: printed(percent),
     count: 70,
@@ -112,7 +114,7 @@ table Typed       | text: Str {
   comment         | " # n = 40, 33.3%"
   summary         | "n = 40, 33.3%"
   result          | "Test #2: t(28) = 2.20"
-  unknown_clause  | "n = 40, SE = 2"
+  unknown_clause  | "n = 40, IQR = 2"
   stray_clause    | "n = 40, 5%, p = .2"
   repeated_clause | "n = 40, 10%, 20%"
 }

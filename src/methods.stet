@@ -54,12 +54,9 @@ fn size_of(summary: Summary) -> Int { summary.size else fail Gap.no_sample_size 
 
 pub fn group_of(summary: Summary, rounding: Rounding) -> Group {
   mean = summary.mean else fail Gap.no_mean
-  deviation = summary.deviation else fail Gap.no_deviation
-  Group {
-    size: size_of(summary),
-    mean: mean.interval(rounding),
-    deviation: deviation.interval(rounding).at_least(0.0),
-  }
+  spread = summary.spread else fail Gap.no_deviation
+  size = size_of(summary)
+  Group { size, mean: mean.interval(rounding), deviation: spread.deviations(size, rounding) }
 }
 
 fn method(name: Str, df: Df, recompute: fn() -> Interval fails Gap) -> Method {

@@ -2,6 +2,7 @@
 import ./averages { Scale }
 import ./clauses { Clause, Field, Line, Mistake }
 import ./figure { Figure }
+import ./spread { Spread, SpreadKind }
 
 // Beyond this, p-values can't be computed accurately.
 pub const max_count = 10_000_000_000
@@ -15,14 +16,14 @@ pub data WholeAnswers { items: PositiveCount, scale: Scale? }
 pub data Summary {
   size: PositiveCount?,
   mean: Figure?,
-  deviation: Figure?,
+  spread: Spread?,
   answers: WholeAnswers?,
   percent: Figure?,
   count: Count?,  // the number of cases that the percentage is said to be
 }
 
 pub fn Summary.takes(field: Field) -> Bool {
-  field is :size | :mean | :deviation | :whole | :items | :percent | :count
+  field is :size | :mean | :deviation | :standard_error | :whole | :items | :percent | :count
 }
 
 // Whether this summary holds what a clause says.
@@ -31,7 +32,8 @@ pub spec fn Summary.records(self, field: Field, clause: Clause) -> Bool {
   match field {
     :size => is_size_in(text, @size)
     :mean => @mean is some(mean) and mean.printed == text
-    :deviation => @deviation is some(deviation) and deviation.printed == text
+    :deviation | :standard_error =>
+      @spread is some(spread) and spread.kind.field == field and spread.figure.printed == text
     :percent => @percent is some(percent) and percent.printed == text
     :count => @count is some(count) and parsed_int(text) == Int(count)
     :whole => @answers is some(whole) and (text == "" or whole.scale is not none)
@@ -51,7 +53,7 @@ pub fn Summary.read(line: Line) -> Summary {
   Summary {
     size: read_size(line.value(:size) else ""),
     mean: read_figure(line, :mean),
-    deviation: read_figure(line, :deviation),
+    spread: read_spread(line),
     answers: read_answers(line),
     percent: read_figure(line, :percent),
     count: if line.value(:count) is some(text) { read_count(text) } else { none },
@@ -87,11 +89,17 @@ pub fn read_count(text: Str) -> Count {
 pub fn read_figure(line: Line, field: Field) -> Figure? {
   text = try line.value(field)
   figure = Figure.read(text) else fail Mistake.expected(field.title, "a number", text)
-  if field is :deviation and figure.numerator.negative {
+  if field is :deviation | :standard_error and figure.numerator.negative {
     fail Mistake.expected(field.title, "0 or more", text)
   }
 
   figure
+}
+
+fn read_spread(line: Line) -> Spread? {
+  line.allows_one_of([:deviation, :standard_error])
+  kind = try SpreadKind.all.first_where(candidate => line.clauses.has(candidate.field))
+  Spread { kind, figure: try read_figure(line, kind.field) }
 }
 
 // Reads "whole" or "whole 1 to 7", with the number of items if there is one.

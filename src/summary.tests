@@ -1,4 +1,4 @@
-import ./helpers { printed }
+import ./helpers { mistakes, printed, standard_deviation, standard_error }
 
 fn summary_of(text: Str) -> Summary { Summary.read(Line.read(text)) }
 
@@ -12,7 +12,7 @@ test "every part of a summary" {
     == Summary {
       size: 28,
       mean: printed("-0.50"),
-      deviation: printed("1.3"),
+      spread: standard_deviation("1.3"),
       answers: WholeAnswers { items: 2, scale: Scale { lowest: -3, highest: 3 } },
       percent: printed("25"),
       count: 7,
@@ -64,4 +64,21 @@ test "a missing sample size may be punctuated in any way" {
   (opening, closing) = each(("", ""), ("", "."), ("", "?"), ("-", "-"), ("(", ")"), ("[", "]"))
   expect summary_of("n = {opening}{words}{closing}, M = 5.19").size is none
   expect mistake_in("n = {opening}2.8{closing}") != "none"
+}
+
+test "a standard error has two names, in either letter case" {
+  name = each("SE", "se", "Se", "SEM", "sem")
+  expect summary_of("{name} = 0.250").spread == standard_error("0.250")
+}
+
+test "mistakes in a standard error" {
+  expect mistake_in("SEM = -0.25") == "SE has to be 0 or more, not \"-0.25\""
+  expect mistake_in(each("SD = 2, SE = 1", "SEM = 1, SD = 2")) == "SD and SE can't go together"
+  expect mistake_in("SE = 1, SEM = 1") == "SE is given twice"
+  expect mistake_in("SE < 0.1") == "SE has to be followed by ="
+}
+
+test "a standard error doesn't belong on a test's line" {
+  figure = each("t = 2", "F = 2", "chi2 = 2", "p = .2", "ns", "diff = 2", "OR = 2", "HR = 2")
+  expect mistakes("{figure}, SE = 1").starts_with("1: SE doesn't belong on a line with ")
 }

@@ -1,10 +1,11 @@
-// Checks a sample's mean, deviation and percentage against its size, in exact arithmetic.
+// Checks a sample's mean, spread and percentage against its size, in exact arithmetic.
 import big { Integer }
 import ./averages { can_add_up_to, counts_behind, totals_behind }
 import ./deviations { Sample, scatter_of, scatters_behind }
 import ./exact { Span, Whole, decimal_text, floor_div }
 import ./figure { Figure, Rounding }
 import ./finding { Finding, Verdict, query }
+import ./spread { Spread }
 import ./summary { PositiveCount, Summary, WholeAnswers }
 import ./summary_rules
 
@@ -22,9 +23,9 @@ pub fn check_summary(summary: Summary, rounding: Rounding) -> List<Finding> {
     findings.push(Finding { subject: :mean, figure: "M = {mean}", verdict })
   }
 
-  if summary.deviation is some(deviation) {
-    verdict = check_deviation(summary, deviation, rounding)
-    findings.push(Finding { subject: :deviation, figure: "SD = {deviation}", verdict })
+  if summary.spread is some(spread) {
+    verdict = check_spread(summary, spread, rounding)
+    findings.push(Finding { subject: :spread, figure: spread.row_text(summary.size), verdict })
   }
 
   if summary.percent is some(percent) {
@@ -52,8 +53,8 @@ fn check_mean(summary: Summary, mean: Figure, rounding: Rounding) -> Verdict {
   )
 }
 
-fn check_deviation(summary: Summary, deviation: Figure, rounding: Rounding) -> Verdict {
-  claim summary_rules.suits_deviation(result, summary, deviation, rounding)
+fn check_spread(summary: Summary, spread: Spread, rounding: Rounding) -> Verdict {
+  claim summary_rules.suits_spread(result, summary, spread, rounding)
 
   size = summary.size else return :unchecked(:no_sample_size)
   answers = summary.answers else return :unchecked(:not_whole)
@@ -71,15 +72,15 @@ fn check_deviation(summary: Summary, deviation: Figure, rounding: Rounding) -> V
   if totals.is_empty() { return :unchecked(:mean_queried) }
 
   allowed = answers.scale.map(scale => scale.totals(Integer.from_int(answers.items)))
-  scatters = scatters_behind(deviation, size, answers.items, rounding)
+  scatters = scatters_behind(spread, size, answers.items, rounding)
   sample = Sample { size, totals, allowed }
   if sample.may_have(scatters) { return :consistent }
 
   query(
     :none_seen,
-    "SD = {deviation} from {describe_sample(size, answers)}",
-    "We found no such answers with both M = {mean} and that sample standard deviation",
-    "the SD and how it was calculated",
+    "{spread} from {describe_sample(size, answers)}",
+    "We found no such answers with both M = {mean} and that {spread.kind.full_name}",
+    "the {spread.kind.field.title} and how it was calculated",
   )
 }
 

@@ -34,6 +34,33 @@ test "a deviation is queried if it suits neither the scale nor any of the mean's
   expect verdicts(checked("n = 5, M = 3, SD = 0.30, whole")) == "consistent, none_seen"
 }
 
+test "a standard error is checked as a deviation is" {
+  // The answers 2 3 3 3 4 have an SE of 0.316, and 2 2 3 4 4 have 0.447.
+  expect verdicts(checked("n = 5, M = 3.00, SE = 0.32, whole")) == "consistent, consistent"
+  expect verdicts(checked("n = 5, M = 3.00, SE = 0.31, whole")) == "consistent, none_seen"
+  expect verdicts(checked("n = 5, M = 3.00, SE = 0.31, whole", :any)) == "consistent, consistent"
+  expect verdicts(checked("n = 5, M = 3.01, SE = 0.32, whole")) == "none_seen, mean_queried"
+  expect verdicts(checked("n = 5, SE = 0.31, whole")) == "no_mean"
+  expect verdicts(checked("n = 1, M = 3, SE = 0, whole")) == "consistent, too_few_cases"
+  expect verdicts(checked("M = 3, SE = 50, whole 1 to 7")) == "no_sample_size, no_sample_size"
+}
+
+test "a standard error that's a tie may be rounded either way" {
+  // The answers 1 1 1 2 have an SE of exactly 0.25.
+  expect verdicts(checked("n = 4, M = 1.25, SE = {each("0.2", "0.3")}, whole 1 to 2"))
+    == "consistent, consistent"
+  expect verdicts(checked("n = 4, M = 1.25, SE = {each("0.1", "0.20", "0.4")}, whole 1 to 2"))
+    == "consistent, none_seen"
+}
+
+test "a query names the kind of spread that was reported" {
+  (name, full_name) = each(("SD", "sample standard deviation"), ("SE", "standard error"))
+  expect queries(checked("n = 5, M = 3.00, {name} = 0.10, whole"))
+    == "We could not reproduce {name} = 0.10 from n = 5, with whole-number answers. "
+      + "We found no such answers with both M = 3.00 and that {full_name}. "
+      + "Could you please check the {name} and how it was calculated?"
+}
+
 test "percentages, with and without a count" {
   expect verdicts(checked("n = 40, 32.5%, count = 13")) == "consistent"
   expect queries(checked("n = 40, 33.3%")).contains("percentage is 32.5% or 35.0%.")
@@ -65,7 +92,8 @@ test "a true summary of real answers is never queried" (
   size = scores.size * copies
   mean = scores.sum() / F64(scores.size)
   deviation = (F64(copies) * scores.sum(score => (score - mean).powi(2)) / F64(size - 1)).sqrt()
-  figures = "M = {mean.to_fixed(places)}, SD = {deviation.to_fixed(places)}"
+  (name, spread) = each(("SD", deviation), ("SE", deviation / F64(size).sqrt()))
+  figures = "M = {mean.to_fixed(places)}, {name} = {spread.to_fixed(places)}"
   expect verdicts(checked("n = {size}, {figures}, whole -2 to 4, items = {items}"))
     == "consistent, consistent"
 }
