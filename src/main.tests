@@ -107,6 +107,8 @@ const every_form = """
   OR = 3.0, 90% CI 0.5 to 19, p = .3, one-tailed, groups = A vs D
   RR = 0.7, 99% CI (0.3, 1.4), ns, N = 90, table = 10 20 / 30 30
   HR = 0.8, 95% CI 0.6 to 1.1, p < .05
+  E: n = 10, M = 4.5, SEM = 0.2, whole 1 to 7
+  t(18) = 2.5, diff = 0.5, 95% CI 0.1 to 0.9, groups = D vs E
   """
 
 // Changes one byte of a valid input, or cuts the input off there.
@@ -421,5 +423,124 @@ test "an interval with its ends reversed" with scenarios {
       exit_code: 2,
       stderr: "check-stats: line 2: an interval's lower end has to come first\n",
     }
+  })
+}
+
+// These are the cases of the ticket that added standard errors.
+test "a standard error of whole answers" with scenarios {
+  input = """
+    Treatment: n = 30, M = 4.50, SE = 0.22, whole 1 to 7
+    Control: n = 28, M = 5.18, SEM = 1.34, whole 1 to 7
+    """
+  report = """
+    Queries with no known effect on a conclusion
+
+    1. Control: We could not reproduce SE = 1.34 from n = 28, with whole-number
+       answers on a scale of 1 to 7. We found no such answers with both M = 5.18
+       and that standard error. Could you please check the SE and how it was
+       calculated?
+
+    For the editor: 3 consistent, 1 inconsistent, 0 unchecked
+
+    Line  Label      Figure               Result
+       1  Treatment  M = 4.50             consistent
+       1  Treatment  SE = 0.22 (SD 1.20)  consistent
+       2  Control    M = 5.18             consistent
+       2  Control    SE = 1.34 (SD 7.09)  inconsistent
+
+    """
+  expect_report("", input, 1, report)
+}
+
+test "one group gives a standard error and the other an SD" with scenarios {
+  input = """
+    Drug: n = 60, M = 3.41, SE = 0.23
+    Placebo: n = 62, M = 4.02, SD = 1.96
+    Pain: diff = -0.61, 95% CI [-1.28, 0.06], p = .075, groups = Drug vs Placebo
+    Abstract: t(120) = 1.80, p = .007, student, groups = Drug vs Placebo
+    """
+  report = """
+    Queries that would change a conclusion
+
+    1. Abstract: We could not reproduce p = .007. We obtain .0736 to .0752 from
+       Student's test on the reported figures, two-tailed. Could you please check
+       the p-value, and say if it was adjusted?
+
+    For the editor: 5 consistent, 1 inconsistent, 4 unchecked
+
+    Line  Label     Figure                Result
+       1  Drug      M = 3.41              unchecked: answers aren't marked as whole
+       1  Drug      SE = 0.23 (SD 1.78)   unchecked: answers aren't marked as whole
+       2  Placebo   M = 4.02              unchecked: answers aren't marked as whole
+       2  Placebo   SD = 1.96             unchecked: answers aren't marked as whole
+       3  Pain      diff = -0.61          consistent
+       3  Pain      95% CI -1.28 to 0.06  consistent
+       3  Pain      p = .075              consistent
+       4  Abstract  df = 120              consistent
+       4  Abstract  t(120) = 1.80         consistent
+       4  Abstract  p = .007              inconsistent
+
+    """
+  expect_report("", input, 1, report)
+}
+
+test "an F from standard errors" with scenarios {
+  input = """
+    Chow: n = 12, M = 24.1, sem = 1.2
+    Sugar: n = 12, M = 27.3, se = 1.1
+    Fat: n = 10, M = 29.0, SD = 3.9
+    Weight: F(2, 31) = 4.40, p = .021, groups = Chow vs Sugar vs Fat
+    """
+  report = """
+    No queries for the authors.
+
+    For the editor: 3 consistent, 0 inconsistent, 6 unchecked
+
+    Line  Label   Figure             Result
+       1  Chow    M = 24.1           unchecked: answers aren't marked as whole
+       1  Chow    SE = 1.2 (SD 4.2)  unchecked: answers aren't marked as whole
+       2  Sugar   M = 27.3           unchecked: answers aren't marked as whole
+       2  Sugar   SE = 1.1 (SD 3.8)  unchecked: answers aren't marked as whole
+       3  Fat     M = 29.0           unchecked: answers aren't marked as whole
+       3  Fat     SD = 3.9           unchecked: answers aren't marked as whole
+       4  Weight  df = 2, 31         consistent
+       4  Weight  F(2, 31) = 4.40    consistent
+       4  Weight  p = .021           consistent
+
+    """
+  expect_report("", input, 0, report)
+}
+
+test "a one-sample t from a standard error" with scenarios {
+  input = """
+    Rating: n = 25, M = 4.60, SE = 0.240
+    Midpoint: t(24) = 2.50, p = .020, group = Rating, mu = 4
+    """
+  report = """
+    No queries for the authors.
+
+    For the editor: 3 consistent, 0 inconsistent, 2 unchecked
+
+    Line  Label     Figure                 Result
+       1  Rating    M = 4.60               unchecked: answers aren't marked as whole
+       1  Rating    SE = 0.240 (SD 1.200)  unchecked: answers aren't marked as whole
+       2  Midpoint  df = 24                consistent
+       2  Midpoint  t(24) = 2.50           consistent
+       2  Midpoint  p = .020               consistent
+
+    """
+  expect_report("", input, 0, report)
+}
+
+test "a standard error that's refused" with scenarios {
+  (line, message) = each(
+    ("Placebo: n = 62, M = 4.02, SD = 1.96, SE = 0.25", "SD and SE can't go together"),
+    ("Placebo: n = 62, M = 4.02, SE = -0.25", "SE has to be 0 or more, not \"-0.25\""),
+    ("Pain: diff = -0.61, SE = 0.34, p = .075", "SE doesn't belong on a line with p"),
+  )
+
+  with_tool(() => {
+    expect run_command("", input: "Drug: n = 60, M = 3.41, SE = 0.23\n{line}\n")
+      == CommandResult { exit_code: 2, stderr: "check-stats: line 2: {message}\n" }
   })
 }
