@@ -37,3 +37,26 @@ code=0
 "$PROGRAM" in > out || code=$?
 test "$code" = 1
 grep -qx 'For the editor: 60012 consistent, 1 inconsistent, 4 unchecked' out
+
+# Standard errors: 20,000 groups of the largest size, and the longest, largest and smallest figures.
+awk 'BEGIN {
+  for (i = 0; i < 20000; i++) print "G" i ": n = 10000000000, M = 4.00, SE = 0.000012, whole 1 to 7"
+  printf "F = 1.00, p = .50, groups = G0"
+  for (i = 1; i < 20000; i++) printf " vs G%d", i
+}' > in
+
+"$PROGRAM" in > out
+grep -qx 'For the editor: 40002 consistent, 0 inconsistent, 0 unchecked' out
+test "$(grep -cF 'SE = 0.000012 (SD 1.200000)' out)" = 20000
+
+awk 'BEGIN {
+  for (i = 0; i < 4900; i++) nines = nines "9"
+  print "A: n = 10000000000, M = 4, SE = " substr(nines, 1, 100) "." nines ", whole"
+  print "B: n = 10000000000, M = 4, SE = 1e-5000"
+  print "t = 0.00, p = 1.00, groups = A vs B"
+  print "F = 0.00, p = 1.00, groups = A vs B"
+  print "diff = 0, 50% CI -6.74e99 to 6.74e99, p = 1.00, groups = A vs B"
+}' > in
+
+"$PROGRAM" in > out
+grep -qx 'For the editor: 9 consistent, 0 inconsistent, 2 unchecked' out

@@ -3,6 +3,7 @@ import os
 import re
 import subprocess
 from collections import namedtuple
+from decimal import Decimal
 
 RANKS = {
     "Queries that would change a conclusion": "would",
@@ -41,7 +42,18 @@ def review(lines, *options):
 
     for line, (verdicts, ranks) in zip(labelled, results.values(), strict=True):
         assert verdicts and len(ranks) == list(verdicts.values()).count("inconsistent"), line
+        assert [row for row in verdicts if row.startswith(("SD", "SE"))] == spread_rows(line), line
     return list(results.values())
+
+
+def spread_rows(line):
+    """Returns the figures that the record has to show for a line's SD or SE."""
+    error, size = re.search(r"SE = ([\d.]+)", line), re.search(r"\bn = (\d+)", line)
+    if not (error and size):
+        return re.findall(r"S[DE] = [\d.]+", line)
+
+    value = Decimal(error[1])
+    return [f"{error[0]} (SD {(value * Decimal(size[1]).sqrt()).quantize(value):f})"]
 
 
 def read_queries(text):

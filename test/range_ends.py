@@ -12,7 +12,7 @@ from fractions import Fraction
 from itertools import product
 
 from program import review
-from reference import critical_t, fisher, pearson, ratio, tail, wald_interval, wald_p
+from reference import critical_t, draw_spread, fisher, pearson, ratio, tail, wald_interval, wald_p
 
 STUDIES = 150
 NEAR = 1e-5  # How far from an end each figure is, as a share of it.
@@ -34,16 +34,18 @@ class Trial:
 
     def draw_group(self, size):
         label = f"G{len(self.lines)}"
-        mean, deviation = show(random.uniform(-3, 3)), show(random.uniform(2, 5))
+        name, factor = draw_spread(size)
+        mean, spread = show(random.uniform(-3, 3)), show(random.uniform(2, 5))
         percent = show(100 * random.randint(size // 10 + 1, size * 8 // 10) / size)
-        self.lines.append(f"{label}: n = {size}, M = {mean}, SD = {deviation}, {percent}%")
+        self.lines.append(f"{label}: n = {size}, M = {mean}, {name} = {spread}, {percent}%")
         low, high = (end * size / 100 for end in self.ends(percent))
         counts = [
             count
             for count in range(math.ceil(low), math.floor(high) + 1)
             if self.rounding == "nearest" or low < count < high
         ]
-        means, deviations = (list(map(float, self.ends(figure))) for figure in (mean, deviation))
+        means = list(map(float, self.ends(mean)))
+        deviations = [float(end) * factor for end in self.ends(spread)]
         return Group(label, size, means, deviations, counts)
 
     def try_ends(self, kind, values, line, figure, slack=NEAR, others=()):

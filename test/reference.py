@@ -5,7 +5,7 @@ import math
 import random
 from fractions import Fraction
 from functools import cache
-from statistics import NormalDist, mean, variance
+from statistics import NormalDist, mean, stdev, variance
 
 
 def integral(density, end):
@@ -134,3 +134,13 @@ def draw_scores(size, items):
         scores = [sum(random.choices(range(1, 8), k=items)) / items for _ in range(size)]
         if len(set(scores)) > 1:
             return scores
+
+
+def draw_spread(size):
+    """Chooses SD or SE. Returns that name, and the factor that turns its figure into an SD."""
+    return random.choice([("SD", 1), ("SE", math.sqrt(size))])
+
+
+def spread_clause(scores, show):
+    name, factor = draw_spread(len(scores))
+    return f"{name} = {show(stdev(scores) / factor)}"

@@ -6,10 +6,11 @@ Correct reports must raise no query, and a misprinted statistic or p-value must 
 import math
 import random
 import re
-from statistics import mean, stdev, variance
+from statistics import mean, variance
 
 from program import review
 from reference import anova, draw_scores, one_sample, pearson, student, welch, welch_anova
+from reference import spread_clause
 
 STUDIES = 400
 
@@ -23,7 +24,7 @@ def draw_study(study, show):
     rows = [[count, size - count] for count, size in zip(counts, sizes)]
     labels = [f"S{study}G{index}" for index in range(len(sizes))]
     summaries = [
-        f"{label}: n = {len(scores)}, M = {show(mean(scores))}, SD = {show(stdev(scores))}, "
+        f"{label}: n = {len(scores)}, M = {show(mean(scores))}, {spread_clause(scores, show)}, "
         f"whole 1 to 7, items = {items}, {show(100 * count / len(scores))}%"
         for label, scores, count in zip(labels, groups, counts)
     ]
@@ -57,7 +58,7 @@ def draw_corrected_f(study, show):
     sizes = random.choices([4, 8, 25, 150], k=random.choice([3, 4, 6]))
     groups = {f"W{study}G{index}": draw_scores(size, 1) for index, size in enumerate(sizes)}
     summaries = [
-        f"{label}: n = {len(scores)}, M = {show(mean(scores))}, SD = {show(stdev(scores))}"
+        f"{label}: n = {len(scores)}, M = {show(mean(scores))}, {spread_clause(scores, show)}"
         for label, scores in groups.items()
     ]
 

@@ -8,11 +8,11 @@ import math
 import random
 import re
 from collections import Counter, namedtuple
-from statistics import mean, stdev
+from statistics import mean
 
 from program import review
 from reference import anova, critical_t, fisher, one_sample, pearson, student, welch
-from reference import ratio, wald_interval, wald_p
+from reference import ratio, spread_clause, wald_interval, wald_p
 
 TRIALS = 150
 INTERVAL = r"([\d.]+)% CI [\[(]?([-\d.]+)(?: to|,) ([-\d.]+)"
@@ -32,7 +32,7 @@ def draw_trial(trial, show):
     counts = [random.choice([0, 1, size, *random.choices(range(size), k=7)]) for size in sizes]
     labels = [f"T{trial}A{index}" for index in range(3)]
     summaries = [
-        f"{label}: n = {len(arm)}, M = {show(mean(arm))}, SD = {show(stdev(arm))}, "
+        f"{label}: n = {len(arm)}, M = {show(mean(arm))}, {spread_clause(arm, show)}, "
         f"{show(100 * count / len(arm))}%"
         for label, arm, count in zip(labels, arms, counts)
     ]
