@@ -53,7 +53,8 @@ label and a colon. A line that begins with `#` is a comment. Copy each figure as
 |-|-|
 | `n = 28` | The sample size. If it's left out, or is `?` or `NR`, the figures are unchecked |
 | `M = 5.19`, `SD = 1.34` | The mean, and the sample standard deviation (divided by n - 1) |
-| `whole`, `whole 1 to 7` | The answers are whole numbers. Without this, M and SD are only used in tests |
+| `SE = 0.25`, `SEM = 0.25` | The standard error of the mean, in place of an SD and wherever one is used. Its SD is SE × √n, which the record shows beside it |
+| `whole`, `whole 1 to 7` | The answers are whole numbers. Without this, M, SD and SE are only used in tests |
 | `items = 3` | Each person's score is the average of three whole answers |
 | `32.5%`, `count = 13` | A percentage of n, and the number of cases if that's stated too |
 
@@ -63,7 +64,7 @@ label and a colon. A line that begins with `#` is a comment. Copy each figure as
 | `p = .036`, `p < 2.2e-16`, `ns` | The p-value |
 | `diff = 0.59`, `OR = 2.00`, `RR = 1.50`, `HR = 0.80` | One estimate: a difference between two means, or an odds, risk or hazard ratio |
 | `95% CI 0.10 to 1.08`, `95% CI [0.10, 1.08]` | The estimate's interval. The brackets may be round |
-| `groups = A vs B` | The labels of summaries above. t, a one-way F and diff use their M and SD, and chi2, OR and RR their percentages |
+| `groups = A vs B` | The labels of summaries above. t, a one-way F and diff use their M and SD or SE, and chi2, OR and RR their percentages |
 | `group = A, mu = 4` | A one-sample t-test against 4 |
 | `table = 10 20 / 30 30` | The counts for chi2, by rows. A single row is tested against equal shares. For OR or RR, a row for each of two groups, events first |
 | `N = 90`, `chi2(1, N = 90) = 4.2` | The number of cases in the test |
@@ -83,8 +84,8 @@ A test needs a statistic, a p-value or an estimate, and may have all three:
 There's often an innocent reason, such as a missing answer or an adjusted p-value.
 
 *Consistent* means that no contradiction was found, and not that one set of data gives every figure.
-An SD is held to conditions that are necessary but not sufficient. Each test is checked apart from
-the others, across the whole rounding range of its summaries. Only an ordinary one-way F is
+An SD or SE is held to conditions that are necessary but not sufficient. Each test is checked apart
+from the others, across the whole rounding range of its summaries. Only an ordinary one-way F is
 recomputed. Enter a factorial, repeated-measures or Welch's F without `groups`, and its p-value is
 checked.
 
@@ -113,14 +114,15 @@ listing every bad line are only tested. So is reading what's inside parentheses,
 groups, a table or an interval's ends, and that valid input is accepted, including a line whose n is
 missing.
 
-**Means, SDs and percentages.** It's proved that:
+**Means, SDs, SEs and percentages.** It's proved that:
 - Each gets one verdict of its own, beside its own text, line and label.
 - A mean of whole answers, or a percentage, is queried if no whole total gives it under the
   permitted rounding, and passes if one does. A stated count has to be that total.
-- An SD of whole answers passes if some such answers give both it and the mean.
+- An SD or SE of whole answers passes if some such answers give both it and the mean.
 - With no sample size, they're all unchecked.
 
-That an impossible SD is queried is only tested, and not all of them are.
+That an impossible SD or SE is queried is only tested, and not all of them are. The SD that's shown
+beside an SE is only tested too, and so is the use of an SE in tests and intervals.
 
 **Estimates and intervals.** It's proved that:
 - Each gets one verdict of its own, beside its own text, line and label.
