@@ -24,22 +24,35 @@ pub fn squares_between(means: [Mean]) -> Interval {
   require means.size > 0
 
   // Measuring from one of the means keeps what they have in common from swamping their differences.
-  origin = Interval.at(means[0].values.low)
+  origin = Interval.at(origin_among(means))
   shifted = means.map(mean => Mean { ..mean, values: mean.values.minus(origin) })
   low = least_squares(shifted) * (1.0 - margin)
   high = greatest_squares(shifted) * (1.0 + margin)
   Interval.around(low, high).at_least(0.0)
 }
 
-// The spread is least when every mean is as near as it can be to one level, and that level is their
-// grand mean. Bisection finds it.
-fn least_squares(means: [Mean]) -> F64 {
+// Passes over a mean whose range is so wide that the gap between the others would be lost in it.
+fn origin_among(means: [Mean]) -> F64 {
+  (low, high) = gap_between(means)
+  usable = means.first_where(mean => (mean.values.high - mean.values.low) * margin <= high - low)
+  (usable else means[0]).values.low
+}
+
+// Returns the lowest upper end and the highest lower end of any mean.
+fn gap_between(means: [Mean]) -> (F64, F64) {
   var low = F64.infinity(), high = -F64.infinity()
   for mean in means {
     low = min(low, mean.values.high)
     high = max(high, mean.values.low)
   }
 
+  (low, high)
+}
+
+// The spread is least when every mean is as near as it can be to one level, and that level is their
+// grand mean. Bisection finds it.
+fn least_squares(means: [Mean]) -> F64 {
+  var (low, high) = gap_between(means)
   if high <= low { return 0.0 }  // The means could all be equal.
 
   for _ in 0..64 {

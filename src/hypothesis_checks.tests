@@ -131,3 +131,10 @@ test "corrected degrees of freedom may end in a zero" {
 test "a test that's said to be Welch's may round its df down without naming its groups" {
   expect judged("t(5) = 2.49, p = .048, welch") == "no_data, consistent"
 }
+
+test "a very coarse mean doesn't make F's verdict depend on the order of the groups" {
+  arms = "A: n = 25, M = 0e99, SD = 1.0\nB: n = 25, M = 1.0, SD = 1.0\nC: n = 25, M = 3.0, SD = 1.0"
+  order = each("A vs B vs C", "B vs A vs C", "C vs B vs A")
+  expect verdicts(checked_test("{arms}\nF = 1.0, groups = {order}")) == "changes"
+  expect verdicts(checked_test("{arms}\nF = 25.0, groups = {order}")) == "consistent"
+}
