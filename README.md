@@ -109,10 +109,12 @@ billions.
 - If the input is accepted, each line that's neither blank nor a comment gives one entry, which holds
   each of that line's clauses. Splitting a line at its commas loses only separators and spaces.
 
-Finding where lines and labels end, replacing typeset characters, recognizing a clause's name, and
-listing every bad line are only tested. So is reading what's inside parentheses, a scale, a list of
-groups, a table or an interval's ends, and that valid input is accepted, including a line whose n is
-missing.
+The rest of reading is only tested, and every rule below relies on it:
+- Finding where lines and labels end, replacing typeset characters, and recognizing a clause's name.
+- Reading what's inside parentheses, a scale, a table, or an interval's level and ends.
+- Finding the right summary for each group that a test names.
+- Adding nothing that a line doesn't say, so that a line with no n has no sample size.
+- Accepting valid input, including a line whose n is missing, and listing every bad line.
 
 **Means, SDs, SEs and percentages.** It's proved that:
 - Each gets one verdict of its own, beside its own text, line and label.
@@ -125,32 +127,30 @@ That an impossible SD or SE is queried is only tested, and not all of them are. 
 beside an SE is only tested too, and so is the use of an SE in tests and intervals.
 
 **Estimates and intervals.** It's proved that:
-- Each gets one verdict of its own, beside its own text, line and label.
+- Each gets one verdict of its own, with its line and label.
 - If a named group has no sample size, they're both unchecked.
-- A difference passes if some true means, in either order, give it and round to the reported ones,
-  so long as both groups have a size.
+- Otherwise, a difference passes if two means that round to the reported ones give it, in either order.
 - With no groups or table, an estimate is never passed, and is only queried if it's below its interval
   under every permitted rounding, or above it under every one.
 - Given the range of each group's counts, the search for an odds or risk ratio finds it exactly when
   some whole counts give it. Going from a line to those ranges, and on to a verdict, is only tested.
 
-That a wrong estimate is queried is only tested. So are any other verdict on an interval, the rank
-of each query, and that the order of two groups changes nothing.
+It's only tested that a wrong estimate is queried, that a recomputed interval gets the right verdict,
+that each query comes under the right heading, and that the order of two groups changes nothing.
 
 **t, F, chi-squared and p.** It's proved that:
 - A test's statistic, p-value, `ns` and N each get one verdict.
 - If a group has no sample size, its test's statistic and N are unchecked, and the degrees of freedom
-  aren't queried. The p-value is then checked exactly when degrees of freedom are printed, so
-  never if there's no statistic.
-- If a query about a two-tailed p-value "would change a conclusion", no p-value that it was compared
-  with is on the reported side of the level. If it has "no known effect", they all are. With no
-  statistic, this leaves out Welch's test on rounded-down degrees of freedom, and a p-value that's
-  only compared with an interval.
+  aren't queried. The p-value is still checked if degrees of freedom are printed, and otherwise isn't.
+- If a query about a two-tailed p-value "would change a conclusion", no recomputed p-value is on the
+  same side of the significance level as the reported one. If it has "no known effect", they all are.
+  For a p with no statistic, this doesn't cover Welch's test on rounded-down degrees of freedom, or a
+  comparison with an interval.
 
 Whether those verdicts are right is only tested. So is which side a reported p-value is on, which
-level applies, and the rank of any other query. The recomputing is in floating point, with each range
-widened to allow for that. It's tested against reference values, and by four scripts that do their
-own statistics:
+level applies, and which heading any other query gets. The recomputing is in floating point, with each
+range widened to allow for that. It's tested against reference values, and by four scripts that do
+their own statistics:
 
 | In test/ | What it checks |
 |-|-|
@@ -160,11 +160,12 @@ own statistics:
 | ranks.py | A misprinted p-value, statistic or number of degrees of freedom comes under the right heading |
 
 **The report.** It's proved that:
-- Each inconsistent figure's query has one paragraph, under the heading for its rank, and those
-  ranked as changing a conclusion come first.
+- Each inconsistent figure's query has one paragraph, under the heading that its check chose. Those
+  that "would change a conclusion" come first.
 - Each query begins "We could not reproduce" and ends with a question mark.
 - When a check exits with 0 or 1, it has printed the report of the whole input and nothing else. The
   code is 1 exactly when a figure is inconsistent. If a line can't be read, there's no report.
 
-The words of the headings and the rest of each query, the numbering and wrapping of paragraphs, the
-editor's record, reading the options and which number stands for each kind of exit are only tested.
+That a printed paragraph shows its number, its label and the whole of its query is only tested. So
+are the words of the headings, the rest of each query's wording, everything that the editor's record
+shows, reading the options, and which number stands for each kind of exit.
