@@ -83,3 +83,75 @@ Other:
   whole report with exit code 2. SPEC.md says that a missing size is never an error.
 - **Is a long wait acceptable for a very precise ratio?** `RR = 1.00000000000001`, of two groups with
   `n = 10000000000, 50%`, took a minute. No real paper is likely to meet this.
+
+## 2027-01-08, at 8c23cf8
+
+The code is the same as in the review above, so its findings still stand. Two more bugs were found, and
+in both a wrong figure passes. I tried:
+- 135,000 lines of correct reports of counts, under both kinds of rounding: every 2 by 2 table with
+  groups of up to 10, and larger ones with rare events, by Pearson's, Yates's, Fisher's and Wald's tests.
+- 38,000 lines of correct reports of means, under both too, with up to 25 groups, figures in exponent
+  form, and paired and one-sample tests. Neither set drew a query.
+- 1,382 p-values against a high-precision reference, with up to ten billion degrees of freedom, 12,895
+  real SDs and SEs, and the verdict and "nearest attainable" values of 30,000 means. All were right.
+- How much wider than the truth a chi-squared's range is, by trying every count.
+- The options, closed streams, a link, odd numbers, labels with control characters, a table of a million
+  cells, labels of a megabyte, and 200,000 bad lines. Nothing panicked or hung.
+
+### Bugs
+
+**1. An impossible chi-squared passes for three or more percentages near 0% or 100%.**
+
+    A: n = 150, 1%
+    B: n = 150, 0%
+    C: n = 150, 0%
+    chi2(2) = 7.50, p = .024, groups = A vs B vs C
+
+This should be a query that would change a conclusion. A has 1 or 2 cases and the others have none, so
+chi-squared is 2.00 or 4.02, and p is at least .13. The program does write that query if it's given
+`table = 2 148 / 0 150 / 0 150`.
+
+It calls every figure consistent, and exits with 0. Its range is 1.002 to 8.036, so even `chi2(2) = 99.00`
+only "might" change a conclusion. NOTES.md allows a range that's "a little wider than it need be", but
+this one's top is twice the true one.
+
+With three groups of `n = 300, 0%`, or of `n = 200, 100%`, there's no upper limit at all. The former
+allow at most 2.00, yet `chi2(2) = 9999.00, p < .001` is consistent, and so is `p < .001` alone. With
+just two such groups, `chi2(1) = 50.00` is rightly queried.
+
+**2. An N that counts pairs passes in a test that can't be paired.** This one is minor.
+
+    A: n = 20, M = 5.00, SD = 1.00
+    B: n = 20, M = 4.00, SD = 1.00
+    t(38) = 3.16, p = .003, N = 20, groups = A vs B
+
+N should be queried, since the test has 40 cases. README.md says that a test of no stated kind is paired
+"only if the degrees of freedom are n - 1", and these are 38. The program queries the same line with
+`student` added, with `N = 21`, or with no groups.
+
+It calls `N = 20` consistent, and exits with 0.
+
+### For the owner to decide
+
+All were run, and none is in the list above.
+
+- **Should `paired` leave an OR or RR unchecked?** Take `A: n = 40, 50%` and `B: n = 40, 30%` as 40 pairs,
+  of which 10 differ one way and 2 the other. `OR = 5.00, 95% CI 1.10 to 22.8, paired, groups = A vs B` is
+  then correct. `paired` is accepted but ignored, and the interval's query "would change a conclusion".
+- **May Yates's correction overshoot?** The textbook formula gives `chi2(1) = 0.10` for
+  `table = 10 10 / 10 10`. The program stops the correction at zero, as R does, and queries it.
+- **Should a label with a comma be usable as a group?** `Control, week 4:` and NOTES.md's own
+  `Saline, 0.9%:` are accepted, but a test that names either stops the report. The second gets "a
+  percentage doesn't belong on a line with t". `Age (old, ≥ 65)` can't be named either.
+- **Should `t(58) < -3` be read?** It's refused with "t has to be 0 or more", though `t(58) = -3.87` is
+  accepted. NOTES.md doesn't list this refusal.
+- **Should an interval on the wrong side of zero rank higher?** For the groups in bug 2,
+  `diff = 1.00, 95% CI -1.64 to -0.36` is queried with "no known effect on a conclusion".
+- **Should a p be held to its interval when there's a statistic too?** With no groups,
+  `t(58) = 0.39, p = .70, diff = 2.0, 95% CI 1.5 to 2.5` draws no query.
+
+Two findings of the review above reach further than it says:
+- Its bug 2 needs no byte-order mark. If `Café` is labelled twice, once with a combining accent, a test
+  silently takes one of them.
+- A p beside `diff` can be explained by percentages, as one beside an OR can by means. For two groups of
+  30 with equal means, and with 70% and 20%, `diff = 0.00, 95% CI -0.52 to 0.52, p < .001` is consistent.
