@@ -10,7 +10,7 @@ from statistics import mean, variance
 
 from program import review
 from reference import anova, draw_scores, one_sample, pearson, student, welch, welch_anova
-from reference import spread_clause
+from reference import spread_clause, tail
 
 STUDIES = 400
 
@@ -107,6 +107,21 @@ def another_true_report(test, design, show, alpha):
     return ", ".join([f"{name}({df_text}) {stated}", *clauses])
 
 
+def shortened_reports(test, design, show, alpha):
+    """Reports a test whole, then without its df, and then without its statistic too."""
+    name, df, statistic, p = test
+
+    # A textbook's table only has whole degrees of freedom, so its reader rounds Welch's down.
+    if name == "t" and design.startswith("groups") and random.random() < 0.5:
+        df = [math.floor(round(df[0], 8))]
+        p = tail(name, df, statistic)
+
+    ending = f"p = {abs(p):.4f}, {'ns, ' if p > alpha else ''}{design}"
+    value = f"= {show(statistic)}"
+    df_text = ", ".join(str(round(number, 4)) for number in df)
+    return [f"{name}({df_text}) {value}, {ending}", f"{name} {value}, {ending}", ending]
+
+
 def without_some_sizes(line):
     return re.sub(r": n = \d+,", lambda size: random.choice([size[0], ":", ": n = ?,"]), line)
 
@@ -124,6 +139,8 @@ def check_correct_reports(rounding, modes, alpha):
             headline = f"{name}({', '.join(map(show, df))}) = {show(statistic)}"
             lines.append(f"{headline}, p = {show(p)}, {design}")
         lines += [another_true_report(test, design, show, alpha) for test, design in tests]
+        for test, design in tests:
+            lines += shortened_reports(test, design, show, alpha)
         lines += draw_corrected_f(study, show)
 
     # A correct report is still correct if it leaves out a sample size.
