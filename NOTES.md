@@ -86,8 +86,8 @@ None.
 - The interval of `diff` is Student's or Welch's, or the one named. It's unchecked if the test is paired,
   or is a t that may be. A ratio's is Wald's. Each end is held to its own range, both by one method and
   in one order, which is the estimate's if that fits in just one.
-- Welch's interval, or Welch's p with no statistic, may use degrees of freedom that were rounded down.
-  A query shows, and is ranked by, the unrounded ones.
+- Welch's interval may use degrees of freedom that were rounded down, and so may Welch's p if there's no
+  statistic, or a t that's printed without them. A query shows, and is ranked by, the unrounded ones.
 - If a cell may be zero, a ratio and its interval are unchecked. If a named group has no n, so are
   any estimate, its interval and a p with no statistic.
 - With no groups or table, an estimate is queried if it's outside its interval under every permitted

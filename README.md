@@ -144,8 +144,8 @@ that each query comes under the right heading, and that the order of two groups 
   aren't queried. The p-value is still checked if degrees of freedom are printed, and otherwise isn't.
 - If a query about a two-tailed p-value "would change a conclusion", no recomputed p-value is on the
   same side of the significance level as the reported one. If it has "no known effect", they all are.
-  For a p with no statistic, this doesn't cover Welch's test on rounded-down degrees of freedom, or a
-  comparison with an interval.
+  Where no degrees of freedom are printed, this doesn't cover Welch's test on rounded-down ones. Nor
+  does it cover a comparison with an interval.
 
 Whether those verdicts are right is only tested. So is which side a reported p-value is on, which
 level applies, and which heading any other query gets. The recomputing is in floating point, with each

@@ -15,6 +15,7 @@ import ./p_checks { Basis, check_p, conclusion_from }
 import ./printing { statistic_range }
 import ./significance { Conclusion, Policy, impact }
 import ./stated { Stated }
+import ./t_statistics { rounded_down }
 import ./total_checks { check_total }
 
 // Whether each of a test's figures has one finding, and a missing size is held against none.
@@ -75,7 +76,23 @@ fn check_result(test: Test, policy: Policy) -> List<Finding> {
   statistic = test.statistic
     else return estimated + check_p_values(test, policy, p => check_lone_p(test, p, policy))
   (findings, bases) = check_statistic(test, statistic, policy)
-  findings + estimated + check_p_values(test, policy, p => check_p(test, p, bases, policy))
+  unshown: List<Basis> = if statistic.df.is_empty() {
+    bases.filter_map(with_df_rounded_down)
+  } else {
+    []
+  }
+
+  findings + estimated + check_p_values(test, policy, p => check_p(test, p, bases, unshown, policy))
+}
+
+// Textbooks round Welch's degrees of freedom down, and any other t's are whole already. Only the
+// lowest is needed, since the basis holds each whole number above that.
+fn with_df_rounded_down(basis: Basis) -> Basis? {
+  :statistics(:t(df), values) = basis.evidence else return none
+
+  // If an SD may be zero, the range starts at a whole number, less its floating-point error.
+  lowest = Interval.at(df.low * (1.0 + 1e-14))
+  Basis { ..basis, evidence: :statistics(:t(rounded_down(lowest)), values) }
 }
 
 // Returns the findings on a statistic and its degrees of freedom, and what its p may follow from.

@@ -138,3 +138,32 @@ test "a very coarse mean doesn't make F's verdict depend on the order of the gro
   expect verdicts(checked_test("{arms}\nF = 1.0, groups = {order}")) == "changes"
   expect verdicts(checked_test("{arms}\nF = 25.0, groups = {order}")) == "consistent"
 }
+
+// Welch's estimate of 5.96 gives p = .046, and 5 gives .054.
+const small_groups = "D: n = 5, M = 19.80, SD = 3.49\nE: n = 5, M = 24.20, SD = 1.79\n"
+
+test "a misprinted t with no df is ranked by the unrounded ones, and p may use either" {
+  design = "{small_groups}welch, groups = {each("D vs E", "E vs D")}"
+  expect judged("{design}, t = 2.15, p = {each(".054", ".084")}") == "changes, consistent"
+  expect judged("{design}, t = 2.15, p = .046") == "none_seen, consistent"
+}
+
+test "degrees of freedom that are printed with a fraction weren't rounded down" {
+  expect judged("{small_groups}t(5.96) = 2.51, p = .054, groups = D vs E")
+    == "consistent, consistent, changes"
+}
+
+test "rounding down gives a whole number, and nothing between that and the estimate" {
+  // The estimate is 5.8 to 6.1. It would take 5.4 to give .051.
+  design = "D: n = 5, M = 19.8, SD = 3.5\nE: n = 5, M = 24.2, SD = 1.8\nwelch, groups = D vs E"
+  expect judged("{design}, t = 2.51, p = .054") == "consistent, consistent"
+  expect judged("{design}, t = 2.51, p = .051") == "consistent, changes"
+}
+
+test "an SD of zero doesn't cost a degree of freedom" {
+  // Each t is significant on n - 1 degrees of freedom, and not on n - 2.
+  (size, t) = each((3, "4.4"), (5, "2.8"), (8, "2.4"), (12, "2.21"))
+  arms = "D: n = {size}, M = 3, SD = 1\nE: n = {each(2..13)}, M = 1, SD = 0.00\n"
+  expect judged("{arms}t > {t}, ns, welch, groups = {each("D vs E", "E vs D")}")
+    == "consistent, changes"
+}

@@ -18,9 +18,12 @@ pub fn check_lone_p(test: Test, p: Stated, policy: Policy) -> Verdict {
   if test.design.sizes() is none { return :unchecked(:no_sample_size) }
 
   tried = try_all(Test { ..test, design: test.design.sorted() }, policy.rounding)
-  if is_explained(test, p, tried.bases + tried.rounded_down, policy) { return :consistent }
-  if tried.gap is some(gap) { return :unchecked(gap) }
-  check_p(test, p, tried.bases, policy)
+  if tried.gap is some(gap)
+      and not is_explained(test, p, tried.bases + tried.rounded_down, policy) {
+    return :unchecked(gap)
+  }
+
+  check_p(test, p, tried.bases, tried.rounded_down, policy)
 }
 
 // An interval can contradict a p-value, but says too little to confirm one.

@@ -41,7 +41,8 @@ pub fn is_explained(test: Test, p: Stated, bases: [Basis], policy: Policy) -> Bo
   tails.any(tail => explains(bases, tail, p.sizes(policy.rounding)))
 }
 
-pub fn check_p(test: Test, p: Stated, bases: [Basis], policy: Policy) -> Verdict {
+// Those in `unshown` can explain p too, but a query neither shows them nor is ranked by them.
+pub fn check_p(test: Test, p: Stated, bases: [Basis], unshown: [Basis], policy: Policy) -> Verdict {
   // Unless a query only "might" matter, every two-tailed p-value that was recomputed bears out its
   // rank. So no reversed conclusion is ranked last, and no sound one is said to change.
   claim if result is :inconsistent(asked)
@@ -57,7 +58,7 @@ pub fn check_p(test: Test, p: Stated, bases: [Basis], policy: Policy) -> Verdict
   }
 
   if bases.is_empty() { return :unchecked(:no_df) }
-  if is_explained(test, p, bases, policy) { return :consistent }
+  if is_explained(test, p, bases + unshown, policy) { return :consistent }
 
   shown_tail = likeliest_tail(test)
   results = bases.map(basis => "{p_range(basis.p_values(shown_tail), p.figure)} from {basis.name}")
