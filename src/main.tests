@@ -594,3 +594,100 @@ test "Welch's p beside a t with no degrees of freedom" with scenarios {
     """
   expect_report("", input, 1, report)
 }
+
+test "a chi-squared of three percentages near 0%" with scenarios {
+  input = """
+    A: n = 150, 1%
+    B: n = 150, 0%
+    C: n = 150, 0%
+    High: chi2(2) = 7.50, p = .024, groups = A vs B vs C
+    Alone: p = .024, groups = A vs B vs C
+    Low: chi2(2) = 1.50, groups = A vs B vs C
+    One: chi2(2) = 2.00, p = .37, groups = A vs B vs C
+    Two: chi2(2) = 4.02, p = .13, groups = A vs B vs C
+    """
+  report = """
+    Queries that would change a conclusion
+
+    1. High: We could not reproduce chi2(2) = 7.50 from the reported summaries.
+       We obtain 2.004 to 4.018 by Pearson's test. Could you please check these
+       figures, and say if another test was used?
+
+    2. Alone: We could not reproduce p = .024. We obtain .134 to .367 from
+       Pearson's test on the reported figures. Could you please check the
+       p-value, and say which test was used?
+
+    Queries with no known effect on a conclusion
+
+    3. Low: We could not reproduce chi2(2) = 1.50 from the reported summaries. We
+       obtain 2.004 to 4.018 by Pearson's test. Could you please check these
+       figures, and say if another test was used?
+
+    For the editor: 12 consistent, 3 inconsistent, 0 unchecked
+
+    Line  Label  Figure          Result
+       1  A      1%              consistent
+       2  B      0%              consistent
+       3  C      0%              consistent
+       4  High   df = 2          consistent
+       4  High   chi2(2) = 7.50  inconsistent
+       4  High   p = .024        consistent
+       5  Alone  p = .024        inconsistent
+       6  Low    df = 2          consistent
+       6  Low    chi2(2) = 1.50  inconsistent
+       7  One    df = 2          consistent
+       7  One    chi2(2) = 2.00  consistent
+       7  One    p = .37         consistent
+       8  Two    df = 2          consistent
+       8  Two    chi2(2) = 4.02  consistent
+       8  Two    p = .13         consistent
+
+    """
+  expect_report("", input, 1, report)
+}
+
+test "a chi-squared where nobody, or everybody, may have the outcome" with scenarios {
+  input = """
+    A: n = 300, 0%
+    B: n = 300, 0%
+    C: n = 300, 0%
+    X: n = 200, 100%
+    Y: n = 200, 100%
+    Z: n = 200, 100%
+    Deaths: chi2(2) = 9999.00, p < .001, groups = A vs B vs C
+    Equal: p = 1.00, groups = A vs B vs C
+    Cured: chi2(2) = 9.00, groups = X vs Y vs Z
+    All but one: chi2(2) = 2.00, groups = X vs Y vs Z
+    """
+  report = """
+    Queries that would change a conclusion
+
+    1. Deaths: We could not reproduce chi2(2) = 9999.00 from the reported
+       summaries. We obtain 0.000 to 2.002 by Pearson's test. Could you please
+       check these figures, and say if another test was used?
+
+    2. Cured: We could not reproduce chi2(2) = 9.00 from the reported summaries.
+       We obtain 0.000 to 2.003 by Pearson's test. Could you please check these
+       figures, and say if another test was used?
+
+    For the editor: 12 consistent, 2 inconsistent, 0 unchecked
+
+    Line  Label        Figure             Result
+       1  A            0%                 consistent
+       2  B            0%                 consistent
+       3  C            0%                 consistent
+       4  X            100%               consistent
+       5  Y            100%               consistent
+       6  Z            100%               consistent
+       7  Deaths       df = 2             consistent
+       7  Deaths       chi2(2) = 9999.00  inconsistent
+       7  Deaths       p < .001           consistent
+       8  Equal        p = 1.00           consistent
+       9  Cured        df = 2             consistent
+       9  Cured        chi2(2) = 9.00     inconsistent
+      10  All but one  df = 2             consistent
+      10  All but one  chi2(2) = 2.00     consistent
+
+    """
+  expect_report("", input, 1, report)
+}
