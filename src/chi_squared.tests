@@ -57,3 +57,70 @@ test "shares whose counts are certain give one value" {
   // A sum of squares between groups has a margin of one part in a billion.
   expect many_shares(shares) is some(range) and is_near(range, 20.0 - 2e-8, 20.0 + 2e-8)
 }
+
+type Few = Int where 0 <= it <= 3
+type Several = Int where 3 <= it <= 5
+
+// A group with a few possible counts, which may lie near either end or between them.
+data Arm { gap: Few, width: Few, rest: u8, is_near_all: Bool }
+
+fn Arm.share(self) -> Share {
+  size = max(@gap + @width + Int(@rest), 1)
+  fewest = if @is_near_all { Int(@rest) } else { @gap }
+  Share { size, fewest, most: fewest + @width }
+}
+
+// Tries every table. One in which nobody or everybody has the outcome counts as 0.
+fn range_of_tables(shares: [Share], rows: [List<Int>] = []) -> Interval {
+  share = shares.get(rows.size) else return independence(rows, :uncorrected) else Interval.of(0)
+  counts = List.filled_by(share.most - share.fewest + 1, i => share.fewest + i)
+  hull_of(counts.map(count => range_of_tables(shares, rows + [[count, share.size - count]])))
+}
+
+fn is_close(found: F64, expected: F64) -> Bool {
+  (found - expected).abs() <= 1e-8 * (1.0 + expected)
+}
+
+test "the range for many shares runs from the least table to the greatest, in any order" (
+  arms: [Arm; 5],
+  count: Several,
+) {
+  shares = arms[..count].map(arm => arm.share())
+  range = many_shares(shares) else {
+    expect shares.all(share => share.most == 0) or shares.all(share => share.fewest == share.size)
+    return
+  }
+
+  expected = range_of_tables(shares)
+  expect is_close(range.low, expected.low) and is_close(range.high, expected.high)
+  expect many_shares(shares.reversed()) == range and many_shares(shares[1..] + shares[..1]) == range
+}
+
+test "both ends are exact for as many as 10,000 choices of counts" {
+  shares =
+    [(1, 10), (20, 29), (100, 199)].map(((fewest, most)) => Share { size: 9000, fewest, most })
+  expected = range_of_tables(shares)
+  expect many_shares(shares) is some(range)
+    and is_close(range.low, expected.low)
+    and is_close(range.high, expected.high)
+}
+
+test "beyond that, the range still holds every table, and ends at the greatest" {
+  ends = each([(1, 11), (20, 29), (100, 199)], [(0, 10), (0, 9), (0, 99)])
+  shares = ends.map(((fewest, most)) => Share { size: 9000, fewest, most })
+  expected = range_of_tables(shares)
+  expect many_shares(shares) is some(range)
+    and range.low <= expected.low
+    and is_close(range.high, expected.high)
+}
+
+test "it may end higher only with over 12 groups, and never above their total size" {
+  (count, fewest) = (each(12, 13, 14, 70), each(0, 995))
+  range = many_shares(List.filled(count, Share { size: 1000, fewest, most: fewest + 5 }))
+    else panic("some may have the outcome, and some not")
+
+  // It's greatest if one group has five cases that differ from everyone else.
+  greatest = F64(5 * (count - 1) * 1000 * count) / F64(1000 * count - 5)
+  expect range.low == 0.0 and greatest <= range.high <= F64(1000 * count)
+  expect count > 12 or is_close(range.high, greatest)
+}

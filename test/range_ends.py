@@ -32,16 +32,17 @@ class Trial:
         reach = last_digit / 2 if self.rounding == "nearest" else last_digit
         return Fraction(figure) - reach, Fraction(figure) + reach
 
-    def draw_group(self, size):
+    def draw_group(self, size, cases=None):
         label = f"G{len(self.lines)}"
         name, factor = draw_spread(size)
         mean, spread = show(random.uniform(-3, 3)), show(random.uniform(2, 5))
-        percent = show(100 * random.randint(size // 10 + 1, size * 8 // 10) / size)
+        cases = cases or range(size // 10 + 1, size * 8 // 10 + 1)
+        percent = show(100 * random.choice(cases) / size)
         self.lines.append(f"{label}: n = {size}, M = {mean}, {name} = {spread}, {percent}%")
         low, high = (end * size / 100 for end in self.ends(percent))
         counts = [
             count
-            for count in range(math.ceil(low), math.floor(high) + 1)
+            for count in range(max(math.ceil(low), 0), min(math.floor(high), size) + 1)
             if self.rounding == "nearest" or low < count < high
         ]
         means = list(map(float, self.ends(mean)))
@@ -169,12 +170,17 @@ def try_chi_squared(trial):
     plain, corrected = values(two, 0), values(two, 0.5)
     trial.try_statistic("Pearson", plain, "chi2", design_of(two), others=[corrected])
     trial.try_statistic("Yates", corrected, "chi2", design_of(two), others=[plain])
+    trial.try_statistic("three shares", values(groups, 0), "chi2", design_of(groups))
 
-    # NOTES.md allows a wider range for three, by as much as their pooled counts can vary.
-    total = sum(group.size for group in groups)
-    fewest, most = (sum(group.counts[end] for group in groups) for end in (0, -1))
-    slack = NEAR + most * (total - fewest) / (fewest * (total - most)) - 1
-    trial.try_statistic("three shares", values(groups, 0), "chi2", design_of(groups), slack=slack)
+
+def try_rare_outcome(trial):
+    """Tries an outcome that nearly nobody has, or nearly everybody."""
+    sizes = random.choices([25, 150, 400], k=random.choice([3, 4]))
+    near_end = random.choice([slice(None, 3), slice(-3, None)])
+    groups = [trial.draw_group(size, range(size + 1)[near_end]) for size in sizes]
+    tables = product(*([[x, group.size - x] for x in group.counts] for group in groups))
+    values = [pearson(table, 0)[2] if all(map(sum, zip(*table))) else 0 for table in tables]
+    trial.try_statistic("rare outcome", values, "chi2", design_of(groups))
 
 
 def try_interval(trial, kind, start, level, intervals):
@@ -275,4 +281,6 @@ for rounding in "nearest", "any":
         add_lines(trial)
     for _, add_lines in product(range(2 * STUDIES), [try_difference, try_counts]):
         add_lines(trial)
+    for _ in range(STUDIES):
+        try_rare_outcome(trial)
     trial.run()
