@@ -13,7 +13,7 @@ None.
 6. A line that can't be read is never skipped or guessed at.
 7. A query says what was computed and asks for a check. It never blames anyone.
 8. A correct report of real data, by any method that README.md names, draws no query.
-9. The order in which two groups are given never changes a verdict or a rank.
+9. The order in which the groups are given never changes a verdict or a rank.
 10. Every estimate and interval has its own row in the record.
 11. Every SE has its own row in the record.
 
@@ -66,9 +66,8 @@ None.
   from the printed test or from the recomputed one.
 - With no groups, a test's N only sets an upper limit on the degrees of freedom of t or F. A query
   about them is ranked by the p-value at that limit, or as "might" if N is 1.
-- The recomputed range is a little wider than it need be for an F of more than 12 groups, and for a
-  chi-squared of three or more percentages that each allow several counts. So is that of Welch's
-  interval, whose degrees of freedom and standard error are bounded separately.
+- The recomputed range is a little wider than it need be for an F of more than 12 groups. So is that of
+  Welch's interval, whose degrees of freedom and standard error are bounded separately.
 - With no statistic, p passes if it fits any test that t, F or chi-squared would try. On 2 by 2 counts,
   Fisher's exact test is tried too, and beside `OR` or `RR` the Wald test of its logarithm, on any
   counts for which that's defined. If a kind of t-test is named, only that is tried.

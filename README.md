@@ -89,6 +89,11 @@ from the others, across the whole rounding range of its summaries. Only an ordin
 recomputed. Enter a factorial, repeated-measures or Welch's F without `groups`, and its p-value is
 checked.
 
+For three or more percentages, chi-squared may run from the least to the greatest value that whole
+counts give, and a p with no statistic follows that range. It starts at 0 if nobody, or everybody, may
+have the outcome. Where the counts can be chosen in over 10,000 ways, it may start lower. If there are
+also over 12 groups, it may end higher, though never above the groups' total size.
+
 | With groups or a table | Is compared with |
 |-|-|
 | A p with no statistic | Any test that t, F or chi2 would try. On 2 by 2 counts, also Fisher's exact test, up to 100,000 cases, and beside OR or RR the Wald test |
@@ -156,7 +161,7 @@ their own statistics:
 |-|-|
 | simulated_studies.py | Correct reports of raw data raise no query, even with bounds, `ns`, one tail, another level or a missing n. Misprints raise one |
 | simulated_trials.py | The same for p-values with no statistic, estimates and intervals, with the heading of each misprinted estimate or interval. Swapping two groups changes no verdict or rank |
-| range_ends.py | A figure one part in 100,000 inside a range passes, and one as far outside it is queried. The ranges of F and chi-squared that NOTES.md calls wider get more room, and Welch's interval is left out |
+| range_ends.py | A figure one part in 100,000 inside a range passes, and one as far outside it is queried. The range of F that NOTES.md calls wider gets more room, and Welch's interval is left out |
 | ranks.py | A misprinted p-value, statistic or number of degrees of freedom comes under the right heading |
 
 **The report.** It's proved that:

@@ -1,6 +1,9 @@
 // Pearson's chi-squared, from counts or from the ranges of counts that percentages stand for.
-import ./anova { Mean, squares_between }
+import ./anova { Mean, margin, squares_between }
 import ./interval { Interval, hull_of, sum_of }
+
+// The most ways to choose the counts behind three or more percentages that are tried.
+const max_tables_searched = 10_000
 
 // Yates's correction moves each count half a case toward its expected value.
 pub table Correction | test_name: Str {
@@ -62,8 +65,8 @@ pub fn two_shares(a: Share, b: Share, correction: Correction) -> Interval? {
   hull_of(found)
 }
 
-// Compares any number of groups, and returns none as `two_shares` does. The spread and the pooled
-// proportion are bounded separately, so the range is a little wide if a count is uncertain.
+// Compares any number of groups, and returns none as `two_shares` does. The range runs from the
+// least statistic that whole counts give to the greatest, unless there are too many to try.
 pub fn many_shares(shares: [Share]) -> Interval? {
   pooled = Share {
     size: shares.sum(share => share.size),
@@ -72,7 +75,56 @@ pub fn many_shares(shares: [Share]) -> Interval? {
   }
 
   if pooled.most == 0 or pooled.fewest == pooled.size { return none }
+
+  // Counts that are certain come first, so that each is only added once. With the rest in a fixed
+  // order too, not even a rounding error depends on how the groups were named.
+  sorted = shares.sorted_by(share => (share.most - share.fewest, share.size, share.fewest))
+  if search(sorted, _ => 1) is some(exact) { return exact }
+
+  // Bounding the spread and the pooled proportion separately gives a range that's too wide.
   variance = pooled.proportions().times(Interval.of(1).minus(pooled.proportions()).abs())
-  means = shares.map(share => Mean { size: share.size, values: share.proportions() })
-  squares_between(means).over(variance)
+  means = sorted.map(share => Mean { size: share.size, values: share.proportions() })
+  wide = squares_between(means).over(variance)
+
+  // The statistic is convex, so it's greatest with every count at one end of its range.
+  at_ends = search(sorted, share => max(share.most - share.fewest, 1))
+  Interval { ..wide, high: at_ends?.high else min(wide.high, F64(pooled.size)) }
+}
+
+// Returns the range of the statistic as each count goes from its fewest to its most in steps of
+// `stride`, or none if that makes too many tables.
+fn search(shares: [Share], stride: fn(Share) -> Int) -> Interval? {
+  var tables: List<Totals> = [Totals {}]
+  for share in shares {
+    step = stride(share)
+    choices = (share.most - share.fewest) / step + 1
+    if tables.size * choices > max_tables_searched { return none }
+
+    tables = tables.flat_map(totals => {
+      List.filled_by(choices, i => totals.with_group(share.size, share.fewest + i * step))
+    })
+  }
+
+  hull_of(tables.map(totals => totals.statistic()))
+}
+
+// Of `size` cases in some groups, `count` have the outcome. `squares` is the sum of squares between
+// the groups' proportions.
+data Totals { size: Int = 0, count: Int = 0, squares: F64 = 0.0 }
+
+fn Totals.with_group(self, size: Int, count: Int) -> Totals {
+  if @size == 0 { return Totals { size, count } }
+
+  // The only subtraction is exact, so proportions that are nearly equal lose no digits.
+  gap = F64(i128(count) * @size - i128(@count) * size)
+  added = gap * gap / (F64(size) * F64(@size) * F64(size + @size))
+  Totals { size: @size + size, count: @count + count, squares: @squares + added }
+}
+
+// If nobody or everybody has the outcome, the groups don't differ, so that counts as 0.
+fn Totals.statistic(self) -> Interval {
+  if @count == 0 or @count == @size { return Interval.of(0) }
+
+  value = @squares * F64(@size) / F64(@count) * F64(@size) / F64(@size - @count)
+  Interval { low: value * (1.0 - margin), high: min(value * (1.0 + margin), F64(@size)) }
 }

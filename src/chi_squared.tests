@@ -124,3 +124,8 @@ test "it may end higher only with over 12 groups, and never above their total si
   expect range.low == 0.0 and greatest <= range.high <= F64(1000 * count)
   expect count > 12 or is_close(range.high, greatest)
 }
+
+test "groups that differ completely give their total size, and no more" {
+  shares = [0, 0, 40].map(count => Share { size: 40, fewest: count, most: count })
+  expect many_shares(shares)?.high == 120.0
+}

@@ -60,3 +60,23 @@ awk 'BEGIN {
 
 "$PROGRAM" in > out
 grep -qx 'For the editor: 9 consistent, 0 inconsistent, 2 unchecked' out
+
+# Percentages: 20,000 groups with fifty million counts behind each, as many with 8,192 tables between
+# them, and 2,000 tests that each have the most tables that are tried.
+awk 'BEGIN {
+  for (i = 0; i < 20000; i++) {
+    print "G" i ": n = 10000000000, 0%"
+    print "H" i ": n = " (i < 13 ? 300 : 100) ", 0%"
+  }
+  printf "chi2 = 200000000000001, groups = G0"
+  for (i = 1; i < 20000; i++) printf " vs G%d", i
+  printf "\nchi2 = 6674, groups = H0"
+  for (i = 1; i < 20000; i++) printf " vs H%d", i
+  print "\nA: n = 999, 10%\nB: n = 999, 11%\nC: n = 9999, 12%"
+  for (i = 0; i < 2000; i++) print "p = .12, groups = A vs B vs C"
+}' > in
+
+code=0
+"$PROGRAM" in > out || code=$?
+test "$code" = 1
+grep -qx 'For the editor: 42004 consistent, 1 inconsistent, 0 unchecked' out
