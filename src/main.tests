@@ -691,3 +691,52 @@ test "a chi-squared where nobody, or everybody, may have the outcome" with scena
     """
   expect_report("", input, 1, report)
 }
+
+test "a p beside an estimate, for groups that give means and percentages" with scenarios {
+  input = """
+    A: n = 30, M = 5.00, SD = 1.00, 50%
+    B: n = 30, M = 4.00, SD = 1.00, 40%
+    C: n = 30, M = 4.90, SD = 1.00, 3%
+    Relapse: OR = 1.50, 95% CI 0.54 to 4.17, p < .001, groups = A vs B
+    Right: OR = 1.50, p = .44, groups = A vs B
+    Either: p < .001, groups = A vs B
+    Score: diff = 0.10, p < .001, groups = A vs C
+    """
+  report = """
+    Queries that would change a conclusion
+
+    1. Relapse: We could not reproduce p < .001. We obtain .436 from Pearson's
+       test on the reported figures, or .604 from Pearson's test with Yates's
+       correction on the reported figures, or .604 from Fisher's exact test on
+       the reported figures, or .437 from the Wald test on the reported figures.
+       Could you please check the p-value, and say which test was used?
+
+    2. Score: We could not reproduce p < .001. We obtain .670 to .730 from
+       Student's test on the reported figures, or .670 to .730 from Welch's test
+       on the reported figures. Could you please check the p-value, and say which
+       test was used?
+
+    For the editor: 9 consistent, 2 inconsistent, 6 unchecked
+
+    Line  Label    Figure               Result
+       1  A        M = 5.00             unchecked: answers aren't marked as whole
+       1  A        SD = 1.00            unchecked: answers aren't marked as whole
+       1  A        50%                  consistent
+       2  B        M = 4.00             unchecked: answers aren't marked as whole
+       2  B        SD = 1.00            unchecked: answers aren't marked as whole
+       2  B        40%                  consistent
+       3  C        M = 4.90             unchecked: answers aren't marked as whole
+       3  C        SD = 1.00            unchecked: answers aren't marked as whole
+       3  C        3%                   consistent
+       4  Relapse  OR = 1.50            consistent
+       4  Relapse  95% CI 0.54 to 4.17  consistent
+       4  Relapse  p < .001             inconsistent
+       5  Right    OR = 1.50            consistent
+       5  Right    p = .44              consistent
+       6  Either   p < .001             consistent
+       7  Score    diff = 0.10          consistent
+       7  Score    p < .001             inconsistent
+
+    """
+  expect_report("", input, 1, report)
+}
