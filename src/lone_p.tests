@@ -134,3 +134,28 @@ test "an estimate says which of its groups' figures a p is about" {
   expect judged("OR = 4.67, p = .50, groups = A vs No SD") == "consistent, may_change"
   expect judged("diff = 1.5, p = .50, groups = A vs D") == "no_mean, no_mean"
 }
+
+type Tens = Int where 1 <= it <= 5
+type Digit = Int where 0 <= it <= 9
+
+// A group with two outcomes that have nothing to do with each other.
+data Arm { tens: Tens, mean: Digit, deviation: Digit?, tenths: Digit }
+
+fn Arm.size(self) -> Text { "n = {10 * @tens}" }
+fn Arm.percent(self) -> Text { "{10 * @tenths}%" }
+
+fn Arm.scores(self) -> Text {
+  if @deviation is some(digit) { "M = {@mean}.0, SD = {digit}.5" } else { "M = {@mean}.0" }
+}
+
+test "another outcome changes nothing that's said of a result with an estimate" (a: Arm, b: Arm) {
+  name = each("diff", "OR", "RR")
+  p = each("p < .001", "p < .05", "ns", "p = .3", "p = .9, one-tailed")
+  line = "{name} = 2, 95% CI 1 to 3, {p}, groups = A vs B"
+  both = [a, b].map(arm => "{arm.size()}, {arm.scores()}, {arm.percent()}")
+  own = [a, b].map(
+    arm => "{arm.size()}, {if name == "diff" { arm.scores() } else { arm.percent() }}"
+  )
+  expect checked_test("A: {both[0]}\nB: {both[1]}\n{line}")
+    == checked_test("A: {own[0]}\nB: {own[1]}\n{line}")
+}

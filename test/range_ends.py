@@ -6,7 +6,6 @@ neither too narrow nor too wide.
 """
 import math
 import random
-import re
 from collections import Counter, namedtuple
 from fractions import Fraction
 from itertools import product
@@ -218,11 +217,6 @@ def try_counts(trial):
 
     intervals = [wald_interval(measure, table, level) for table in tables]
     try_interval(trial, "Wald's ends", start, level, intervals)
-
-    # The groups' means are tested too, so they're made to give a p that's too small to try.
-    for group, mean in zip(groups, (-99, 99)):
-        line = int(group.label[1:])
-        trial.lines[line] = re.sub(r"M = [^,]+", f"M = {mean}", trial.lines[line])
 
     methods = {
         "p of Pearson": [pearson(table, 0)[3] for table in tables],
