@@ -96,7 +96,7 @@ also over 12 groups, it may end higher, though never above the groups' total siz
 
 | With groups or a table | Is compared with |
 |-|-|
-| A p with no statistic | Any test that t, F or chi2 would try. On 2 by 2 counts, also Fisher's exact test, up to 100,000 cases, and beside OR or RR the Wald test |
+| A p with no statistic | Any test that t, F or chi2 would try. On 2 by 2 counts, also Fisher's exact test, up to 100,000 cases, and beside OR or RR the Wald test. If the groups give both means and percentages, and no kind of t-test is named, only the percentages count beside OR or RR, and only the means beside diff |
 | `diff`, `OR` or `RR` | The means, or the counts that the percentages allow, with the groups in either order |
 | The interval of `diff` | Student's and Welch's, or the one named. It's unchecked if the test is paired |
 | The interval of `OR` or `RR` | Wald's. It's unchecked, and so is the ratio, if a cell may be zero |

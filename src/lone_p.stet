@@ -69,14 +69,18 @@ fn try_all(test: Test, rounding: Rounding) -> Tried {
 
 // Groups that give only means aren't held to lack percentages, nor the other way round.
 fn Tried.add_groups(edit self, test: Test, groups: [Summary], rounding: Rounding) {
-  // The F of two groups is Student's test again.
+  // Where they give both, an estimate says which of the two outcomes p is about.
+  has_both = groups.all(group => group.mean is not none and group.percent is not none)
   var lacking: Gap? = none
-  @add(test, if groups.size == 2 { :t } else { :f }, rounding) catch gap {
-    lacking = gap
-    if test.may_compare_means() { @gap = gap }
+  if not has_both or test.may_compare_means() {
+    // The F of two groups is Student's test again.
+    @add(test, if groups.size == 2 { :t } else { :f }, rounding) catch gap {
+      lacking = gap
+      if test.may_compare_means() { @gap = gap }
+    }
   }
 
-  if test.form is not none { return }
+  if test.form is not none or (has_both and not test.may_compare_shares()) { return }
   @add_counts(test, rounding) catch gap {
     if groups.any(group => group.percent is not none) { lacking = gap }
     if test.may_compare_shares() { @gap = @gap else gap }

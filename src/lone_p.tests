@@ -159,3 +159,13 @@ test "another outcome changes nothing that's said of a result with an estimate" 
   expect checked_test("A: {both[0]}\nB: {both[1]}\n{line}")
     == checked_test("A: {own[0]}\nB: {own[1]}\n{line}")
 }
+
+test "a kind of t-test that's named is tried even beside a ratio" {
+  expect judged("OR = 4.67, p = .129, student, groups = A vs B") == "consistent, consistent"
+  expect judged("OR = 4.67, p = .129, groups = A vs B") == "consistent, may_change"
+}
+
+test "groups that share just one outcome may explain a p beside any estimate" {
+  expect judged("OR = 2, p = .002, groups = A vs C") == "no_percent, consistent"
+  expect judged("diff = 1.5, p = .042, groups = A vs D") == "no_mean, consistent"
+}
