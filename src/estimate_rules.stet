@@ -19,9 +19,11 @@ pub spec fn is_right(found: Finding, test: Test, rounding: Rounding) -> Bool {
     :estimate => test.estimate is some(estimate)
       and found.figure == "{estimate}"
       and suits_estimate(found.verdict, test.design, estimate, rounding)
+      and if test.form is some(:paired) { suits_pairs(found.verdict, test.design, estimate) }
     :interval => test.estimate is some(estimate)
       and estimate.interval is some(interval)
       and found.figure == "{interval}"
+      and if test.form is some(:paired) { found.verdict is :unchecked(_) }
     else => true
   }
 }
@@ -44,6 +46,14 @@ pub spec fn suits_estimate(
   }
 
   true
+}
+
+// Summaries don't say which cases were matched. So they never settle a matched odds ratio, and
+// can't contradict any estimate if some cases have no partner.
+pub spec fn suits_pairs(verdict: Verdict, design: Design, estimate: Estimate) -> Bool {
+  :groups([a, b]) = design else return true
+  if estimate.measure is :odds_ratio { return verdict is :unchecked(_) }
+  if a.size != b.size { verdict is not :inconsistent(_) }
 }
 
 // Whether some true value of an estimate may be at or above its interval's lower end, and some at

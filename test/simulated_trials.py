@@ -8,7 +8,8 @@ import math
 import random
 import re
 from collections import Counter, namedtuple
-from statistics import mean
+from itertools import product
+from statistics import NormalDist, mean
 
 from program import review
 from reference import anova, critical_t, fisher, one_sample, pearson, student, welch
@@ -83,6 +84,29 @@ def results_of_counts(rows, groups):
             yield Result(designs, p, halves(p), measure, value, level, ends)
 
 
+def draw_matched_trial(trial, show):
+    """Returns the lines for two matched arms, and their ratios. One may also have cases with no partner."""
+    both, first, second, neither = random.choices(range(1, 30), k=4)
+    pairs, unmatched = both + first + second + neither, random.choice([0, 0, 1, 20])
+    arms = [(pairs + unmatched, both + first + random.randint(0, unmatched)), (pairs, both + second)]
+    scores = random.choice(["", ", M = 5.0, SD = 1.0"])
+    summaries = [
+        f"T{trial}P{index}: n = {size}, {show(100 * count / size)}%{scores}"
+        for index, (size, count) in enumerate(arms)
+    ]
+
+    designs, results = [f"groups = T{trial}P0 vs T{trial}P1, paired"], []
+    for measure, value, variance in [
+        ("OR", first / second, 1 / first + 1 / second),
+        ("RR", (both + first) / (both + second), (first + second) / (both + first) / (both + second)),
+    ]:
+        log = NormalDist(math.log(value), math.sqrt(variance))
+        p = 2 * min(log.cdf(0), 1 - log.cdf(0))
+        ends = math.exp(log.inv_cdf(0.025)), math.exp(log.inv_cdf(0.975))
+        results.append(Result(designs, p, halves(p), measure, value, 95, ends))
+    return summaries, results
+
+
 def table_of(rows):
     return "table = " + " / ".join(f"{yes} {no}" for yes, no in rows)
 
@@ -135,8 +159,8 @@ def check_correct_reports(rounding, modes):
         return show(value * random.choice([0.1, 0.9, 1]))
 
     lines, garbled = [], []
-    for trial in range(TRIALS):
-        summaries, results = draw_trial(trial, show)
+    for trial, draw in product(range(TRIALS), [draw_trial, draw_matched_trial]):
+        summaries, results = draw(trial, show)
         lines += summaries
         garbled += summaries
         for result in results:
