@@ -80,8 +80,8 @@ None.
   with the groups in either order. So a ratio can be queried inside the range that its query shows.
 - An estimate that has groups or a table is held only to those, and not to its own interval. So a query
   about it comes last even if it's outside its interval too, and if it's unchecked, it stays so.
-- A paired `diff` isn't queried if its groups differ in size. The complete pairs have means of their
-  own, so it passes if the reported means give it, and is otherwise unchecked.
+- A paired `diff` or `RR` isn't queried if its groups differ in size. The complete pairs have means and
+  percentages of their own, so it passes if the reported ones give it, and is otherwise unchecked.
 - The interval of `diff` is Student's or Welch's, or the one named. It's unchecked if the test is paired,
   or is a t that may be. A ratio's is Wald's. Each end is held to its own range, both by one method and
   in one order, which is the estimate's if that fits in just one.

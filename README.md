@@ -68,7 +68,7 @@ label and a colon. A line that begins with `#` is a comment. Copy each figure as
 | `group = A, mu = 4` | A one-sample t-test against 4 |
 | `table = 10 20 / 30 30` | The counts for chi2, by rows. A single row is tested against equal shares. For OR or RR, a row for each of two groups, events first |
 | `N = 90`, `chi2(1, N = 90) = 4.2` | The number of cases in the test |
-| `student`, `welch`, `paired` | The kind of t-test, if the authors say. Otherwise any that fits will do, but paired only if the degrees of freedom are n - 1 |
+| `student`, `welch`, `paired` | The kind of t-test, if the authors say. Otherwise any that fits will do, but paired only if the degrees of freedom are n - 1. `paired` also marks a matched OR or RR |
 | `one-tailed` | For t, or a p with no statistic, which are otherwise two-tailed |
 | `alpha = .0167` | This test's own significance level |
 
@@ -101,8 +101,12 @@ also over 12 groups, it may end higher, though never above the groups' total siz
 | The interval of `diff` | Student's and Welch's, or the one named. It's unchecked if the test is paired |
 | The interval of `OR` or `RR` | Wald's. It's unchecked, and so is the ratio, if a cell may be zero |
 
-With neither, as `HR` always has to be entered, these figures are unchecked unless the estimate is
-outside its interval, or the interval contradicts a two-tailed p with no statistic. Enter an
+With `paired`, percentages don't say how many pairs differ. So an OR is then unchecked, as are either
+ratio's interval and a p with no statistic beside either. A paired RR or diff is checked, but is never
+queried if its groups differ in size.
+
+With no groups or table, as `HR` always has to be entered, these figures are unchecked unless the
+estimate is outside its interval, or the interval contradicts a two-tailed p with no statistic. Enter an
 adjusted estimate that way. A ratio with 15 or more digits can take minutes if its groups run to
 billions.
 
@@ -137,6 +141,8 @@ beside an SE is only tested too, and so is the use of an SE in tests and interva
 - Otherwise, a difference passes if two means that round to the reported ones give it, in either order.
 - With no groups or table, an estimate is never passed, and is only queried if it's below its interval
   under every permitted rounding, or above it under every one.
+- For two groups with `paired`, an OR and any interval are unchecked, and no estimate is queried if the
+  groups differ in size.
 - Given the range of each group's counts, the search for an odds or risk ratio finds it exactly when
   some whole counts give it. Going from a line to those ranges, and on to a verdict, is only tested.
 

@@ -19,9 +19,12 @@ pub fn check_interval(
   rounding: Rounding,
 ) -> Verdict {
   require orders.size > 0
+  claim if measure is :difference and test.form is some(:paired) { fails }
 
   var shown = List<Ends>(), results = List<Text>()
-  for order in orders {
+  for i, order in orders {
+    invariant if measure is :difference and test.form is some(:paired) { i == 0 }
+
     design = if order is :given { test.design } else { test.design.reversed() }
     for ends in intervals_for(test, design, measure, reported.alpha, rounding) {
       if ends.low.meets(reported.low.interval(rounding))

@@ -115,6 +115,10 @@ pub fn Design.source(self) -> Str {
 // Returns the size of each group or row, or none if any is missing.
 pub fn Design.sizes(self) -> List<Int>? {
   claim if @lacks_a_size() { result is none }
+  claim if self is :groups(summaries) and result is some(sizes) {
+    sizes.size == summaries.size
+      and every i, size in sizes { summaries[i].size is some(n) and n == size }
+  }
 
   match self {
     :unstated => none

@@ -4,7 +4,7 @@ import ./design { Design }
 import ./estimate { ConfidenceInterval, Estimate }
 import ./estimate_rules {
   estimate_subjects, has_same_values, is_right, may_be_apart_by, may_be_inside, may_differ_by,
-  stand_for,
+  stand_for, suits_estimate, suits_pairs,
 }
 import ./exact { Pair, has_each_difference, is_wholly_below }
 import ./figure { Figure, Rounding }
@@ -32,17 +32,22 @@ pub fn check_estimate(test: Test, rounding: Rounding) -> List<Finding> {
 }
 
 fn check_value(test: Test, estimate: Estimate, rounding: Rounding) -> Verdict {
+  claim if succeeds { suits_estimate(result, test.design, estimate, rounding) }
+  claim if succeeds and test.form is some(:paired) { suits_pairs(result, test.design, estimate) }
+
   if test.design is :unstated { return check_inside(estimate, rounding) }
 
   sizes = test.design.sizes() else fail Gap.no_sample_size
+  if estimate.measure is :odds_ratio and test.is_matched_ratio(estimate.measure) {
+    fail Gap.no_correlation
+  }
+
   given = recompute(estimate, test.design, rounding)
   reversed = recompute(estimate, test.design.reversed(), rounding)
   if given.fits or reversed.fits { return :consistent }
 
-  // The complete pairs have means of their own.
-  if estimate.measure is :difference and test.form is some(:paired) and sizes.min() != sizes.max() {
-    fail Gap.unequal_pairs
-  }
+  // The complete pairs have means and percentages of their own.
+  if test.form is some(:paired) and sizes.min() != sizes.max() { fail Gap.unequal_pairs }
 
   query(
     :none_seen,
@@ -58,8 +63,11 @@ fn check_ends(
   interval: ConfidenceInterval,
   rounding: Rounding,
 ) -> Verdict {
+  claim if test.form is some(:paired) and test.design is :groups(_) { fails }
+
   if test.design is :unstated { fail Gap.no_data }
   if test.design.sizes() is none { fail Gap.no_sample_size }
+  if test.is_matched_ratio(estimate.measure) { fail Gap.no_correlation }
 
   // If the estimate fits in just one order, that's the one that the authors used.
   fits =
@@ -81,6 +89,10 @@ fn recompute(estimate: Estimate, design: Design, rounding: Rounding) -> Recomput
       and design is :groups([a, b])
       and may_differ_by(estimate.value, a, b, rounding) {
     succeeds and result.fits
+  }
+
+  claim if succeeds and estimate.measure is not :difference and design is :groups(groups) {
+    groups.all(group => group.percent is not none)
   }
 
   if estimate.measure is not :difference {

@@ -102,3 +102,39 @@ test "what a ratio needs" {
   expect judged("C: n = 20, 26%\nD: n = 20\n{design}") == "no_percent"
   expect judged("C: 26%\nD: n = 20\n{design}") == "no_sample_size"
 }
+
+// Returns the verdicts on a paired result, whose first group is always the same.
+fn matched(second: Str, line: Str) -> Text {
+  arms = "C: n = 40, M = 5.0, SD = 1.0, 50%\nD: {second}\n"
+  verdicts(checked_test("{arms}{line}, paired, groups = {each("C vs D", "D vs C")}"))
+}
+
+test "a matched odds ratio is unchecked, whatever the sizes and percentages are" {
+  second = each("n = 30, 30%", "n = 40, 0%", "n = 40, 31%", "n = 40, M = 9.0, SD = 1.0, 30%")
+  expect matched(second, "OR = 2.33, 95% CI 1 to 9, p = .9, ns")
+    == "no_correlation, no_correlation, no_correlation, no_correlation"
+}
+
+test "a matched risk ratio is checked, but not its interval or its p" {
+  (second, verdict) = each(
+    ("n = 40, 30%", "consistent"),
+    ("n = 30, 30%", "consistent"),
+    ("n = 40, 20%", "none_seen"),
+    ("n = 30, 20%", "unequal_pairs"),
+    ("n = 40, 0%", "empty_cell"),
+  )
+
+  expect matched(second, "RR = 1.67, 95% CI 1 to 9, p = .9")
+    == "{verdict}, no_correlation, no_correlation"
+}
+
+test "a matched ratio still says if a size or a percentage is missing" {
+  line = "{each("OR", "RR")} = 5, 95% CI 1 to 9"
+  expect matched("30%", line) == "no_sample_size, no_sample_size"
+  expect matched("n = 40", line) == "no_percent, no_percent"
+}
+
+test "a t beside a matched ratio still has its p checked" {
+  expect matched("n = 40, M = 4.5, SD = 1.0, 30%", "t = 3.00, OR = 5, p = .9")
+    == "consistent, no_correlation, changes"
+}

@@ -23,7 +23,9 @@ pub spec fn is_right(found: Finding, test: Test, rounding: Rounding) -> Bool {
     :interval => test.estimate is some(estimate)
       and estimate.interval is some(interval)
       and found.figure == "{interval}"
-      and if test.form is some(:paired) { found.verdict is :unchecked(_) }
+      and if test.form is some(:paired) and test.design is :groups(_) {
+        found.verdict is :unchecked(_)
+      }
     else => true
   }
 }

@@ -1,7 +1,7 @@
 // What a manuscript reports about one significance test.
 import ./clauses { Clause, Field, Line, Mistake, estimate_fields }
 import ./design { Design, Labels }
-import ./estimate { Estimate }
+import ./estimate { Estimate, Measure }
 import ./figure { Figure }
 import ./interval { Interval }
 import ./significance { Alpha }
@@ -183,6 +183,14 @@ pub fn Test.may_compare_means(self) -> Bool {
 pub fn Test.may_compare_shares(self) -> Bool {
   if @estimate is some(estimate) { return estimate.measure is not :difference }
   @design is :groups(groups) and groups.all(group => group.percent is not none)
+}
+
+// Whether a measure is a ratio of paired percentages, which don't say how many pairs differ.
+pub fn Test.is_matched_ratio(self, measure: Measure) -> Bool {
+  @form is some(:paired)
+    and measure is not :difference
+    and @design is :groups(groups)
+    and groups.all(group => group.percent is not none)
 }
 
 // Prints the statistic with its degrees of freedom, as in "F(2, 84) = 3.10".

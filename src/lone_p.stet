@@ -16,6 +16,9 @@ pub fn check_lone_p(test: Test, p: Stated, policy: Policy) -> Verdict {
 
   if test.design is :unstated { return check_against_interval(test, p, policy) }
   if test.design.sizes() is none { return :unchecked(:no_sample_size) }
+  if test.estimate is some(estimate) and test.is_matched_ratio(estimate.measure) {
+    return :unchecked(:no_correlation)
+  }
 
   tried = try_all(Test { ..test, design: test.design.sorted() }, policy.rounding)
   if tried.gap is some(gap)

@@ -43,6 +43,8 @@ pub fn is_explained(test: Test, p: Stated, bases: [Basis], policy: Policy) -> Bo
 
 // Those in `unshown` can explain p too, but a query neither shows them nor is ranked by them.
 pub fn check_p(test: Test, p: Stated, bases: [Basis], unshown: [Basis], policy: Policy) -> Verdict {
+  claim (result is :unchecked(_)) == bases.is_empty()
+
   // Unless a query only "might" matter, every two-tailed p-value that was recomputed bears out its
   // rank. So no reversed conclusion is ranked last, and no sound one is said to change.
   claim if result is :inconsistent(asked)
