@@ -775,3 +775,42 @@ test "a matched odds ratio or risk ratio" with scenarios {
     """
   expect_report("", input, 1, report)
 }
+
+test "two files that each begin with a byte-order mark and the same label" with scenarios {
+  input = """
+    \u{feff}Control: n = 30, M = 5.00, SD = 1.00
+    \u{feff}Control: n = 30, M = 6.00, SD = 1.00
+    Therapy: n = 30, M = 5.00, SD = 1.00
+    t(58) = 3.87, groups = Control vs Therapy
+    """
+  with_tool(() => {
+    expect run_command("", input: input) == CommandResult {
+      exit_code: 2,
+      stderr: "check-stats: line 4: more than one summary is labelled \"Control\"\n",
+    }
+  })
+}
+
+test "a marked comment, and an accent that's encoded in two ways" with scenarios {
+  input = """
+    \u{feff}Café: n = 30, M = 6.00, SD = 1.00
+    \u{feff}# Table 2
+    Home: n = 30, M = 5.00, SD = 1.00
+    Mood: t(58) = 3.87, groups = Cafe\u{301} vs Home
+    """
+  report = """
+    No queries for the authors.
+
+    For the editor: 2 consistent, 0 inconsistent, 4 unchecked
+
+    Line  Label  Figure        Result
+       1  Café   M = 6.00      unchecked: answers aren't marked as whole
+       1  Café   SD = 1.00     unchecked: answers aren't marked as whole
+       3  Home   M = 5.00      unchecked: answers aren't marked as whole
+       3  Home   SD = 1.00     unchecked: answers aren't marked as whole
+       4  Mood   df = 58       consistent
+       4  Mood   t(58) = 3.87  consistent
+
+    """
+  expect_report("", input, 0, report)
+}
