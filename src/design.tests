@@ -45,3 +45,29 @@ test "groups that differ only in their kind of spread still have a fixed order" 
   design = test_in("{twins}p = .5, groups = A vs B").design
   expect design.sorted() == design.reversed().sorted()
 }
+
+// Each row is one label. In the last two, p and t follow an accent, but aren't words of their own.
+const encodings: List<List<Text>> = [
+  ["Caf\u{e9}", "Cafe\u{301}"],
+  ["Vi\u{1ec7}t", "Vi\u{ea}\u{323}t", "Vie\u{323}\u{302}t", "Vie\u{302}\u{323}t"],
+  ["\u{c5}lder 18–25", "A\u{30a}lder 18–25"],
+  ["D\u{e9}p > 5", "De\u{301}p > 5"],
+  ["Co\u{fb}t (€) > 500", "Cou\u{302}t (€) > 500"],
+]
+
+test "a label is the same wherever it's used, however its accents are encoded" {
+  row = each(encodings)
+  (first, second) = (each(row), each(row))
+  expect test_in("{first}: n = 9\nt = 2, group = {second}, mu = 0").design.sizes() == [9]
+  expect mistakes("{first}: n = 9\n{second}: n = 8\nt = 2, group = {first}, mu = 0")
+    == "3: more than one summary is labelled \"{plain(first)}\""
+  expect mistakes("{first}: n = 9\nt = 2, groups = {first} vs {second}")
+    == "2: a group is named twice"
+}
+
+test "labels that look different are different" {
+  (first, second) = each(("Café", "Cafe"), ("Café", "Cafè"), ("Café", "café"), ("m²", "m2"))
+  expect test_in("{first}: n = 9\n{second}: n = 8\nt = 2, groups = {first} vs {second}").design
+      .sizes()
+    == [9, 8]
+}

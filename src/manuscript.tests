@@ -132,3 +132,14 @@ test "every line is read, or else every bad one is listed" (lines: List<Typed>) 
   expect entries.map(entry => entry.line_number)
     == numbers.filter(n => lines[n - 1] is :summary | :result)
 }
+
+// A line has two marks if an empty file was joined in before its own.
+type Marks = Int where 0 <= it <= 2
+
+test "byte-order marks at the start of any lines change nothing" (lines: List<(Marks, Typed)>) {
+  line_break = each("\n", "\r\n", "\r")
+  marked = lines.map(((marks, line)) => "\u{feff}".repeat(marks) + line.text).join(line_break)
+  bare = lines.map(((_, line)) => line.text).join(line_break)
+  expect mistakes(marked) == mistakes(bare)
+  if mistakes(bare) == "none" { expect read_entries(marked) == read_entries(bare) }
+}
