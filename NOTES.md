@@ -26,6 +26,8 @@ None.
   SE's decimal places even under `--rounding any`. With no n, the row has the SE alone.
 - If any line can't be read, every such line is listed and no report is printed.
 - A line ends at any of Unicode's line breaks, such as a lone carriage return or a form feed.
+- Byte-order marks are ignored at the start of any line, even after spaces, so files can be joined.
+- Labels that differ only in how an accent is encoded are the same label. Each is shown as it was typed.
 - A line that begins with `#` is a comment, even `# of errors: n = 28`.
 - A label is refused if it holds `=`, a clause such as `F < 1`, or among its other words a bound on p
   or on a statistic with degrees of freedom, or `% CI` and two numbers. A percentage, `ns` or a bound

@@ -111,7 +111,7 @@ fn has_bound(label: Str) -> Bool {
 // Whether a label gives a test's result among other words, as "Age (p < .05)" does. Any other bound
 // there is taken to describe a group, as in "Schools (n > 500)".
 fn mentions_result(label: Str) -> Bool {
-  lowered = unicode.lower(plain(label))
+  lowered = unicode.lower(unicode.nfc(plain(label)))
   sides = lowered.split_in(bound_signs)
   for i in 1..sides.size {
     is_number = starts_with_number(sides[i].trim_prefix("=").trim())

@@ -1,4 +1,5 @@
 // What a test is said to have been computed from.
+import unicode
 import ./clauses { Line, Mistake, plain }
 import ./figure { Figure }
 import ./summary { Summary, read_count, read_figure }
@@ -9,17 +10,20 @@ pub type Design =
   | groups(List<Summary>)
   | counts(List<List<Int>>)
 
-// The summaries that have been read so far, by their labels.
+// The summaries that have been read so far, by the keys of their labels.
 pub type Labels { summaries: Map<Text, List<Summary>> }
+
+// Labels are the same if they differ only in typesetting, or in how an accent is encoded.
+fn key_of(label: Str) -> Text { unicode.nfc(plain(label)) }
 
 pub fn Labels.new() -> Labels { Labels { summaries: Map() } }
 
 pub fn Labels.add(edit self, label: Str, summary: Summary) {
-  if not label.is_empty() { @summaries.get_or_insert(plain(label), []).push(summary) }
+  if not label.is_empty() { @summaries.get_or_insert(key_of(label), []).push(summary) }
 }
 
 fn Labels.find(self, label: Str) -> Summary {
-  found = @summaries.get(label)
+  found = @summaries.get(key_of(label))
     else fail Mistake { message: "no summary that was read above is labelled \"{label}\"" }
   [summary] = found else fail Mistake { message: "more than one summary is labelled \"{label}\"" }
   summary
@@ -55,7 +59,10 @@ pub fn Design.read(line: Line, is_t: Bool, labels: Labels) -> Design {
 fn read_groups(text: Str, labels: Labels) -> List<Summary> {
   separated = text.replace(" vs. ", " vs ")
   names = separated.split_text(" vs ").map(name => name.trim())
-  if Set.of(names).size < names.size { fail Mistake { message: "a group is named twice" } }
+  if Set.of(names.map(key_of)).size < names.size {
+    fail Mistake { message: "a group is named twice" }
+  }
+
   names.map(name => labels.find(name))
 }
 

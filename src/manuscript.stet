@@ -28,12 +28,16 @@ pub data Unreadable { lines: List<BadLine> }
 const line_breaks: List<Text> = ["\r\n", "\r", "\u{b}", "\u{c}", "\u{85}", "\u{2028}", "\u{2029}"]
 
 fn lines_of(text: Str) -> List<Text> {
-  var unified: Text = text.trim_prefix("\u{feff}")
+  var unified: Text = text
   for line_break in line_breaks {
     if unified.contains(line_break) { unified = unified.replace(line_break, "\n") }
   }
 
-  unified.lines().map(line => "{unicode.trim(line)}")
+  // Files may have been joined, so any line may begin with a byte-order mark.
+  unified.lines().map(line => {
+    (_, rest) = unicode.split_prefix_where(line, char => char == '\u{feff}' or char.is_space())
+    "{unicode.trim(rest)}"
+  })
 }
 
 // Returns the number of each line that's neither blank nor a comment.
