@@ -814,3 +814,40 @@ test "a marked comment, and an accent that's encoded in two ways" with scenarios
     """
   expect_report("", input, 0, report)
 }
+
+test "p < .000 beside a huge statistic" with scenarios {
+  input = """
+    Huge: chi2(190) = 3512.40, p < .000
+    Large: chi2(190) = 1512.40, p < .000
+    Rounded: chi2(190) = 3512.40, p = .000
+    At most: chi2(190) = 3512.40, p <= .000
+    Bound: chi2(190) = 3512.40, p < .001
+    """
+  report = """
+    Queries with no known effect on a conclusion
+
+    1. Huge: We could not reproduce p < .000. We obtain at most 1.00e-290 from
+       chi2(190) = 3512.40. Could you please check the p-value, and say if it was
+       adjusted?
+
+    2. Large: We could not reproduce p < .000. We obtain 1.58e-204 to 1.59e-204
+       from chi2(190) = 1512.40. Could you please check the p-value, and say if
+       it was adjusted?
+
+    For the editor: 3 consistent, 2 inconsistent, 5 unchecked
+
+    Line  Label    Figure               Result
+       1  Huge     chi2(190) = 3512.40  unchecked: no groups or table
+       1  Huge     p < .000             inconsistent
+       2  Large    chi2(190) = 1512.40  unchecked: no groups or table
+       2  Large    p < .000             inconsistent
+       3  Rounded  chi2(190) = 3512.40  unchecked: no groups or table
+       3  Rounded  p = .000             consistent
+       4  At most  chi2(190) = 3512.40  unchecked: no groups or table
+       4  At most  p <= .000            consistent
+       5  Bound    chi2(190) = 3512.40  unchecked: no groups or table
+       5  Bound    p < .001             consistent
+
+    """
+  expect_report("", input, 1, report)
+}
