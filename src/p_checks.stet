@@ -45,6 +45,9 @@ pub fn is_explained(test: Test, p: Stated, bases: [Basis], policy: Policy) -> Bo
 pub fn check_p(test: Test, p: Stated, bases: [Basis], unshown: [Basis], policy: Policy) -> Verdict {
   claim (result is :unchecked(_)) == bases.is_empty()
 
+  // A strict upper bound only passes if there's room for a probability below it.
+  claim if result is :consistent and p.relation is :below { p.figure.numerator.value() != 0 }
+
   // Unless a query only "might" matter, every two-tailed p-value that was recomputed bears out its
   // rank. So no reversed conclusion is ranked last, and no sound one is said to change.
   claim if result is :inconsistent(asked)

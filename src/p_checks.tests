@@ -54,3 +54,34 @@ test "one tail has to be declared, and may be either" {
 test "without degrees of freedom, a p-value is unchecked" {
   expect p_verdict("{each("t", "F", "chi2")} = 0.10, p < .001") == "no_df"
 }
+
+// Every way to reach a p-value, with an effect that grows until no float can hold that.
+fn results_of_size(size: Int) -> List<Text> {
+  arms = "A: n = 2000, M = {size}, SD = 1, 90%\nB: n = 2000, M = 0, SD = 1, 10%\n"
+  [
+    "chi2(190) = {size}",
+    "F(3, 996) = {size}",
+    "t(500) = {size}",
+    "t(500) = {size}, one-tailed",
+    "t(30) > {size}",
+    "table = {size} 1 / 1 {size}",
+    "table = {size} 1 1",
+    "{arms}t > {size}, groups = A vs B",
+    "{arms}groups = A vs B",
+    "{arms}group = A, mu = 0",
+    "{arms}No SD: n = 2000, M = 0, 10%\ngroups = A vs No SD",
+  ]
+}
+
+test "wherever the tiniest bound on p passes, a bound of zero is queried" {
+  line = each(results_of_size(10.pow(each(0..=9))))
+  zero = each(".000", "0", "0e-400")
+  if p_verdict("{line}, p < 1e-400") != "consistent" {
+    expect p_verdict("{line}, p < {zero}") == p_verdict("{line}, p < 1e-400")
+    return
+  }
+
+  asked = queries(checked_test("{line}, p < {zero}").last_items(1))
+  expect asked.starts_with("We could not reproduce p < {zero}.") and not asked.contains("would fit")
+  expect p_verdict("{line}, p {each("=", "<=")} {zero}") == "consistent"
+}
