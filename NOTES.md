@@ -45,7 +45,8 @@ None.
 - A strict bound isn't rounded, so .052 isn't `p < .05`. `p <= .05` allows all that `p = .05` does.
 - `ns` means a p above the significance level, and `p = .000` means one that rounds to zero.
 - p and `ns` aren't checked against each other, so `t(28) = 2.0, p < .05, ns` passes.
-- P-values below about 1e-300 aren't told apart.
+- P-values below about 1e-300 aren't told apart. But none is below zero, so `p < .000` is queried
+  wherever a tiny bound would pass.
 - A query "might" change a conclusion if the reported or the recomputed p could be on either side of
   the level. Queries about a mean, an SD, an SE, a percentage or the total of some groups or a table
   are in the last group.

@@ -153,6 +153,7 @@ that each query comes under the right heading, and that the order of two groups 
 - A test's statistic, p-value, `ns` and N each get one verdict.
 - If a group has no sample size, its test's statistic and N are unchecked, and the degrees of freedom
   aren't queried. The p-value is still checked if degrees of freedom are printed, and otherwise isn't.
+- When a p-value is compared with recomputed ones, `p < .000` never passes.
 - If a query about a two-tailed p-value "would change a conclusion", no recomputed p-value is on the
   same side of the significance level as the reported one. If it has "no known effect", they all are.
   Where no degrees of freedom are printed, this doesn't cover Welch's test on rounded-down ones. Nor

@@ -4,7 +4,7 @@ import ./finding { Gap, Verdict, query }
 import ./fisher
 import ./hypothesis { Kind, Test }
 import ./methods { methods_for, shares_of }
-import ./p_checks { Basis, Evidence, check_p, is_explained }
+import ./p_checks { Basis, Evidence, check_p, is_reached }
 import ./significance { Policy, impact }
 import ./stated { Stated }
 import ./summary { Summary }
@@ -21,8 +21,7 @@ pub fn check_lone_p(test: Test, p: Stated, policy: Policy) -> Verdict {
   }
 
   tried = try_all(Test { ..test, design: test.design.sorted() }, policy.rounding)
-  if tried.gap is some(gap)
-      and not is_explained(test, p, tried.bases + tried.rounded_down, policy) {
+  if tried.gap is some(gap) and not is_reached(test, p, tried.bases + tried.rounded_down, policy) {
     return :unchecked(gap)
   }
 

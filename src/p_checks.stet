@@ -36,7 +36,8 @@ fn explains(bases: [Basis], tail: Tail, reported: Interval) -> Bool {
   bases.any(basis => basis.p_values(tail).meets(reported))
 }
 
-pub fn is_explained(test: Test, p: Stated, bases: [Basis], policy: Policy) -> Bool {
+// Whether some recomputed range meets what's reported, if only at its bound.
+pub fn is_reached(test: Test, p: Stated, bases: [Basis], policy: Policy) -> Bool {
   tails: List<Tail> = if test.is_one_tailed { [:near, :far] } else { [:both] }
   tails.any(tail => explains(bases, tail, p.sizes(policy.rounding)))
 }
@@ -63,7 +64,10 @@ pub fn check_p(test: Test, p: Stated, bases: [Basis], unshown: [Basis], policy: 
   }
 
   if bases.is_empty() { return :unchecked(:no_df) }
-  if is_explained(test, p, bases + unshown, policy) { return :consistent }
+
+  // A range reaches zero once its p-values are too small for a float, but none is below that.
+  is_possible = not (p.relation is :below and p.figure.numerator.is_zero())
+  if is_possible and is_reached(test, p, bases + unshown, policy) { return :consistent }
 
   shown_tail = likeliest_tail(test)
   results = bases.map(basis => "{p_range(basis.p_values(shown_tail), p.figure)} from {basis.name}")
@@ -71,7 +75,7 @@ pub fn check_p(test: Test, p: Stated, bases: [Basis], unshown: [Basis], policy: 
     ", one-tailed"
   } else if test.statistic?.kind is not some(:t) {
     ""
-  } else if explains(bases, :near, p.sizes(policy.rounding)) {
+  } else if is_possible and explains(bases, :near, p.sizes(policy.rounding)) {
     ", two-tailed. The reported value would fit a one-tailed test"
   } else {
     ", two-tailed"
