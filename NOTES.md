@@ -1,7 +1,11 @@
 # Notes
 
 ## Open questions about the spec
-None.
+- Should `p > 1` be queried, as `p < .000` is? It passes wherever the recomputed p may be 1.
+- Should means explain a p beside an OR or RR if a group has no percentage? They do, and so do
+  percentages beside `diff` if a group has no mean. Otherwise that p would be unchecked.
+- Should `t(38) = 3.16, N = 20` be queried for two groups of 20? N passes as a number of pairs, though
+  those degrees of freedom rule out a paired test.
 
 ## Rules that must always hold
 1. No author is queried about a figure that some permitted rounding explains.
@@ -33,12 +37,14 @@ None.
   or on a statistic with degrees of freedom, or `% CI` and two numbers. A percentage, `ns` or a bound
   on SE, SEM or an estimate's name is part of the label, as in `Saline, 0.9%:`, `Se < 70:` or
   `HR > 100:`, and isn't checked.
+- A label such as `Control, week 4` is accepted, but its comma stops a test from naming it as a group.
 - An n is also missing if it's a dash, NA, unknown, missing, or not reported, stated or given, with or
   without dots, slashes or brackets. Other words are refused, since they may spell a number.
 - A negative SD, F, chi-squared, ratio or end of a ratio's interval, a p above 1, an n of 0 and degrees
   of freedom below 1 are taken for slips in entry, and refused. So are two estimates on a line, and an
   interval with no estimate, or whose first end is printed as more than its second.
 - A negative SE, a line with both an SE and an SD, and an SE on a test's line are refused.
+- A bound on t is a bound on its size, so `t(58) < -3` is refused.
 - `student`, `welch` and `paired` are refused with a table or with more than two groups.
 - Sizes, counts and degrees of freedom go up to ten billion. A figure has at most 100 digits before
   its point, and 5,000 digits or places in all. An interval's level has two places fewer.
@@ -58,7 +64,8 @@ None.
 - A t-test of no stated kind may be Student's or Welch's. It may be paired too, with any correlation,
   if both groups have the same n and the degrees of freedom are n - 1.
 - If a paired test's groups differ in size, its N is only queried if it's more than both together.
-- A chi-squared may have Yates's correction if it's 2 by 2, but not on one row of counts.
+- A chi-squared may have Yates's correction if it's 2 by 2, but not on one row of counts. The
+  correction stops at zero, as it does in R.
 - Whole degrees of freedom are exact, unless they could be Welch's estimate. In a t-test that says
   `welch` or names its groups, that may also have been rounded down, even if a group's n is missing.
 - An F is taken to be corrected, and isn't recomputed, if its degrees of freedom have a fraction, or
@@ -73,7 +80,8 @@ None.
   Welch's interval, whose degrees of freedom and standard error are bounded separately.
 - With no statistic, p passes if it fits any test that t, F or chi-squared would try. On 2 by 2 counts,
   Fisher's exact test is tried too, and beside `OR` or `RR` the Wald test of its logarithm, on any
-  counts for which that's defined. If a kind of t-test is named, only that is tried.
+  counts for which that's defined. If a kind of t-test is named, only that is tried. Otherwise, if every
+  group gives a mean and a percentage, even with no SD, an estimate limits the tests to its own outcome.
 - A p with no statistic that fits nothing is unchecked if a test that it may be from lacks a figure,
   since the report may be correct. An example is groups with percentages and means but no SD or SE.
 - With no statistic, `one-tailed` means either tail of a test that has a direction: t, Wald's, Fisher's
@@ -86,8 +94,8 @@ None.
 - A paired `diff` or `RR` isn't queried if its groups differ in size. The complete pairs have means and
   percentages of their own, so it passes if the reported ones give it, and is otherwise unchecked.
 - The interval of `diff` is Student's or Welch's, or the one named. It's unchecked if the test is paired,
-  or is a t that may be. A ratio's is Wald's. Each end is held to its own range, both by one method and
-  in one order, which is the estimate's if that fits in just one.
+  or is a t that may be. An unpaired ratio's is Wald's. Each end is held to its own range, both by one
+  method and in one order, which is the estimate's if that fits in just one.
 - Welch's interval may use degrees of freedom that were rounded down, and so may Welch's p if there's no
   statistic, or a t that's printed without them. A query shows, and is ranked by, the unrounded ones.
 - If a cell may be zero, a ratio and its interval are unchecked. If a named group has no n, so are

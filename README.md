@@ -119,9 +119,10 @@ billions.
   each of that line's clauses. Splitting a line at its commas loses only separators and spaces.
 
 The rest of reading is only tested, and every rule below relies on it:
-- Finding where lines and labels end, replacing typeset characters, and recognizing a clause's name.
+- Finding where lines and labels end, dropping byte-order marks, replacing typeset characters, and
+  recognizing a clause's name.
 - Reading what's inside parentheses, a scale, a table, or an interval's level and ends.
-- Finding the right summary for each group that a test names.
+- Finding the right summary for each group that a test names, however its accents are encoded.
 - Adding nothing that a line doesn't say, so that a line with no n has no sample size.
 - Accepting valid input, including a line whose n is missing, and listing every bad line.
 
@@ -166,10 +167,12 @@ their own statistics:
 
 | In test/ | What it checks |
 |-|-|
-| simulated_studies.py | Correct reports of raw data raise no query, even with bounds, `ns`, one tail, another level or a missing n. Misprints raise one |
-| simulated_trials.py | The same for p-values with no statistic, estimates and intervals, with the heading of each misprinted estimate or interval. Swapping two groups changes no verdict or rank |
+| simulated_studies.py | Correct reports of raw data raise no query, even with bounds, `ns`, one tail, another level, or no n, degrees of freedom or statistic. Misprints raise one |
+| simulated_trials.py | The same for p-values with no statistic, estimates and intervals, including matched ratios, with the heading of each misprinted estimate or interval. Swapping two groups changes no verdict or rank |
 | range_ends.py | A figure one part in 100,000 inside a range passes, and one as far outside it is queried. The range of F that NOTES.md calls wider gets more room, and Welch's interval is left out |
 | ranks.py | A misprinted p-value, statistic or number of degrees of freedom comes under the right heading |
+
+The range of chi-squared for three or more percentages is also tested against trying every table.
 
 **The report.** It's proved that:
 - Each inconsistent figure's query has one paragraph, under the heading that its check chose. Those

@@ -23,6 +23,7 @@ pub fn check_interval(
 
   var shown = List<Ends>(), results = List<Text>()
   for i, order in orders {
+    // A paired difference fails on the first order.
     invariant if measure is :difference and test.form is some(:paired) { i == 0 }
 
     design = if order is :given { test.design } else { test.design.reversed() }
