@@ -167,3 +167,9 @@ test "an SD of zero doesn't cost a degree of freedom" {
   expect judged("{arms}t > {t}, ns, welch, groups = {each("D vs E", "E vs D")}")
     == "consistent, changes"
 }
+
+test "an F at the very end of its range has one verdict in any order" {
+  arms = "A: n = 11, M = 1.3, SD = 1.1\nB: n = 17, M = 2.7, SD = 0.7\nC: n = 23, M = 4.1, SD = 1.9"
+  start = "{arms}\nF = 17.058065185540644, groups ="
+  expect checked_test("{start} A vs B vs C") == checked_test("{start} C vs A vs B")
+}
