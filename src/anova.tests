@@ -39,3 +39,11 @@ test "the range holds the spread of any means within theirs" (first: Drawn, othe
   squares = drawn.sum(group => (Int(group.size) + 1) * group.value * group.value)
   expect squares_between(means).has(F64(size * squares - total * total) / F64(size))
 }
+
+test "the range is the same to its last digit in any order" (drawn: [[u8; 3]; 4]) {
+  groups = drawn[..each(2, 3, 4)].map(three => {
+    rounded_group(Int(three[0]) + 2, "{three[1]}.3", "{three[2]}.7")
+  })
+
+  expect one_way(each(groups.reversed(), groups[1..] + groups[..1])) == one_way(groups)
+}
