@@ -13,8 +13,13 @@ pub data Mean { size: Int, values: Interval }
 pub fn one_way(groups: [Group]) -> Interval {
   require groups.size >= 2
 
-  between = squares_between(groups.map(group => Mean { size: group.size, values: group.mean }))
-  within = sum_of(groups, group => group.squares_within())
+  // With the groups in a fixed order, not even a rounding error depends on how they were named.
+  sorted = groups.sorted_by(group => {
+    (group.size, group.mean.low, group.mean.high, group.deviation.low, group.deviation.high)
+  })
+
+  between = squares_between(sorted.map(group => Mean { size: group.size, values: group.mean }))
+  within = sum_of(sorted, group => group.squares_within())
   error_df = groups.sum(group => group.size - 1)
   between.over(Interval.of(groups.size - 1)).over(within.over(Interval.of(error_df)))
 }
