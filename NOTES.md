@@ -1,12 +1,5 @@
 # Notes
 
-## Open questions about the spec
-- Should `p > 1` be queried, as `p < .000` is? It passes wherever the recomputed p may be 1.
-- Should means explain a p beside an OR or RR if a group has no percentage? They do, and so do
-  percentages beside `diff` if a group has no mean. Otherwise that p would be unchecked.
-- Should `t(38) = 3.16, N = 20` be queried for two groups of 20? N passes as a number of pairs, though
-  those degrees of freedom rule out a paired test.
-
 ## Rules that must always hold
 1. No author is queried about a figure that some permitted rounding explains.
 2. An average of whole-number answers, or a percentage, is queried exactly when no whole total

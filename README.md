@@ -110,6 +110,18 @@ estimate is outside its interval, or the interval contradicts a two-tailed p wit
 adjusted estimate that way. A ratio with 15 or more digits can take minutes if its groups run to
 billions.
 
+## Limits
+
+- `3.50 ± 1.10`, `13/40 (32.5%)` and `95% CI 0.62-1.04` have to be retyped, and r, z and d aren't read.
+- `p > 1` passes wherever p may be 1.
+- Means can explain a p beside an OR or RR if a group has no percentage, and percentages can explain one
+  beside `diff` if a group has no mean.
+- `t(38) = 3.16, N = 20` passes for two groups of 20. N is taken for a number of pairs, though those
+  degrees of freedom rule out a paired test.
+- A p just under .0001 can be printed as `10.00e-5`.
+- If two groups lack different figures, the reason shown for an unchecked t or F can depend on their
+  order.
+
 ## What's proved, and what's tested
 
 **Reading.** It's proved that:
