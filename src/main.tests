@@ -3,7 +3,14 @@ import tasks
 import server/scenarios { CommandResult, run_command, write_file }
 import ./helpers { usual_policy }
 
-fn with_tool(scene: fn()) { scenarios.run(main, autostart: false, scene) }
+pub fn with_tool(scene: fn()) { scenarios.run(main, autostart: false, scene) }
+
+// Expects this exit code and exactly this report, with nothing on standard error.
+pub fn expect_report(options: Str, input: Str, exit_code: u8, report: Str) {
+  with_tool(() => {
+    expect run_command(options, input: input) == CommandResult { exit_code, stdout: report }
+  })
+}
 
 test "the queries come first, and then the editor's record" with scenarios {
   expected = """
@@ -119,13 +126,6 @@ test "damaged input neither hangs nor crashes" (position: u16, new_byte: u8?) {
   _ = tasks.isolated(limits: tasks.Limits { cpu: :total(5s), memory: 1 << 28 }, () => {
     entries = manuscript.read_entries(input.utf8_lossy()) catch _ { return 0 }
     report.for_editor(review.check_all(entries, usual_policy())).size
-  })
-}
-
-// These are the cases of the ticket that added results with no statistic.
-fn expect_report(options: Str, input: Str, exit_code: u8, report: Str) {
-  with_tool(() => {
-    expect run_command(options, input: input) == CommandResult { exit_code, stdout: report }
   })
 }
 
