@@ -6,13 +6,14 @@ import ./figure { Figure, Rounding }
 import ./finding { Gap }
 import ./hypothesis { Test }
 import ./interval { Interval }
-import ./methods { group_of, may_be_paired, ratio_of }
-import ./t_statistics { rounded_down, student_variance, welch_df, welch_variance }
+import ./methods { Df, group_of, may_be_paired, ratio_of }
+import ./t_statistics { student_variance, welch_df, welch_variance }
 import ./tails { Distribution }
 import ./wald
+import ./welch_rounding { Candidates }
 
-// The range of each end by one method. A query doesn't show a textbook's rounded version of one.
-pub data Ends { method: Text, low: Interval, high: Interval, is_shown: Bool = true }
+// The range of each end by one method.
+pub data Ends { method: Text, low: Interval, high: Interval }
 
 // Fails with the Gap that leaves the interval unchecked.
 pub fn intervals_for(
@@ -21,15 +22,20 @@ pub fn intervals_for(
   measure: Measure,
   alpha: Figure,
   rounding: Rounding,
-) -> List<Ends> {
+) -> Candidates<Ends> {
   chance = Interval.around(alpha.float(), alpha.float())
   if measure is :difference { return t_intervals(test, design, chance, rounding) }
 
   (low, high) = wald.ends(ratio_of(measure, design, rounding), chance)
-  [Ends { method: "the Wald method", low, high }]
+  Candidates { shown: [Ends { method: "the Wald method", low, high }] }
 }
 
-fn t_intervals(test: Test, design: Design, alpha: Interval, rounding: Rounding) -> List<Ends> {
+fn t_intervals(
+  test: Test,
+  design: Design,
+  alpha: Interval,
+  rounding: Rounding,
+) -> Candidates<Ends> {
   :groups([a, b]) = design else panic("diff is only read with two groups")
   sizes = design.sizes() else fail Gap.no_sample_size
   printed_df = if test.statistic is some(t) and t.kind is :t { t.df } else { [] }
@@ -38,17 +44,17 @@ fn t_intervals(test: Test, design: Design, alpha: Interval, rounding: Rounding) 
 
   (first, second) = (group_of(a, rounding), group_of(b, rounding))
   difference = first.mean.minus(second.mean)
-  var found = List<Ends>()
+  var found = Candidates<Ends> {}
   if test.form is not some(:welch) {
     margin = t_margin(Interval.of(sizes.sum() - 2), student_variance(first, second), alpha)
-    found.push(around("Student's test", difference, margin))
+    found.shown.push(around("Student's test", difference, margin))
   }
 
   if test.form is not some(:student) {
-    (df, variance) = (welch_df(first, second), welch_variance(first, second))
-    found.push(around("Welch's test", difference, t_margin(df, variance, alpha)))
-    textbook = around("Welch's test", difference, t_margin(rounded_down(df), variance, alpha))
-    found.push(Ends { ..textbook, is_shown: false })
+    (df, variance) = (Df.estimated(welch_df(first, second)), welch_variance(first, second))
+    found.add_all(df.candidates(:both_ends).map(ranges => {
+      around("Welch's test", difference, t_margin(ranges[0], variance, alpha))
+    }))
   }
 
   found

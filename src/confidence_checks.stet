@@ -21,19 +21,17 @@ pub fn check_interval(
   require orders.size > 0
   claim if measure is :difference and test.form is some(:paired) { fails }
 
+  (low, high) = (reported.low.interval(rounding), reported.high.interval(rounding))
   var shown = List<Ends>(), results = List<Text>()
   for i, order in orders {
     // A paired difference fails on the first order.
     invariant if measure is :difference and test.form is some(:paired) { i == 0 }
 
     design = if order is :given { test.design } else { test.design.reversed() }
-    for ends in intervals_for(test, design, measure, reported.alpha, rounding) {
-      if ends.low.meets(reported.low.interval(rounding))
-          and ends.high.meets(reported.high.interval(rounding)) {
-        return :consistent
-      }
+    intervals = intervals_for(test, design, measure, reported.alpha, rounding)
+    if intervals.any(ends => ends.low.meets(low) and ends.high.meets(high)) { return :consistent }
 
-      if not ends.is_shown { continue }
+    for ends in intervals.shown {
       note = if order is :reversed and orders.size > 1 { " with the groups reversed" } else { "" }
       results.push("{describe(ends, reported)}{note}")
       shown.push(ends)

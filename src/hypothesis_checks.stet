@@ -15,8 +15,8 @@ import ./p_checks { Basis, check_p, conclusion_from }
 import ./printing { statistic_range }
 import ./significance { Conclusion, Policy, impact }
 import ./stated { Stated }
-import ./t_statistics { rounded_down }
 import ./total_checks { check_total }
+import ./welch_rounding { Candidates }
 
 // Whether each of a test's figures has one finding, and a missing size is held against none.
 pub spec fn accounts_for(findings: [Finding], test: Test) -> Bool {
@@ -76,23 +76,7 @@ fn check_result(test: Test, policy: Policy) -> List<Finding> {
   statistic = test.statistic
     else return estimated + check_p_values(test, policy, p => check_lone_p(test, p, policy))
   (findings, bases) = check_statistic(test, statistic, policy)
-  unshown: List<Basis> = if statistic.df.is_empty() {
-    bases.filter_map(with_df_rounded_down)
-  } else {
-    []
-  }
-
-  findings + estimated + check_p_values(test, policy, p => check_p(test, p, bases, unshown, policy))
-}
-
-// Textbooks round Welch's degrees of freedom down, and any other t's are whole already. Only the
-// lowest is needed, since the basis holds each whole number above that.
-fn with_df_rounded_down(basis: Basis) -> Basis? {
-  :statistics(:t(df), values) = basis.evidence else return none
-
-  // If an SD may be zero, the range starts at a whole number, less its floating-point error.
-  lowest = Interval.at(df.low * (1.0 + 1e-14))
-  Basis { ..basis, evidence: :statistics(:t(rounded_down(lowest)), values) }
+  findings + estimated + check_p_values(test, policy, p => check_p(test, p, bases, policy))
 }
 
 // Returns the findings on a statistic and its degrees of freedom, and what its p may follow from.
@@ -100,7 +84,7 @@ fn check_statistic(
   test: Test,
   statistic: Statistic,
   policy: Policy,
-) -> (List<Finding>, List<Basis>) {
+) -> (List<Finding>, Candidates<Basis>) {
   methods = methods_for(test, statistic.kind, statistic.df, policy.rounding) catch gap {
     found = Finding { subject: :statistic, figure: statistic.headline(), verdict: :unchecked(gap) }
     return ([found], printed_bases(test, statistic, [], policy.rounding))
@@ -114,7 +98,7 @@ fn check_against(
   statistic: Statistic,
   methods: [Method],
   policy: Policy,
-) -> (List<Finding>, List<Basis>) {
+) -> (List<Finding>, Candidates<Basis>) {
   claim result.0.map(found => found.subject)
     == Subject.df.only_if(statistic.df.size > 0) + [Subject.statistic]
 
@@ -123,9 +107,11 @@ fn check_against(
   best = preferring(by_df, tried => tried.fits_statistic)
 
   printed = printed_bases(test, statistic, best, policy.rounding)
-  recomputed = best.map(tried => tried.basis)
-  effect =
-    impact(reported_conclusion(test, printed, policy), conclusion_from(test, recomputed, policy))
+  recomputed = Candidates.join(best.map(tried => tried.bases))
+  effect = impact(
+    reported_conclusion(test, printed.shown, policy),
+    conclusion_from(test, recomputed.shown, policy),
+  )
 
   var findings = List<Finding>()
   if not statistic.df.is_empty() {
@@ -144,25 +130,34 @@ fn check_against(
 
   // If the statistic is misprinted, the p-value could follow from either version of it.
   is_reproduced = best.any(tried => tried.fits_df and tried.fits_statistic)
-  (findings, if is_reproduced { recomputed } else { printed + recomputed })
+  (findings, if is_reproduced { recomputed } else { Candidates.join([printed, recomputed]) })
 }
 
-// A reported test beside one method. The basis has what they agree on, and otherwise what the
+// A reported test beside one method. The bases have what they agree on, and otherwise what the
 // method gives.
 data Comparison {
   method: Method,
   fits_df: Bool,
   fits_statistic: Bool,
-  df: List<Interval>,
-  basis: Basis,
+  df: Candidates<List<Interval>>,
+  bases: Candidates<Basis>,
 }
 
 fn Comparison.of(statistic: Statistic, method: Method, rounding: Rounding) -> Comparison {
-  (fits_df, df) = compare_df(statistic.df, method, rounding)
+  (fits_df, df) = if statistic.df.is_empty() {
+    (true, method.df.candidates(:lowest_only))
+  } else {
+    (fits, ranges) = compare_df(statistic.df, method, rounding)
+    (fits, Candidates { shown: [ranges] })
+  }
+
   (fits_statistic, statistics) = compare_statistic(statistic.value, method, rounding)
   name = "{method.name} on the reported figures"
-  basis = Basis { name, evidence: :statistics(statistic.kind.distribution(df), statistics) }
-  Comparison { method, fits_df, fits_statistic, df, basis }
+  bases = df.map(ranges => {
+    Basis { name, evidence: :statistics(statistic.kind.distribution(ranges), statistics) }
+  })
+
+  Comparison { method, fits_df, fits_statistic, df, bases }
 }
 
 fn compare_df(printed: [Figure], method: Method, rounding: Rounding) -> (Bool, List<Interval>) {
@@ -178,7 +173,7 @@ fn compare_df(printed: [Figure], method: Method, rounding: Rounding) -> (Bool, L
       (fits, method.df.ranges())
     }
     :estimated(range) => {
-      df = printed.first() else return (true, [range])
+      df = printed[0]
       shared = estimates_behind(df, rounding).overlap(range) else return (false, [range])
 
       // The authors may have looked up p after they rounded the estimate.
@@ -264,7 +259,7 @@ fn statistic_verdict(
 fn impact_of_df(test: Test, statistic: Statistic, df: [Interval], policy: Policy) -> Impact {
   require statistic.df.size > 0
 
-  printed = printed_bases(test, statistic, [], policy.rounding)
+  printed = printed_bases(test, statistic, [], policy.rounding).shown
   changed = [as_printed(statistic, statistic.headline(), df, policy.rounding)]
   impact(reported_conclusion(test, printed, policy), conclusion_from(test, changed, policy))
 }
@@ -305,11 +300,12 @@ fn printed_bases(
   statistic: Statistic,
   comparisons: [Comparison],
   rounding: Rounding,
-) -> List<Basis> {
+) -> Candidates<Basis> {
   if statistic.df.is_empty() {
-    return comparisons.map(tried => {
-      as_printed(statistic, "{statistic.headline()} by {tried.method.name}", tried.df, rounding)
-    })
+    return Candidates.join(comparisons.map(tried => {
+      name = "{statistic.headline()} by {tried.method.name}"
+      tried.df.map(df => as_printed(statistic, name, df, rounding))
+    }))
   }
 
   // Welch's tests estimate their last degrees of freedom, so even a whole number may be rounded.
@@ -327,7 +323,7 @@ fn printed_bases(
     values.at_least(1.0)
   })
 
-  [as_printed(statistic, statistic.headline(), df, rounding)]
+  Candidates { shown: [as_printed(statistic, statistic.headline(), df, rounding)] }
 }
 
 fn as_printed(statistic: Statistic, name: Str, df: [Interval], rounding: Rounding) -> Basis {

@@ -8,8 +8,8 @@ import ./p_checks { Basis, Evidence, check_p, is_reached }
 import ./significance { Policy, impact }
 import ./stated { Stated }
 import ./summary { Summary }
-import ./t_statistics
 import ./wald
+import ./welch_rounding { Candidates }
 
 pub fn check_lone_p(test: Test, p: Stated, policy: Policy) -> Verdict {
   claim if test.design.lacks_a_size() { result is :unchecked(:no_sample_size) }
@@ -21,11 +21,11 @@ pub fn check_lone_p(test: Test, p: Stated, policy: Policy) -> Verdict {
   }
 
   tried = try_all(Test { ..test, design: test.design.sorted() }, policy.rounding)
-  if tried.gap is some(gap) and not is_reached(test, p, tried.bases + tried.rounded_down, policy) {
+  if tried.gap is some(gap) and not is_reached(test, p, tried.bases, policy) {
     return :unchecked(gap)
   }
 
-  check_p(test, p, tried.bases, tried.rounded_down, policy)
+  check_p(test, p, tried.bases, policy)
 }
 
 // An interval can contradict a p-value, but says too little to confirm one.
@@ -52,9 +52,8 @@ fn check_against_interval(test: Test, p: Stated, policy: Policy) -> Verdict {
 }
 
 data Tried {
-  bases: List<Basis> = [],
-  rounded_down: List<Basis> = [],  // Welch's test as a textbook has it, which no query shows
-  gap: Gap? = none,                // what's lacking for some test that the authors may have used
+  bases: Candidates<Basis> = Candidates {},
+  gap: Gap? = none,  // what's lacking for some test that the authors may have used
 }
 
 fn try_all(test: Test, rounding: Rounding) -> Tried {
@@ -88,7 +87,7 @@ fn Tried.add_groups(edit self, test: Test, groups: [Summary], rounding: Rounding
     if test.may_compare_shares() { @gap = @gap else gap }
   }
 
-  if @bases.is_empty() { @gap = @gap else lacking }
+  if @bases.shown.is_empty() { @gap = @gap else lacking }
 }
 
 fn Tried.add_counts(edit self, test: Test, rounding: Rounding) {
@@ -98,14 +97,14 @@ fn Tried.add_counts(edit self, test: Test, rounding: Rounding) {
   (a, b) = shares_of(test.design, rounding)
   @add(test, :chi_squared, rounding) catch :empty_category {}
   match fisher.p_values(a, b) {
-    some(tails) => @bases.push(basis("Fisher's exact test", :exact(tails)))
+    some(tails) => @bases.shown.push(basis("Fisher's exact test", :exact(tails)))
     none => @gap = @gap else :too_many_cases
   }
 
   if test.estimate is some(estimate)
       and estimate.measure is not :difference
       and wald.statistics(estimate.measure, a, b) is some(statistics) {
-    @bases.push(basis("the Wald test", :statistics(wald.squares, statistics)))
+    @bases.shown.push(basis("the Wald test", :statistics(wald.squares, statistics)))
   }
 }
 
@@ -117,12 +116,9 @@ fn Tried.add(edit self, test: Test, kind: Kind, rounding: Rounding) {
       :unknown(gap) => fail gap
     }
 
-    @bases.push(basis(method.name, :statistics(kind.distribution(method.df.ranges()), statistics)))
-    if method.df is :estimated(df) {
-      @rounded_down.push(
-        basis(method.name, :statistics(:t(t_statistics.rounded_down(df)), statistics))
-      )
-    }
+    @bases.add_all(method.df.candidates(:both_ends).map(df => {
+      basis(method.name, :statistics(kind.distribution(df), statistics))
+    }))
   }
 }
 

@@ -11,6 +11,7 @@ import ./interval { Interval }
 import ./ratios { Ratio }
 import ./summary { Summary }
 import ./t_statistics { Group }
+import ./welch_rounding { Candidates, RoundingDown }
 
 // Sample sizes alone give the degrees of freedom, even if the statistic can't be recomputed.
 pub data Method { name: Text, df: Df, statistics: Statistics }
@@ -21,6 +22,17 @@ pub fn Df.ranges(self) -> List<Interval> {
   match self {
     :counted(counts) => counts.map(count => Interval.of(count))
     :estimated(range) => [range]
+  }
+}
+
+// Returns the degrees of freedom that the authors may have used, if they don't print any.
+pub fn Df.candidates(self, rounding_down: RoundingDown) -> Candidates<List<Interval>> {
+  match self {
+    :counted(_) => Candidates { shown: [@ranges()] }
+    :estimated(range) => Candidates {
+      shown: [[range]],
+      rounded_down: [[rounding_down.apply(range)]],
+    }
   }
 }
 

@@ -6,6 +6,7 @@ import ./printing { p_range }
 import ./significance { Conclusion, Policy, impact }
 import ./stated { Stated }
 import ./tails { Distribution, Tails }
+import ./welch_rounding { Candidates }
 
 // Something that the authors could have computed a p-value from, with its name for a query.
 pub data Basis { name: Text, evidence: Evidence }
@@ -32,19 +33,17 @@ fn Basis.has_direction(self) -> Bool {
   distribution.has_direction()
 }
 
-fn explains(bases: [Basis], tail: Tail, reported: Interval) -> Bool {
-  bases.any(basis => basis.p_values(tail).meets(reported))
-}
+fn Basis.explains(self, tail: Tail, reported: Interval) -> Bool { @p_values(tail).meets(reported) }
 
 // Whether some recomputed range meets what's reported, if only at its bound.
-pub fn is_reached(test: Test, p: Stated, bases: [Basis], policy: Policy) -> Bool {
+pub fn is_reached(test: Test, p: Stated, bases: Candidates<Basis>, policy: Policy) -> Bool {
   tails: List<Tail> = if test.is_one_tailed { [:near, :far] } else { [:both] }
-  tails.any(tail => explains(bases, tail, p.sizes(policy.rounding)))
+  reported = p.sizes(policy.rounding)
+  tails.any(tail => bases.any(basis => basis.explains(tail, reported)))
 }
 
-// Those in `unshown` can explain p too, but a query neither shows them nor is ranked by them.
-pub fn check_p(test: Test, p: Stated, bases: [Basis], unshown: [Basis], policy: Policy) -> Verdict {
-  claim (result is :unchecked(_)) == bases.is_empty()
+pub fn check_p(test: Test, p: Stated, bases: Candidates<Basis>, policy: Policy) -> Verdict {
+  claim (result is :unchecked(_)) == bases.shown.is_empty()
 
   // A strict upper bound only passes if there's room for a probability below it.
   claim if result is :consistent and p.relation is :below { p.figure.numerator.value() != 0 }
@@ -54,7 +53,7 @@ pub fn check_p(test: Test, p: Stated, bases: [Basis], unshown: [Basis], policy: 
   claim if result is :inconsistent(asked)
       and asked.impact is not :may_change
       and not test.is_one_tailed {
-    every basis in bases {
+    every basis in bases.shown {
       every value: F64 {
         if basis.p_values(:both).has(value) {
           (asked.impact is :changes) == (policy.side_of(value) != policy.reported_conclusion(p))
@@ -63,19 +62,19 @@ pub fn check_p(test: Test, p: Stated, bases: [Basis], unshown: [Basis], policy: 
     }
   }
 
-  if bases.is_empty() { return :unchecked(:no_df) }
+  if bases.shown.is_empty() { return :unchecked(:no_df) }
 
   // A range reaches zero once its p-values are too small for a float, but none is below that.
   is_possible = not (p.relation is :below and p.figure.numerator.is_zero())
-  if is_possible and is_reached(test, p, bases + unshown, policy) { return :consistent }
+  if is_possible and is_reached(test, p, bases, policy) { return :consistent }
 
-  shown_tail = likeliest_tail(test)
-  results = bases.map(basis => "{p_range(basis.p_values(shown_tail), p.figure)} from {basis.name}")
-  note: Str = if test.is_one_tailed and bases.all(basis => basis.has_direction()) {
+  (shown, shown_tail, reported) = (bases.shown, likeliest_tail(test), p.sizes(policy.rounding))
+  results = shown.map(basis => "{p_range(basis.p_values(shown_tail), p.figure)} from {basis.name}")
+  note: Str = if test.is_one_tailed and shown.all(basis => basis.has_direction()) {
     ", one-tailed"
   } else if test.statistic?.kind is not some(:t) {
     ""
-  } else if is_possible and explains(bases, :near, p.sizes(policy.rounding)) {
+  } else if is_possible and shown.any(basis => basis.explains(:near, reported)) {
     ", two-tailed. The reported value would fit a one-tailed test"
   } else {
     ", two-tailed"
@@ -83,7 +82,7 @@ pub fn check_p(test: Test, p: Stated, bases: [Basis], unshown: [Basis], policy: 
 
   question = if test.statistic is none { "which test was used" } else { "if it was adjusted" }
   query(
-    impact(policy.reported_conclusion(p), conclusion_from(test, bases, policy)),
+    impact(policy.reported_conclusion(p), conclusion_from(test, shown, policy)),
     "p {p}",
     "We obtain {results.join(", or ")}{note}",
     "the p-value, and say {question}",

@@ -51,9 +51,6 @@ pub fn welch_df(a: Group, b: Group) -> Interval {
   if has_peak { Interval { ..ends, high: pooled_df.high } } else { ends }
 }
 
-// Textbooks round Welch's estimate down to a whole number.
-pub fn rounded_down(df: Interval) -> Interval { df.floor().at_least(1.0) }
-
 fn welch_df_at(share: F64, first_size: Int, second_size: Int) -> Interval {
   one = Interval.of(1)
   first = Interval.at(share).squared().over(Interval.of(first_size - 1))
