@@ -172,19 +172,6 @@ fn read_alpha(text: Str) -> Alpha {
   Alpha.read(text) else fail Mistake.expected("alpha", "between 0 and 1", text)
 }
 
-// Whether a test that gives no statistic shows signs of comparing its groups' means.
-pub fn Test.may_compare_means(self) -> Bool {
-  if @form is not none { return true }
-  if @estimate is some(estimate) { return estimate.measure is :difference }
-  @design is :groups(groups) and groups.all(group => group.mean is not none)
-}
-
-// The same, for their percentages.
-pub fn Test.may_compare_shares(self) -> Bool {
-  if @estimate is some(estimate) { return estimate.measure is not :difference }
-  @design is :groups(groups) and groups.all(group => group.percent is not none)
-}
-
 // Whether a measure is a ratio of paired percentages, which don't say how many pairs differ.
 pub fn Test.is_matched_ratio(self, measure: Measure) -> Bool {
   @form is some(:paired)

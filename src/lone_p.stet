@@ -4,10 +4,10 @@ import ./finding { Gap, Verdict, query }
 import ./fisher
 import ./hypothesis { Kind, Test }
 import ./methods { methods_for, shares_of }
+import ./outcomes { Outcome, outcomes_to_try }
 import ./p_checks { Basis, Evidence, check_p, is_reached }
 import ./significance { Policy, impact }
 import ./stated { Stated }
-import ./summary { Summary }
 import ./wald
 import ./welch_rounding { Candidates }
 
@@ -51,54 +51,44 @@ fn check_against_interval(test: Test, p: Stated, policy: Policy) -> Verdict {
   )
 }
 
-data Tried {
-  bases: Candidates<Basis> = Candidates {},
-  gap: Gap? = none,  // what's lacking for some test that the authors may have used
-}
+// The gap is the first thing that's lacking for some test that the authors may have used.
+data Tried { bases: Candidates<Basis> = Candidates {}, gap: Gap? = none }
 
 fn try_all(test: Test, rounding: Rounding) -> Tried {
-  var tried = Tried {}
-  match test.design {
+  outcomes: List<Outcome> = match test.design {
     :unstated => panic("there's nothing to try")
-    :one_sample(_, _) => tried.add(test, :t, rounding) catch gap { tried.gap = gap }
-    :counts(_) => tried.add_counts(test, rounding) catch gap { tried.gap = gap }
-    :groups(groups) => tried.add_groups(test, groups, rounding)
+    :one_sample(_, _) => [:means]
+    :counts(_) => [:percentages]
+    :groups(groups) => outcomes_to_try(test, groups)
+  }
+
+  var tried = Tried {}
+  for outcome in outcomes {
+    tried.add_tests_of(outcome, test, rounding) catch gap { tried.note(gap) }
   }
 
   tried
 }
 
-// Groups that give only means aren't held to lack percentages, nor the other way round.
-fn Tried.add_groups(edit self, test: Test, groups: [Summary], rounding: Rounding) {
-  // Where they give both, an estimate says which of the two outcomes p is about.
-  has_both = groups.all(group => group.mean is not none and group.percent is not none)
-  var lacking: Gap? = none
-  if not has_both or test.may_compare_means() {
+fn Tried.note(edit self, gap: Gap) { @gap = @gap else gap }
+
+fn Tried.add_tests_of(edit self, outcome: Outcome, test: Test, rounding: Rounding) {
+  match outcome {
     // The F of two groups is Student's test again.
-    @add(test, if groups.size == 2 { :t } else { :f }, rounding) catch gap {
-      lacking = gap
-      if test.may_compare_means() { @gap = gap }
-    }
+    :means if test.design is :groups([_, _, _, ..]) => @add(test, :f, rounding)
+    :means => @add(test, :t, rounding)
+    :percentages if test.design.is_two_by_two() => @add_two_by_two(test, rounding)
+    :percentages => @add(test, :chi_squared, rounding)
   }
-
-  if test.form is not none or (has_both and not test.may_compare_shares()) { return }
-  @add_counts(test, rounding) catch gap {
-    if groups.any(group => group.percent is not none) { lacking = gap }
-    if test.may_compare_shares() { @gap = @gap else gap }
-  }
-
-  if @bases.shown.is_empty() { @gap = @gap else lacking }
 }
 
-fn Tried.add_counts(edit self, test: Test, rounding: Rounding) {
-  if not test.design.is_two_by_two() { return @add(test, :chi_squared, rounding) }
-
+fn Tried.add_two_by_two(edit self, test: Test, rounding: Rounding) {
   // An empty column has no chi-squared, but Fisher's test still applies.
   (a, b) = shares_of(test.design, rounding)
   @add(test, :chi_squared, rounding) catch :empty_category {}
   match fisher.p_values(a, b) {
     some(tails) => @bases.shown.push(basis("Fisher's exact test", :exact(tails)))
-    none => @gap = @gap else :too_many_cases
+    none => @note(:too_many_cases)
   }
 
   if test.estimate is some(estimate)

@@ -3,6 +3,7 @@ import ./figure { Rounding }
 import ./finding { Impact, Verdict, query }
 import ./hypothesis { Statistic, Test }
 import ./interval { Interval }
+import ./outcomes { indicated_outcomes }
 
 // `impact_of` says what other degrees of freedom would do to the test's conclusion.
 pub fn check_total(
@@ -19,7 +20,9 @@ pub fn check_total(
   sizes = test.design.sizes() else return :unchecked(:no_sample_size)
   may_be_t = match test.statistic {
     some(statistic) => statistic.kind is :t
-    none => sizes.size == 2 and test.may_compare_means()
+    none => test.design is :groups(groups)
+      and groups.size == 2
+      and indicated_outcomes(test, groups).has(:means)
   }
 
   may_be_paired = may_be_t and test.form is none | some(:paired)
