@@ -1,12 +1,12 @@
-// The standard ways to compute a confidence interval from two groups, in the order that they're
-// named.
+// The standard ways to compute a confidence interval from two independent groups, in the order that
+// they're named.
 import ./design { Design }
 import ./estimate { Measure }
 import ./figure { Figure, Rounding }
 import ./finding { Gap }
-import ./hypothesis { Test }
+import ./hypothesis { Form }
 import ./interval { Interval }
-import ./methods { Df, group_of, may_be_paired, ratio_of }
+import ./methods { Df, group_of, ratio_of }
 import ./t_statistics { student_variance, welch_df, welch_variance }
 import ./tails { Distribution }
 import ./wald
@@ -17,40 +17,40 @@ pub data Ends { method: Text, low: Interval, high: Interval }
 
 // Fails with the Gap that leaves the interval unchecked.
 pub fn intervals_for(
-  test: Test,
+  form: Form?,
   design: Design,
   measure: Measure,
   alpha: Figure,
   rounding: Rounding,
 ) -> Candidates<Ends> {
   chance = Interval.around(alpha.float(), alpha.float())
-  if measure is :difference { return t_intervals(test, design, chance, rounding) }
+  if measure is :difference { return t_intervals(form, design, chance, rounding) }
 
   (low, high) = wald.ends(ratio_of(measure, design, rounding), chance)
   Candidates { shown: [Ends { method: "the Wald method", low, high }] }
 }
 
 fn t_intervals(
-  test: Test,
+  form: Form?,
   design: Design,
   alpha: Interval,
   rounding: Rounding,
 ) -> Candidates<Ends> {
+  require form is not some(:paired)
+
   :groups([a, b]) = design else panic("diff is only read with two groups")
   sizes = design.sizes() else fail Gap.no_sample_size
-  printed_df = if test.statistic is some(t) and t.kind is :t { t.df } else { [] }
-  if may_be_paired(test.form, printed_df, sizes) { fail Gap.no_correlation }
   if sizes.has(1) { fail Gap.too_few_cases }
 
   (first, second) = (group_of(a, rounding), group_of(b, rounding))
   difference = first.mean.minus(second.mean)
   var found = Candidates<Ends> {}
-  if test.form is not some(:welch) {
+  if form is not some(:welch) {
     margin = t_margin(Interval.of(sizes.sum() - 2), student_variance(first, second), alpha)
     found.shown.push(around("Student's test", difference, margin))
   }
 
-  if test.form is not some(:student) {
+  if form is not some(:student) {
     (df, variance) = (Df.estimated(welch_df(first, second)), welch_variance(first, second))
     found.add_all(df.candidates(:both_ends).map(ranges => {
       around("Welch's test", difference, t_margin(ranges[0], variance, alpha))

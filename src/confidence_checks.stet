@@ -1,4 +1,5 @@
-// Checks a confidence interval against the groups or the table that it's said to come from.
+// Checks a confidence interval against the independent groups or the table that it's said to come
+// from.
 import ./confidence { Ends, intervals_for }
 import ./estimate { ConfidenceInterval, Measure }
 import ./figure { Rounding }
@@ -19,16 +20,12 @@ pub fn check_interval(
   rounding: Rounding,
 ) -> Verdict {
   require orders.size > 0
-  claim if measure is :difference and test.form is some(:paired) { fails }
 
   (low, high) = (reported.low.interval(rounding), reported.high.interval(rounding))
   var shown = List<Ends>(), results = List<Text>()
-  for i, order in orders {
-    // A paired difference fails on the first order.
-    invariant if measure is :difference and test.form is some(:paired) { i == 0 }
-
+  for order in orders {
     design = if order is :given { test.design } else { test.design.reversed() }
-    intervals = intervals_for(test, design, measure, reported.alpha, rounding)
+    intervals = intervals_for(test.form, design, measure, reported.alpha, rounding)
     if intervals.any(ends => ends.low.meets(low) and ends.high.meets(high)) { return :consistent }
 
     for ends in intervals.shown {

@@ -11,6 +11,8 @@ import ./figure { Figure, Rounding }
 import ./finding { Finding, Gap, Verdict, query }
 import ./hypothesis { Test }
 import ./methods { ratio_of }
+import ./outcomes { Outcome }
+import ./pairs { has_unequal_pairs, needs_correlation }
 import ./printing { exact_range }
 
 pub fn check_estimate(test: Test, rounding: Rounding) -> List<Finding> {
@@ -37,17 +39,13 @@ fn check_value(test: Test, estimate: Estimate, rounding: Rounding) -> Verdict {
 
   if test.design is :unstated { return check_inside(estimate, rounding) }
 
-  sizes = test.design.sizes() else fail Gap.no_sample_size
-  if estimate.measure is :odds_ratio and test.is_matched_ratio(estimate.measure) {
-    fail Gap.no_correlation
-  }
+  if test.design.sizes() is none { fail Gap.no_sample_size }
+  if needs_correlation(test, estimate.measure, :value) { fail Gap.no_correlation }
 
   given = recompute(estimate, test.design, rounding)
   reversed = recompute(estimate, test.design.reversed(), rounding)
   if given.fits or reversed.fits { return :consistent }
-
-  // The complete pairs have means and percentages of their own.
-  if test.form is some(:paired) and sizes.min() != sizes.max() { fail Gap.unequal_pairs }
+  if has_unequal_pairs(test) { fail Gap.unequal_pairs }
 
   query(
     :none_seen,
@@ -67,7 +65,7 @@ fn check_ends(
 
   if test.design is :unstated { fail Gap.no_data }
   if test.design.sizes() is none { fail Gap.no_sample_size }
-  if test.is_matched_ratio(estimate.measure) { fail Gap.no_correlation }
+  if needs_correlation(test, estimate.measure, :interval) { fail Gap.no_correlation }
 
   // If the estimate fits in just one order, that's the one that the authors used.
   fits =
@@ -91,8 +89,8 @@ fn recompute(estimate: Estimate, design: Design, rounding: Rounding) -> Recomput
     succeeds and result.fits
   }
 
-  claim if succeeds and estimate.measure is not :difference and design is :groups(groups) {
-    groups.all(group => group.percent is not none)
+  claim if succeeds and design is :groups(groups) {
+    Outcome.of(estimate.measure).is_given_by_all(groups)
   }
 
   if estimate.measure is not :difference {

@@ -1,7 +1,7 @@
 // What a manuscript reports about one significance test.
 import ./clauses { Clause, Field, Line, Mistake, estimate_fields }
 import ./design { Design, Labels }
-import ./estimate { Estimate, Measure }
+import ./estimate { Estimate }
 import ./figure { Figure }
 import ./interval { Interval }
 import ./significance { Alpha }
@@ -170,14 +170,6 @@ fn read_p(clause: Clause) -> Stated {
 
 fn read_alpha(text: Str) -> Alpha {
   Alpha.read(text) else fail Mistake.expected("alpha", "between 0 and 1", text)
-}
-
-// Whether a measure is a ratio of paired percentages, which don't say how many pairs differ.
-pub fn Test.is_matched_ratio(self, measure: Measure) -> Bool {
-  @form is some(:paired)
-    and measure is not :difference
-    and @design is :groups(groups)
-    and groups.all(group => group.percent is not none)
 }
 
 // Prints the statistic with its degrees of freedom, as in "F(2, 84) = 3.10".

@@ -6,6 +6,7 @@ import ./hypothesis { Kind, Test }
 import ./methods { methods_for, shares_of }
 import ./outcomes { Outcome, outcomes_to_try }
 import ./p_checks { Basis, Evidence, check_p, is_reached }
+import ./pairs { needs_correlation }
 import ./significance { Policy, impact }
 import ./stated { Stated }
 import ./wald
@@ -16,7 +17,7 @@ pub fn check_lone_p(test: Test, p: Stated, policy: Policy) -> Verdict {
 
   if test.design is :unstated { return check_against_interval(test, p, policy) }
   if test.design.sizes() is none { return :unchecked(:no_sample_size) }
-  if test.estimate is some(estimate) and test.is_matched_ratio(estimate.measure) {
+  if test.estimate is some(estimate) and needs_correlation(test, estimate.measure, :lone_p) {
     return :unchecked(:no_correlation)
   }
 

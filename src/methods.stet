@@ -6,8 +6,9 @@ import ./design { Design }
 import ./estimate { Measure }
 import ./figure { Figure, Rounding }
 import ./finding { Gap }
-import ./hypothesis { Form, Kind, Test }
+import ./hypothesis { Kind, Test }
 import ./interval { Interval }
+import ./pairs { has_unequal_pairs, may_use_paired_t }
 import ./ratios { Ratio }
 import ./summary { Summary }
 import ./t_statistics { Group }
@@ -54,7 +55,7 @@ pub fn methods_for(
       sizes = test.design.sizes() else fail Gap.no_sample_size
       if kind is not :chi_squared and sizes.has(1) { fail Gap.too_few_cases }
       match kind {
-        :t => two_sample_methods(test, printed_df, summaries, sizes, rounding)
+        :t => two_sample_methods(test, summaries, sizes, rounding)
         :f => [anova_method(printed_df, summaries, sizes, rounding)]
         :chi_squared => percentage_methods(summaries, rounding)
       }
@@ -86,7 +87,6 @@ fn one_sample_method(summary: Summary, tested_mean: Figure, rounding: Rounding) 
 
 fn two_sample_methods(
   test: Test,
-  printed_df: [Figure],
   summaries: [Summary],
   sizes: [Int],
   rounding: Rounding,
@@ -108,19 +108,14 @@ fn two_sample_methods(
     }))
   }
 
-  if may_be_paired(test.form, printed_df, sizes) {
-    if sizes[0] != sizes[1] { fail Gap.unequal_pairs }
+  if may_use_paired_t(test) {
+    if has_unequal_pairs(test) { fail Gap.unequal_pairs }
     methods.push(method("a paired test", :counted([sizes[0] - 1]), () => {
       t_statistics.paired(group_of(a, rounding), group_of(b, rounding))
     }))
   }
 
   methods
-}
-
-pub fn may_be_paired(form: Form?, df: [Figure], sizes: [Int]) -> Bool {
-  if form is some(named) { return named is :paired }
-  sizes[0] == sizes[1] and df is [printed] and printed.float() == F64(sizes[0] - 1)
 }
 
 fn anova_method(

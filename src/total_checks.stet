@@ -3,7 +3,7 @@ import ./figure { Rounding }
 import ./finding { Impact, Verdict, query }
 import ./hypothesis { Statistic, Test }
 import ./interval { Interval }
-import ./outcomes { indicated_outcomes }
+import ./pairs { has_unequal_pairs, total_may_count_pairs }
 
 // `impact_of` says what other degrees of freedom would do to the test's conclusion.
 pub fn check_total(
@@ -18,21 +18,11 @@ pub fn check_total(
   }
 
   sizes = test.design.sizes() else return :unchecked(:no_sample_size)
-  may_be_t = match test.statistic {
-    some(statistic) => statistic.kind is :t
-    none => test.design is :groups(groups)
-      and groups.size == 2
-      and indicated_outcomes(test, groups).has(:means)
-  }
-
-  may_be_paired = may_be_t and test.form is none | some(:paired)
-  if total == sizes.sum() or (may_be_paired and sizes.all(size => size == total)) {
+  if total == sizes.sum() or (total == sizes[0] and total_may_count_pairs(test)) {
     return :consistent
   }
 
-  if test.form is some(:paired) and sizes.min() != sizes.max() and total < sizes.sum() {
-    return :unchecked(:unequal_pairs)
-  }
+  if has_unequal_pairs(test) and total < sizes.sum() { return :unchecked(:unequal_pairs) }
 
   which = if test.statistic is some(statistic) { " for {statistic.headline()}" } else { "" }
   query(
