@@ -4,58 +4,21 @@
 import big { Integer }
 import ./design { Design }
 import ./estimate_checks { check_estimate }
-import ./estimate_rules { estimate_subjects }
+import ./estimate_rules
 import ./figure { Figure, Rounding }
 import ./finding { Finding, Impact, Subject, Verdict, query }
-import ./hypothesis { Kind, Statistic, Test }
+import ./hypothesis { Statistic, Test }
+import ./hypothesis_rules { accounts_for, p_subjects }
 import ./interval { Interval }
 import ./lone_p { check_lone_p }
 import ./methods { Method, methods_for }
 import ./p_checks { Basis, check_p, conclusion_from }
+import ./printed_test { as_printed, printed_basis, reported_conclusion, welch_df_behind }
 import ./printing { statistic_range }
-import ./significance { Conclusion, Policy, impact }
+import ./significance { Policy, impact }
 import ./stated { Stated }
 import ./total_checks { check_total }
 import ./welch_rounding { Candidates }
-
-// Whether each of a test's figures has one finding, and a missing size is held against none.
-pub spec fn accounts_for(findings: [Finding], test: Test) -> Bool {
-  subjects = findings.map(found => found.subject)
-  if test.design.lacks_a_size() {
-    return subjects == subjects_of(test, false)
-      and every found in findings { is_fair_without_a_size(found, test) }
-  }
-
-  // The degrees of freedom have their own finding, unless they're unchecked with the statistic.
-  subjects == subjects_of(test, prints_df(test))
-    or (subjects == subjects_of(test, false) and every found in findings {
-      if found.subject is :statistic { found.verdict is :unchecked(_) }
-    })
-}
-
-spec fn subjects_of(test: Test, with_df: Bool) -> [Subject] {
-  Subject.total.only_if(test.total is not none)
-    + Subject.df.only_if(with_df)
-    + Subject.statistic.only_if(test.statistic is not none)
-    + estimate_subjects(test)
-    + p_subjects(test)
-}
-
-spec fn prints_df(test: Test) -> Bool {
-  test.statistic is some(statistic) and statistic.df.size > 0
-}
-
-spec fn p_subjects(test: Test) -> [Subject] {
-  Subject.p.only_if(test.p is not none) + Subject.ns.only_if(test.is_marked_ns)
-}
-
-// Only a p-value can be checked without a sample size, and that takes printed degrees of freedom.
-spec fn is_fair_without_a_size(found: Finding, test: Test) -> Bool {
-  match found.subject {
-    :p | :ns if test.statistic is not none => (found.verdict is :unchecked(_)) != prints_df(test)
-    else => found.verdict is :unchecked(:no_sample_size)
-  }
-}
 
 pub fn check_test(test: Test, general: Policy) -> List<Finding> {
   claim accounts_for(result, test)
@@ -64,10 +27,7 @@ pub fn check_test(test: Test, general: Policy) -> List<Finding> {
   policy = Policy { ..general, alpha: test.alpha else general.alpha }
   findings = check_result(test, policy)
   total = test.total else return findings
-  verdict = check_total(test, total, policy.rounding, (statistic, df) => {
-    impact_of_df(test, statistic, df, policy)
-  })
-
+  verdict = check_total(test, total, policy)
   [Finding { subject: :total, figure: "N = {total}", verdict }] + findings
 }
 
@@ -174,24 +134,11 @@ fn compare_df(printed: [Figure], method: Method, rounding: Rounding) -> (Bool, L
     }
     :estimated(range) => {
       df = printed[0]
-      shared = estimates_behind(df, rounding).overlap(range) else return (false, [range])
+      shared = welch_df_behind(df, rounding).overlap(range) else return (false, [range])
 
       // The authors may have looked up p after they rounded the estimate.
       (true, [shared.hull(Interval.at(df.float()))])
     }
-  }
-}
-
-// Textbooks round Welch's estimate down to a whole number, so that's always permitted.
-fn estimates_behind(df: Figure, rounding: Rounding) -> Interval {
-  rounded = df.interval(rounding)
-  if not df.is_whole() { return rounded }
-
-  // No rounding turns one whole number into the next, so both neighbors are left out.
-  value = df.float()
-  Interval {
-    low: max(rounded.low, (value - 1.0).nextafter(value)),
-    high: (value + 1.0).nextafter(value),
   }
 }
 
@@ -255,22 +202,6 @@ fn statistic_verdict(
   )
 }
 
-// What it would do to the conclusion if the printed statistic had these degrees of freedom instead.
-fn impact_of_df(test: Test, statistic: Statistic, df: [Interval], policy: Policy) -> Impact {
-  require statistic.df.size > 0
-
-  printed = printed_bases(test, statistic, [], policy.rounding).shown
-  changed = [as_printed(statistic, statistic.headline(), df, policy.rounding)]
-  impact(reported_conclusion(test, printed, policy), conclusion_from(test, changed, policy))
-}
-
-// With no p-value and no "ns", a reader would go by the printed statistic.
-fn reported_conclusion(test: Test, printed: [Basis], policy: Policy) -> Conclusion {
-  if test.is_marked_ns { return :not_significant }
-  if test.p is some(p) { return policy.reported_conclusion(p) }
-  conclusion_from(test, printed, policy)
-}
-
 fn check_p_values(test: Test, policy: Policy, check: fn(Stated) -> Verdict) -> List<Finding> {
   claim result.map(found => found.subject) == p_subjects(test)
   claim every found in result {
@@ -308,33 +239,5 @@ fn printed_bases(
     }))
   }
 
-  // Welch's tests estimate their last degrees of freedom, so even a whole number may be rounded.
-  may_round_down = test.form is some(:welch) or (statistic.kind is :t and test.design is :groups(_))
-  df = List.filled_by(statistic.df.size, i => {
-    is_estimate = i == statistic.df.size - 1 and may_be_welch(test, statistic.kind)
-    values = if is_estimate and may_round_down {
-      estimates_behind(statistic.df[i], rounding)
-    } else if is_estimate {
-      statistic.df[i].interval(rounding)
-    } else {
-      statistic.df[i].exact_if_whole(rounding)
-    }
-
-    values.at_least(1.0)
-  })
-
-  Candidates { shown: [as_printed(statistic, statistic.headline(), df, rounding)] }
-}
-
-fn as_printed(statistic: Statistic, name: Str, df: [Interval], rounding: Rounding) -> Basis {
-  sizes = statistic.value.sizes(rounding)
-  Basis { name, evidence: :statistics(statistic.kind.distribution(df), sizes) }
-}
-
-fn may_be_welch(test: Test, kind: Kind) -> Bool {
-  match kind {
-    :t => test.form is none | some(:welch) and test.design is not :one_sample(_, _)
-    :f => true
-    :chi_squared => false
-  }
+  Candidates { shown: [printed_basis(test, statistic, rounding)] }
 }

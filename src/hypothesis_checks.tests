@@ -102,19 +102,6 @@ test "a group with no sample size leaves the statistic unchecked" {
   expect judged("t = 0.1, p < .001, groups = A vs No n") == "no_sample_size, no_df"
 }
 
-test "leaving out a sample size doesn't raise a query" {
-  // Welch's estimate is 5.9, which the authors rounded down.
-  size = each("n = 4", "n = ?")
-  summaries = "A: n = 4, M = 5.00, SD = 1.00\nB: {size}, M = 3.10, SD = 1.15\n"
-  expect queries(checked_test(summaries + "t(5) = 2.49, p = .048, groups = A vs B")) == ""
-}
-
-test "whole degrees of freedom are exact unless they could be Welch's" {
-  expect judged("t(8) = 2.50, p = .035") == "no_data, consistent"
-  expect judged("F(2, 8) = 5.00, p = .037") == "no_data, consistent"
-  expect judged("t(8) = 2.50, p = .035, {each("student", "paired")}") == "no_data, none_seen"
-}
-
 test "no rounding lifts Welch's degrees of freedom above Student's" {
   same = "n = 30, M = 5.0, SD = 1.0"
   reported = test_in("A: {same}\nB: {same}\nt(59) = 0.1, groups = A vs B")
@@ -126,10 +113,6 @@ test "corrected degrees of freedom may end in a zero" {
   expect judged("F(2, {each("23.1", "23.0")}) = 7.4, groups = A vs B vs C") == "corrected_df"
   expect judged("F(2.0, 47.0) = 7.4, groups = A vs B vs C") == "consistent, changes"
   expect judged("F(2, {each("23", "74.0")}) = 7.4, groups = A vs B vs C") == "changes, changes"
-}
-
-test "a test that's said to be Welch's may round its df down without naming its groups" {
-  expect judged("t(5) = 2.49, p = .048, welch") == "no_data, consistent"
 }
 
 test "a very coarse mean doesn't make F's verdict depend on the order of the groups" {

@@ -2,6 +2,7 @@
 import ./estimate_rules
 import ./finding { Finding, Query }
 import ./hypothesis_checks { check_test }
+import ./hypothesis_rules
 import ./manuscript { Entry }
 import ./significance { Policy }
 import ./summary_checks { check_summary }
@@ -39,7 +40,7 @@ fn check_entry(entry: Entry, policy: Policy) -> List<Checked> {
 spec fn accounts_for(findings: [Finding], entry: Entry, policy: Policy) -> Bool {
   match entry.reported {
     :summary(summary) => summary_rules.accounts_for(findings, summary, policy.rounding)
-    :test(test) => hypothesis_checks.accounts_for(findings, test)
+    :test(test) => hypothesis_rules.accounts_for(findings, test)
       and every found in findings { estimate_rules.is_right(found, test, policy.rounding) }
   }
 }
