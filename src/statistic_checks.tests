@@ -1,4 +1,5 @@
 import ./helpers { checked_test, queries, test_in, usual_policy, verdicts }
+import ./hypothesis_checks { check_test }
 
 // At these exact values, A against B has Student's t(38) = 1.55 and Welch's t(37.96) = 2.37.
 const groups = """
