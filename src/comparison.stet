@@ -50,11 +50,11 @@ fn compare_df(printed: [Figure], method: Method, rounding: Rounding) -> (Bool, L
 
       (fits, method.df.ranges())
     }
-    :estimated(range) => {
+    :welch(range) => {
       df = printed[0]
       shared = welch_df_behind(df, rounding).overlap(range) else return (false, [range])
 
-      // The authors may have looked up p after they rounded the estimate.
+      // The authors may have looked up p after they rounded the degrees of freedom.
       (true, [shared.hull(Interval.at(df.float()))])
     }
   }

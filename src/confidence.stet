@@ -51,7 +51,7 @@ fn t_intervals(
   }
 
   if form is not some(:student) {
-    (df, variance) = (Df.estimated(welch_df(first, second)), welch_variance(first, second))
+    (df, variance) = (Df.welch(welch_df(first, second)), welch_variance(first, second))
     found.add_all(df.candidates(:both_ends).map(ranges => {
       around("Welch's test", difference, t_margin(ranges[0], variance, alpha))
     }))

@@ -50,7 +50,7 @@ test "an end that may be the null value might change a conclusion" {
 }
 
 test "Welch's degrees of freedom may have been rounded down" {
-  // The estimate of 5.9 gives 0.03 to 3.77, and 5 gives -0.06 to 3.86.
+  // The unrounded 5.9 give 0.03 to 3.77, and 5 give -0.06 to 3.86.
   small = "D: n = 4, M = 5.00, SD = 1.00\nE: n = 4, M = 3.10, SD = 1.15\ndiff = 1.90, welch, groups = D vs E"
   expect judged("{small}, 95% CI {each("0.03 to 3.77", "-0.06 to 3.86")}") == "consistent"
   expect judged("{small}, 95% CI -0.06 to 3.77") == "changes"

@@ -26,11 +26,11 @@ pub fn check_test(test: Test, general: Policy) -> List<Finding> {
 }
 
 fn check_result(test: Test, policy: Policy) -> List<Finding> {
-  estimated = check_estimate(test, policy.rounding)
+  on_estimate = check_estimate(test, policy.rounding)
   statistic = test.statistic
-    else return estimated + check_p_values(test, policy, p => check_lone_p(test, p, policy))
-  (findings, bases) = check_statistic(test, statistic, policy)
-  findings + estimated + check_p_values(test, policy, p => check_p(test, p, bases, policy))
+    else return on_estimate + check_p_values(test, policy, p => check_lone_p(test, p, policy))
+  (on_statistic, bases) = check_statistic(test, statistic, policy)
+  on_statistic + on_estimate + check_p_values(test, policy, p => check_p(test, p, bases, policy))
 }
 
 fn check_p_values(test: Test, policy: Policy, check: fn(Stated) -> Verdict) -> List<Finding> {

@@ -44,7 +44,7 @@ test "a kind of t-test that's named is the only one tried" {
 }
 
 test "Welch's degrees of freedom may have been rounded down" {
-  // The estimate of 5.9 gives .048, and 5 gives .055.
+  // The unrounded 5.9 give .048, and 5 give .055.
   small = "E: n = 4, M = 5.00, SD = 1.00\nF: n = 4, M = 3.10, SD = 1.15\n"
   expect judged("{small}p = {each(".048", ".055")}, welch, groups = E vs F") == "consistent"
   expect judged("{small}p = .052, welch, groups = E vs F") == "changes"

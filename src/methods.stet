@@ -16,13 +16,16 @@ import ./welch_rounding { Candidates, RoundingDown }
 
 // Sample sizes alone give the degrees of freedom, even if the statistic can't be recomputed.
 pub data Method { name: Text, df: Df, statistics: Statistics }
-pub type Df = counted(List<Int>) | estimated(Interval)
+
+// Welch's degrees of freedom depend on the deviations too, so they're only known to be in a range.
+pub type Df = counted(List<Int>) | welch(Interval)
+
 pub type Statistics = within(Interval) | unknown(Gap)
 
 pub fn Df.ranges(self) -> List<Interval> {
   match self {
     :counted(counts) => counts.map(count => Interval.of(count))
-    :estimated(range) => [range]
+    :welch(range) => [range]
   }
 }
 
@@ -30,10 +33,7 @@ pub fn Df.ranges(self) -> List<Interval> {
 pub fn Df.candidates(self, rounding_down: RoundingDown) -> Candidates<List<Interval>> {
   match self {
     :counted(_) => Candidates { shown: [@ranges()] }
-    :estimated(range) => Candidates {
-      shown: [[range]],
-      rounded_down: [[rounding_down.apply(range)]],
-    }
+    :welch(range) => Candidates { shown: [[range]], rounded_down: [[rounding_down.apply(range)]] }
   }
 }
 
@@ -103,7 +103,7 @@ fn two_sample_methods(
     // Whatever the deviations are, Welch's degrees of freedom lie in this range.
     widest = Interval.of(min(sizes[0], sizes[1]) - 1).hull(Interval.of(sizes.sum() - 2))
     df = t_statistics.welch_df(group_of(a, rounding), group_of(b, rounding)) catch _ { widest }
-    methods.push(method("Welch's test", :estimated(df), () => {
+    methods.push(method("Welch's test", :welch(df), () => {
       t_statistics.welch(group_of(a, rounding), group_of(b, rounding))
     }))
   }

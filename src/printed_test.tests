@@ -12,7 +12,7 @@ test "a test that's said to be Welch's may round its df down without naming its 
 }
 
 test "leaving out a sample size doesn't raise a query" {
-  // Welch's estimate is 5.9, which the authors rounded down.
+  // Welch's degrees of freedom are 5.9, which the authors rounded down.
   size = each("n = 4", "n = ?")
   summaries = "A: n = 4, M = 5.00, SD = 1.00\nB: {size}, M = 3.10, SD = 1.15\n"
   expect queries(checked_test(summaries + "t(5) = 2.49, p = .048, groups = A vs B")) == ""

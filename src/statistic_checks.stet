@@ -87,7 +87,7 @@ fn df_verdict(statistic: Statistic, comparisons: [Comparison], effect: Impact) -
   results = comparisons.map(tried => {
     df = match tried.method.df {
       :counted(counts) => counts.map(count => "{count}").join(" and ")
-      :estimated(range) => statistic_range(range, statistic.df[0])
+      :welch(range) => statistic_range(range, statistic.df[0])
     }
 
     "{df} for {tried.method.name}"

@@ -41,7 +41,7 @@ test "a p-value may have been looked up from the rounded statistic" {
 }
 
 test "Welch's p-value goes with the printed degrees of freedom, rounded or not" {
-  // The estimate is 5.9, and .0470 takes the whole 6.
+  // Welch's degrees of freedom are 5.9, and .0470 takes the whole 6.
   fine = "D: n = 4, M = 5.00, SD = 1.00\nE: n = 4, M = 3.10, SD = 1.15\n"
   expect judged("{fine}t(6) = 2.49, p = .0470, groups = D vs E, welch") == all_consistent
 
@@ -123,7 +123,7 @@ test "a very coarse mean doesn't make F's verdict depend on the order of the gro
   expect verdicts(checked_test("{arms}\nF = 25.0, groups = {order}")) == "consistent"
 }
 
-// Welch's estimate of 5.96 gives p = .046, and 5 gives .054.
+// Welch's 5.96 degrees of freedom give p = .046, and 5 give .054.
 const small_groups = "D: n = 5, M = 19.80, SD = 3.49\nE: n = 5, M = 24.20, SD = 1.79\n"
 
 test "a misprinted t with no df is ranked by the unrounded ones, and p may use either" {
@@ -137,8 +137,8 @@ test "degrees of freedom that are printed with a fraction weren't rounded down" 
     == "consistent, consistent, changes"
 }
 
-test "rounding down gives a whole number, and nothing between that and the estimate" {
-  // The estimate is 5.8 to 6.1. It would take 5.4 to give .051.
+test "rounding down gives a whole number, and nothing between that and the unrounded range" {
+  // The degrees of freedom are 5.8 to 6.1. It would take 5.4 to give .051.
   design = "D: n = 5, M = 19.8, SD = 3.5\nE: n = 5, M = 24.2, SD = 1.8\nwelch, groups = D vs E"
   expect judged("{design}, t = 2.51, p = .054") == "consistent, consistent"
   expect judged("{design}, t = 2.51, p = .051") == "consistent, changes"
