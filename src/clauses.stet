@@ -170,7 +170,7 @@ fn split_clauses(text: Str) -> List<Text> {
       and pieces.flat_map(piece => content(piece)) == content(text.bytes[..start])
 
     if byte is '(' | ')' { is_inside = byte == '(' }
-    if byte is '[' | ']' and read_interval(text[start..at].trim()) is not none {
+    if byte is '[' | ']' and read_interval_clause(text[start..at].trim()) is not none {
       is_inside = byte == '['
     }
 
@@ -224,7 +224,7 @@ fn read_clause(text: Str) -> (Field, Clause) {
   name = text[..text.find_in(name_ends) else text.size]
   var rest = text[name.size..].trim()
   field = field_named(name) else {
-    if read_interval(text) is some(clause) { return (:interval, clause) }
+    if read_interval_clause(text) is some(clause) { return (:interval, clause) }
     number = text.strip_suffix("%") else fail unknown_clause(text)
     return (:percent, Clause { arguments: none, relation: :equals, value: number.trim() })
   }
@@ -251,7 +251,7 @@ fn read_clause(text: Str) -> (Field, Clause) {
 }
 
 // Returns none unless the text begins as "95% CI" does.
-fn read_interval(text: Str) -> Clause? {
+fn read_interval_clause(text: Str) -> Clause? {
   claim if result is some(clause) and text == text.trim() {
     text.ends_with(clause.value) and clause.relation is none
   }

@@ -64,7 +64,7 @@ pub fn Estimate.read(line: Line, design: Design) -> Estimate? {
       measure,
       value: read_value(measure.field.title, text, measure),
       interval: if line.clauses.get(:interval) is some(clause) {
-        read_interval(clause, measure)
+        read_confidence_interval(clause, measure)
       } else {
         none
       },
@@ -95,7 +95,7 @@ fn read_value(subject: Str, text: Str, measure: Measure) -> Figure {
   figure
 }
 
-fn read_interval(clause: Clause, measure: Measure) -> ConfidenceInterval {
+fn read_confidence_interval(clause: Clause, measure: Measure) -> ConfidenceInterval {
   text = clause.arguments else fail Mistake { message: "an interval needs a level" }
   (level, alpha) =
     read_level(text) else fail Mistake.expected("an interval's level", "between 0 and 100", text)
