@@ -6,7 +6,7 @@ import ./t_statistics { Group }
 const max_groups_searched = 12
 
 // This is far more than the floating-point error of a sum of squares, as a share of it.
-pub const margin = 1e-9
+const margin = 1e-9
 
 pub data Mean { size: Int, values: Interval }
 

@@ -1,9 +1,14 @@
 // Pearson's chi-squared, from counts or from the ranges of counts that percentages stand for.
-import ./anova { Mean, margin, squares_between }
+import ./anova { Mean, squares_between }
 import ./interval { Interval, hull_of, sum_of }
+import ./share { Share }
 
 // The most ways to choose the counts behind three or more percentages that are tried.
 const max_tables_searched = 10_000
+
+// How far a statistic from `Totals` is widened, as a share of it. Each group adds one positive term
+// that's been rounded a few times, so this is far more than its floating-point error.
+const margin = 1e-9
 
 // Yates's correction moves each count half a case toward its expected value.
 pub table Correction | test_name: Str {
@@ -44,13 +49,6 @@ fn cell(count: Int, expected: i128, divisor: Int, correction: Correction) -> Int
 }
 
 fn enclose(number: i128) -> Interval { Interval.around(F64(number), F64(number)) }
-
-// Between `fewest` and `most` of a group's cases have some outcome.
-pub data Share { size: Int, fewest: Int, most: Int } where 0 <= fewest <= most <= size and size > 0
-
-pub fn Share.proportions(self) -> Interval {
-  Interval.of(@fewest).hull(Interval.of(@most)).over(Interval.of(@size))
-}
 
 // Compares two groups. Returns none if nobody can have the outcome, or everybody has to.
 pub fn two_shares(a: Share, b: Share, correction: Correction) -> Interval? {

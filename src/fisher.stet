@@ -1,6 +1,6 @@
 // Fisher's exact test of two groups, from their counts or the ranges that percentages stand for.
-import ./chi_squared { Share }
 import ./interval { Interval, hull_of }
+import ./share { Share }
 import ./tails { Tails, with_margin }
 
 // The work grows faster than the number of cases, since a percentage then allows more counts.

@@ -1,7 +1,7 @@
 // The standard ways to compute a test from its design. A figure is queried only if none fits.
 import ./anova
 import ./averages { counts_behind }
-import ./chi_squared { Correction, Share }
+import ./chi_squared { Correction }
 import ./design { Design }
 import ./estimate { Measure }
 import ./figure { Figure, Rounding }
@@ -10,6 +10,7 @@ import ./hypothesis { Kind, Test }
 import ./interval { Interval }
 import ./pairs { has_unequal_pairs, may_use_paired_t }
 import ./ratios { Ratio }
+import ./share { Share }
 import ./summary { Summary }
 import ./t_statistics { Group }
 import ./welch_rounding { Candidates, RoundingDown }

@@ -1,8 +1,8 @@
 // The odds ratios and risk ratios that two groups' counts can give, in exact arithmetic.
 import big { Integer }
-import ./chi_squared { Share }
 import ./estimate { Measure }
 import ./exact { Fractions }
+import ./share { Share }
 
 part proofs/ratios
 

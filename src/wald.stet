@@ -1,8 +1,8 @@
 // The Wald method, which takes the logarithm of an odds ratio or a risk ratio to be normal.
-import ./chi_squared { Share }
 import ./estimate { Measure }
 import ./interval { Interval }
 import ./ratios { Ratio, base }
+import ./share { Share }
 import ./tails { Distribution }
 
 // The point that's z standard errors from the logarithm moves one way with a count, until a cell
