@@ -77,24 +77,43 @@ pub fn many_shares(shares: [Share]) -> Interval? {
   // Counts that are certain come first, so that each is only added once. With the rest in a fixed
   // order too, not even a rounding error depends on how the groups were named.
   sorted = shares.sorted_by(share => (share.most - share.fewest, share.size, share.fewest))
-  if search(sorted, _ => 1) is some(exact) { return exact }
-
-  // Bounding the spread and the pooled proportion separately gives a range that's too wide.
-  variance = pooled.proportions().times(Interval.of(1).minus(pooled.proportions()).abs())
-  means = sorted.map(share => Mean { size: share.size, values: share.proportions() })
-  wide = squares_between(means).over(variance)
-
-  // The statistic is convex, so it's greatest with every count at one end of its range.
-  at_ends = search(sorted, share => max(share.most - share.fewest, 1))
-  Interval { ..wide, high: at_ends?.high else min(wide.high, F64(pooled.size)) }
+  searched_range(sorted, :every_count) else bounds_on_tables(sorted, pooled)
 }
 
-// Returns the range of the statistic as each count goes from its fewest to its most in steps of
-// `stride`, or none if that makes too many tables.
-fn search(shares: [Share], stride: fn(Share) -> Int) -> Interval? {
+// Returns a range that holds every table's statistic, for when there are too many tables to try.
+fn bounds_on_tables(shares: [Share], pooled: Share) -> Interval {
+  loose = loose_bounds(shares, pooled)
+
+  // The statistic is convex, so it's greatest with every count at one end of its range.
+  Interval { ..loose, high: searched_range(shares, :ends_only)?.high else loose.high }
+}
+
+// Bounds the spread and the pooled proportion separately. That needs no search, but gives a range
+// that's too wide. No statistic is above the number of cases.
+fn loose_bounds(shares: [Share], pooled: Share) -> Interval {
+  variance = pooled.proportions().times(Interval.of(1).minus(pooled.proportions()).abs())
+  means = shares.map(share => Mean { size: share.size, values: share.proportions() })
+  bounds = squares_between(means).over(variance)
+  Interval { ..bounds, high: min(bounds.high, F64(pooled.size)) }
+}
+
+// Which of each group's possible counts are tried.
+type Search = every_count | ends_only
+
+// The distance from one count that's tried to the next.
+fn Search.step(self, share: Share) -> Int {
+  match self {
+    :every_count => 1
+    :ends_only => max(share.most - share.fewest, 1)
+  }
+}
+
+// Returns the range of the statistic over the tables that a search tries, or none if they're too
+// many.
+fn searched_range(shares: [Share], search: Search) -> Interval? {
   var tables: List<Totals> = [Totals {}]
   for share in shares {
-    step = stride(share)
+    step = search.step(share)
     choices = (share.most - share.fewest) / step + 1
     if tables.size * choices > max_tables_searched { return none }
 
