@@ -109,8 +109,8 @@ fn Search.step(self, share: Share) -> Int {
 }
 
 // Returns the range of the statistic over the tables that a search tries, or none if they're too
-// many.
-fn searched_range(shares: [Share], search: Search) -> Interval? {
+// many. It's inline so that each search has its own loop, which is quicker with a step of 1.
+inline fn searched_range(shares: [Share], search: Search) -> Interval? {
   var tables: List<Totals> = [Totals {}]
   for share in shares {
     step = search.step(share)
