@@ -18,6 +18,19 @@ pub fn check_statistic(
   statistic: Statistic,
   policy: Policy,
 ) -> (List<Finding>, Candidates<Basis>) {
+  // The degrees of freedom have their own finding, unless they're unchecked with the statistic.
+  claim result.0.map(found => found.subject)
+      == Subject.df.only_if(statistic.df.size > 0) + [Subject.statistic]
+    or (result.0 is [only] and only.subject is :statistic and only.verdict is :unchecked(_))
+
+  // Without a sample size, p can only follow from printed degrees of freedom.
+  claim if test.design.lacks_a_size() {
+    result.0 is [only]
+      and only.subject is :statistic
+      and only.verdict is :unchecked(:no_sample_size)
+      and result.1.shown.is_empty() == statistic.df.is_empty()
+  }
+
   methods = methods_for(test, statistic.kind, statistic.df, policy.rounding) catch gap {
     found = Finding { subject: :statistic, figure: statistic.headline(), verdict: :unchecked(gap) }
     return ([found], printed_bases(test, statistic, [], policy.rounding))
