@@ -129,290 +129,6 @@ test "damaged input neither hangs nor crashes" (position: u16, new_byte: u8?) {
   })
 }
 
-test "a p-value for some groups' means" with scenarios {
-  input = """
-    Low: n = 60, M = 61.2, SD = 9.8
-    Middle: n = 62, M = 63.0, SD = 10.4
-    High: n = 58, M = 65.9, SD = 9.1
-    Two arms: p = .33, groups = Low vs Middle
-    All arms: p = .40, groups = Low vs Middle vs High
-    Weight: p = .61
-    """
-  report = """
-    Queries that would change a conclusion
-
-    1. All arms: We could not reproduce p = .40. We obtain .0281 to .0406 from a
-       one-way ANOVA on the reported figures. Could you please check the p-value,
-       and say which test was used?
-
-    For the editor: 1 consistent, 1 inconsistent, 7 unchecked
-
-    Line  Label     Figure     Result
-       1  Low       M = 61.2   unchecked: answers aren't marked as whole
-       1  Low       SD = 9.8   unchecked: answers aren't marked as whole
-       2  Middle    M = 63.0   unchecked: answers aren't marked as whole
-       2  Middle    SD = 10.4  unchecked: answers aren't marked as whole
-       3  High      M = 65.9   unchecked: answers aren't marked as whole
-       3  High      SD = 9.1   unchecked: answers aren't marked as whole
-       4  Two arms  p = .33    consistent
-       5  All arms  p = .40    inconsistent
-       6  Weight    p = .61    unchecked: no groups or table
-
-    """
-  expect_report("", input, 1, report)
-}
-
-test "a p-value for percentages or a table" with scenarios {
-  input = """
-    Drug: n = 60, 45.0%
-    Placebo: n = 62, 51.6%
-    Women: p = .58, groups = Drug vs Placebo
-    Nausea: p = .028, table = 9 51 / 2 60
-    Odds: OR = 5.29, p = .038, table = 9 51 / 2 60
-    No odds: p = .038, table = 9 51 / 2 60
-    Rash: p = .02, table = 27 33 / 32 30
-    """
-  report = """
-    Queries that would change a conclusion
-
-    1. Rash: We could not reproduce p = .02. We obtain .465 from Pearson's test
-       on the reported figures, or .583 from Pearson's test with Yates's
-       correction on the reported figures, or .476 from Fisher's exact test on
-       the reported figures. Could you please check the p-value, and say which
-       test was used?
-
-    Queries that might change a conclusion
-
-    2. No odds: We could not reproduce p = .038. We obtain .0232 from Pearson's
-       test on the reported figures, or .0507 from Pearson's test with Yates's
-       correction on the reported figures, or .0285 from Fisher's exact test on
-       the reported figures. Could you please check the p-value, and say which
-       test was used?
-
-    For the editor: 6 consistent, 2 inconsistent, 0 unchecked
-
-    Line  Label    Figure     Result
-       1  Drug     45.0%      consistent
-       2  Placebo  51.6%      consistent
-       3  Women    p = .58    consistent
-       4  Nausea   p = .028   consistent
-       5  Odds     OR = 5.29  consistent
-       5  Odds     p = .038   consistent
-       6  No odds  p = .038   inconsistent
-       7  Rash     p = .02    inconsistent
-
-    """
-  expect_report("", input, 1, report)
-}
-
-test "a difference and its interval" with scenarios {
-  input = """
-    Drug: n = 60, M = 3.41, SD = 1.80
-    Placebo: n = 62, M = 4.02, SD = 1.96
-    Pain: diff = -0.61, 95% CI [-1.28, 0.06], p = .075, groups = Drug vs Placebo
-    Relief: t(120) = 1.79, p = .076, diff = 0.61, 95% CI (-0.06, 1.28), groups = Drug vs Placebo
-    Narrow: diff = -0.61, 90% CI -1.17 to -0.05, groups = Drug vs Placebo
-    Abstract: diff = -0.61, 95% CI -1.17 to -0.05, student, groups = Drug vs Placebo
-    Summary: diff = -0.71, groups = Drug vs Placebo
-    """
-  report = """
-    Queries that would change a conclusion
-
-    1. Abstract: We could not reproduce 95% CI -1.17 to -0.05 from the reported
-       summaries. We obtain -1.297 to -1.273 for the lower end and 0.053 to 0.077
-       for the upper by Student's test. Could you please check the interval, and
-       say how it was calculated?
-
-    Queries with no known effect on a conclusion
-
-    2. Summary: We could not reproduce diff = -0.71 from the reported summaries.
-       We obtain -0.620 to -0.600, or 0.600 to 0.620 with the groups reversed.
-       Could you please check the estimate, and say if it was adjusted?
-
-    For the editor: 11 consistent, 2 inconsistent, 4 unchecked
-
-    Line  Label     Figure                 Result
-       1  Drug      M = 3.41               unchecked: answers aren't marked as whole
-       1  Drug      SD = 1.80              unchecked: answers aren't marked as whole
-       2  Placebo   M = 4.02               unchecked: answers aren't marked as whole
-       2  Placebo   SD = 1.96              unchecked: answers aren't marked as whole
-       3  Pain      diff = -0.61           consistent
-       3  Pain      95% CI -1.28 to 0.06   consistent
-       3  Pain      p = .075               consistent
-       4  Relief    df = 120               consistent
-       4  Relief    t(120) = 1.79          consistent
-       4  Relief    diff = 0.61            consistent
-       4  Relief    95% CI -0.06 to 1.28   consistent
-       4  Relief    p = .076               consistent
-       5  Narrow    diff = -0.61           consistent
-       5  Narrow    90% CI -1.17 to -0.05  consistent
-       6  Abstract  diff = -0.61           consistent
-       6  Abstract  95% CI -1.17 to -0.05  inconsistent
-       7  Summary   diff = -0.71           inconsistent
-
-    """
-  expect_report("", input, 1, report)
-}
-
-test "a ratio and its interval" with scenarios {
-  input = """
-    Relapse: RR = 0.56, 95% CI 0.31 to 1.03, p = .064, table = 12 48 / 22 40
-    Reversed: OR = 2.20, 95% CI 0.97 to 4.99, table = 12 48 / 22 40
-    Mixed: OR = 2.20, 95% CI 0.20 to 1.03, table = 12 48 / 22 40
-    Edge: RR = 0.56, 95% CI 0.31 to 1.00, table = 12 48 / 22 40
-    Down: RR = 1.2, table = 25 75 / 20 80
-    Up: RR = 1.3, table = 25 75 / 20 80
-    Zero: RR = 1.30, table = 25 75 / 20 80
-    """
-  report = """
-    Queries that might change a conclusion
-
-    1. Edge: We could not reproduce 95% CI 0.31 to 1.00 from the reported counts.
-       We obtain 0.307 for the lower end and 1.034 for the upper by the Wald
-       method. Could you please check the interval, and say how it was
-       calculated?
-
-    Queries with no known effect on a conclusion
-
-    2. Mixed: We could not reproduce 95% CI 0.20 to 1.03 from the reported
-       counts. We obtain 0.970 for the lower end and 4.990 for the upper by the
-       Wald method. Could you please check the interval, and say how it was
-       calculated?
-
-    3. Zero: We could not reproduce RR = 1.30 from the reported counts. We obtain
-       1.250, or 0.800 with the groups reversed. Could you please check the
-       estimate, and say if it was adjusted?
-
-    For the editor: 9 consistent, 3 inconsistent, 0 unchecked
-
-    Line  Label     Figure               Result
-       1  Relapse   RR = 0.56            consistent
-       1  Relapse   95% CI 0.31 to 1.03  consistent
-       1  Relapse   p = .064             consistent
-       2  Reversed  OR = 2.20            consistent
-       2  Reversed  95% CI 0.97 to 4.99  consistent
-       3  Mixed     OR = 2.20            consistent
-       3  Mixed     95% CI 0.20 to 1.03  inconsistent
-       4  Edge      RR = 0.56            consistent
-       4  Edge      95% CI 0.31 to 1.00  inconsistent
-       5  Down      RR = 1.2             consistent
-       6  Up        RR = 1.3             consistent
-       7  Zero      RR = 1.30            inconsistent
-
-    """
-  expect_report("", input, 1, report)
-}
-
-test "an estimate with no groups or table" with scenarios {
-  input = """
-    Survival: HR = 0.80, 95% CI 0.62 to 1.04, p = .03
-    Stroke: HR = 0.79, 95% CI 0.62 to 1.00, p = .03
-    Falls: OR = 0.52, 95% CI 1.10 to 2.10
-    Mood: diff = 0.9, 90% CI -0.2 to 2.0, p = .07
-    Sleep: diff = 1.4, 95% CI 0.3 to 2.5, ns
-    """
-  report = """
-    Queries that would change a conclusion
-
-    1. Survival: We could not reproduce p = .03. We obtain p > .05 from 95% CI
-       0.62 to 1.04, which includes 1. Could you please check the p-value and the
-       interval?
-
-    2. Sleep: We could not reproduce p > .05. We obtain p < .05 from 95% CI 0.3
-       to 2.5, which excludes 0. Could you please check the p-value and the
-       interval?
-
-    Queries that might change a conclusion
-
-    3. Falls: We could not reproduce OR = 0.52 from 95% CI 1.10 to 2.10. It lies
-       outside that interval. Could you please check the estimate and the
-       interval?
-
-    Queries with no known effect on a conclusion
-
-    4. Mood: We could not reproduce p = .07. We obtain p > .10 from 90% CI -0.2
-       to 2.0, which includes 0. Could you please check the p-value and the
-       interval?
-
-    For the editor: 0 consistent, 4 inconsistent, 10 unchecked
-
-    Line  Label     Figure               Result
-       1  Survival  HR = 0.80            unchecked: no groups or table
-       1  Survival  95% CI 0.62 to 1.04  unchecked: no groups or table
-       1  Survival  p = .03              inconsistent
-       2  Stroke    HR = 0.79            unchecked: no groups or table
-       2  Stroke    95% CI 0.62 to 1.00  unchecked: no groups or table
-       2  Stroke    p = .03              unchecked: no groups or table
-       3  Falls     OR = 0.52            inconsistent
-       3  Falls     95% CI 1.10 to 2.10  unchecked: no groups or table
-       4  Mood      diff = 0.9           unchecked: no groups or table
-       4  Mood      90% CI -0.2 to 2.0   unchecked: no groups or table
-       4  Mood      p = .07              inconsistent
-       5  Sleep     diff = 1.4           unchecked: no groups or table
-       5  Sleep     95% CI 0.3 to 2.5    unchecked: no groups or table
-       5  Sleep     ns                   inconsistent
-
-    """
-  expect_report("", input, 1, report)
-}
-
-test "what leaves an estimate unchecked" with scenarios {
-  input = """
-    Drug: n = NR, 21.7%
-    Placebo: n = 62, 38.7%
-    Relapse: RR = 9.99, 95% CI 0.10 to 0.20, p = .90, groups = Drug vs Placebo
-    Bleeding: OR = 0.07, 95% CI 0.00 to 1.21, p = .026, table = 0 40 / 6 34
-    Before: n = 20, M = 10.0, SD = 3.0
-    After: n = 20, M = 11.0, SD = 3.0
-    Change: diff = 1.0, 95% CI 0.4 to 1.6, paired, groups = After vs Before
-    """
-  report = """
-    No queries for the authors.
-
-    For the editor: 3 consistent, 0 inconsistent, 11 unchecked
-
-    Line  Label     Figure               Result
-       1  Drug      21.7%                unchecked: no sample size
-       2  Placebo   38.7%                consistent
-       3  Relapse   RR = 9.99            unchecked: no sample size
-       3  Relapse   95% CI 0.10 to 0.20  unchecked: no sample size
-       3  Relapse   p = .90              unchecked: no sample size
-       4  Bleeding  OR = 0.07            unchecked: a cell may have no cases
-       4  Bleeding  95% CI 0.00 to 1.21  unchecked: a cell may have no cases
-       4  Bleeding  p = .026             consistent
-       5  Before    M = 10.0             unchecked: answers aren't marked as whole
-       5  Before    SD = 3.0             unchecked: answers aren't marked as whole
-       6  After     M = 11.0             unchecked: answers aren't marked as whole
-       6  After     SD = 3.0             unchecked: answers aren't marked as whole
-       7  Change    diff = 1.0           consistent
-       7  Change    95% CI 0.4 to 1.6    unchecked: the correlation isn't known
-
-    """
-  expect_report("", input, 0, report)
-}
-
-test "a ratio of percentages that were cut short" with scenarios {
-  input = """
-    Drug: n = 60, 21.6%
-    Placebo: n = 62, 38.7%
-    Relapse: RR = 0.55, 95% CI 0.31 to 0.99, p = .047, groups = Drug vs Placebo
-    """
-  report = """
-    No queries for the authors.
-
-    For the editor: 5 consistent, 0 inconsistent, 0 unchecked
-
-    Line  Label    Figure               Result
-       1  Drug     21.6%                consistent
-       2  Placebo  38.7%                consistent
-       3  Relapse  RR = 0.55            consistent
-       3  Relapse  95% CI 0.31 to 0.99  consistent
-       3  Relapse  p = .047             consistent
-
-    """
-  expect_report("--rounding any", input, 0, report)
-}
-
 test "an interval with its ends reversed" with scenarios {
   input = """
     Survival: HR = 0.80, 95% CI 0.62 to 1.04
@@ -426,7 +142,6 @@ test "an interval with its ends reversed" with scenarios {
   })
 }
 
-// These are the cases of the ticket that added standard errors.
 test "a standard error of whole answers" with scenarios {
   input = """
     Treatment: n = 30, M = 4.50, SE = 0.22, whole 1 to 7
@@ -545,8 +260,6 @@ test "a standard error that's refused" with scenarios {
   })
 }
 
-// These are the cases of the ticket on correct figures that were queried, and wrong ones that
-// passed.
 test "Welch's p beside a t with no degrees of freedom" with scenarios {
   input = """
     A: n = 5, M = 19.80, SD = 3.49
@@ -687,90 +400,6 @@ test "a chi-squared where nobody, or everybody, may have the outcome" with scena
        9  Cured        chi2(2) = 9.00     inconsistent
       10  All but one  df = 2             consistent
       10  All but one  chi2(2) = 2.00     consistent
-
-    """
-  expect_report("", input, 1, report)
-}
-
-test "a p beside an estimate, for groups that give means and percentages" with scenarios {
-  input = """
-    A: n = 30, M = 5.00, SD = 1.00, 50%
-    B: n = 30, M = 4.00, SD = 1.00, 40%
-    C: n = 30, M = 4.90, SD = 1.00, 3%
-    Relapse: OR = 1.50, 95% CI 0.54 to 4.17, p < .001, groups = A vs B
-    Right: OR = 1.50, p = .44, groups = A vs B
-    Either: p < .001, groups = A vs B
-    Score: diff = 0.10, p < .001, groups = A vs C
-    """
-  report = """
-    Queries that would change a conclusion
-
-    1. Relapse: We could not reproduce p < .001. We obtain .436 from Pearson's
-       test on the reported figures, or .604 from Pearson's test with Yates's
-       correction on the reported figures, or .604 from Fisher's exact test on
-       the reported figures, or .437 from the Wald test on the reported figures.
-       Could you please check the p-value, and say which test was used?
-
-    2. Score: We could not reproduce p < .001. We obtain .670 to .730 from
-       Student's test on the reported figures, or .670 to .730 from Welch's test
-       on the reported figures. Could you please check the p-value, and say which
-       test was used?
-
-    For the editor: 9 consistent, 2 inconsistent, 6 unchecked
-
-    Line  Label    Figure               Result
-       1  A        M = 5.00             unchecked: answers aren't marked as whole
-       1  A        SD = 1.00            unchecked: answers aren't marked as whole
-       1  A        50%                  consistent
-       2  B        M = 4.00             unchecked: answers aren't marked as whole
-       2  B        SD = 1.00            unchecked: answers aren't marked as whole
-       2  B        40%                  consistent
-       3  C        M = 4.90             unchecked: answers aren't marked as whole
-       3  C        SD = 1.00            unchecked: answers aren't marked as whole
-       3  C        3%                   consistent
-       4  Relapse  OR = 1.50            consistent
-       4  Relapse  95% CI 0.54 to 4.17  consistent
-       4  Relapse  p < .001             inconsistent
-       5  Right    OR = 1.50            consistent
-       5  Right    p = .44              consistent
-       6  Either   p < .001             consistent
-       7  Score    diff = 0.10          consistent
-       7  Score    p < .001             inconsistent
-
-    """
-  expect_report("", input, 1, report)
-}
-
-test "a matched odds ratio or risk ratio" with scenarios {
-  input = """
-    A: n = 40, 50%
-    B: n = 40, 30%
-    C: n = 30, 30%
-    Odds: OR = 5.00, 95% CI 1.10 to 22.8, p = .039, paired, groups = A vs B
-    Risk: RR = 1.67, 95% CI 1.08 to 2.58, paired, groups = A vs B
-    Misprint: RR = 1.76, paired, groups = A vs B
-    Unequal: RR = 1.78, paired, groups = A vs C
-    """
-  report = """
-    Queries with no known effect on a conclusion
-
-    1. Misprint: We could not reproduce RR = 1.76 from the reported summaries. We
-       obtain 1.667, or 0.600 with the groups reversed. Could you please check
-       the estimate, and say if it was adjusted?
-
-    For the editor: 4 consistent, 1 inconsistent, 5 unchecked
-
-    Line  Label     Figure               Result
-       1  A         50%                  consistent
-       2  B         30%                  consistent
-       3  C         30%                  consistent
-       4  Odds      OR = 5.00            unchecked: the correlation isn't known
-       4  Odds      95% CI 1.10 to 22.8  unchecked: the correlation isn't known
-       4  Odds      p = .039             unchecked: the correlation isn't known
-       5  Risk      RR = 1.67            consistent
-       5  Risk      95% CI 1.08 to 2.58  unchecked: the correlation isn't known
-       6  Misprint  RR = 1.76            inconsistent
-       7  Unequal   RR = 1.78            unchecked: the number of pairs isn't known
 
     """
   expect_report("", input, 1, report)

@@ -42,3 +42,38 @@ test "a t that may be paired, one that is not, and pairs with dropouts" with sce
     """
   expect_report("", input, 1, report)
 }
+
+test "a matched odds ratio or risk ratio" with scenarios {
+  input = """
+    A: n = 40, 50%
+    B: n = 40, 30%
+    C: n = 30, 30%
+    Odds: OR = 5.00, 95% CI 1.10 to 22.8, p = .039, paired, groups = A vs B
+    Risk: RR = 1.67, 95% CI 1.08 to 2.58, paired, groups = A vs B
+    Misprint: RR = 1.76, paired, groups = A vs B
+    Unequal: RR = 1.78, paired, groups = A vs C
+    """
+  report = """
+    Queries with no known effect on a conclusion
+
+    1. Misprint: We could not reproduce RR = 1.76 from the reported summaries. We
+       obtain 1.667, or 0.600 with the groups reversed. Could you please check
+       the estimate, and say if it was adjusted?
+
+    For the editor: 4 consistent, 1 inconsistent, 5 unchecked
+
+    Line  Label     Figure               Result
+       1  A         50%                  consistent
+       2  B         30%                  consistent
+       3  C         30%                  consistent
+       4  Odds      OR = 5.00            unchecked: the correlation isn't known
+       4  Odds      95% CI 1.10 to 22.8  unchecked: the correlation isn't known
+       4  Odds      p = .039             unchecked: the correlation isn't known
+       5  Risk      RR = 1.67            consistent
+       5  Risk      95% CI 1.08 to 2.58  unchecked: the correlation isn't known
+       6  Misprint  RR = 1.76            inconsistent
+       7  Unequal   RR = 1.78            unchecked: the number of pairs isn't known
+
+    """
+  expect_report("", input, 1, report)
+}
