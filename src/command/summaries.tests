@@ -38,3 +38,28 @@ test "means and percentages, by their places, ties and counts" with scenarios {
     """
   expect_report("", input, 1, report)
 }
+
+test "a standard error of whole answers" with scenarios {
+  input = """
+    Treatment: n = 30, M = 4.50, SE = 0.22, whole 1 to 7
+    Control: n = 28, M = 5.18, SEM = 1.34, whole 1 to 7
+    """
+  report = """
+    Queries with no known effect on a conclusion
+
+    1. Control: We could not reproduce SE = 1.34 from n = 28, with whole-number
+       answers on a scale of 1 to 7. We found no such answers with both M = 5.18
+       and that standard error. Could you please check the SE and how it was
+       calculated?
+
+    For the editor: 3 consistent, 1 inconsistent, 0 unchecked
+
+    Line  Label      Figure               Result
+       1  Treatment  M = 4.50             consistent
+       1  Treatment  SE = 0.22 (SD 1.20)  consistent
+       2  Control    M = 5.18             consistent
+       2  Control    SE = 1.34 (SD 7.09)  inconsistent
+
+    """
+  expect_report("", input, 1, report)
+}

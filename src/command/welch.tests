@@ -2,6 +2,54 @@
 import server/scenarios
 import ../main { expect_report }
 
+test "Welch's p beside a t with no degrees of freedom" with scenarios {
+  input = """
+    A: n = 5, M = 19.80, SD = 3.49
+    B: n = 5, M = 24.20, SD = 1.79
+    Named: t = 2.51, p = .054, welch, groups = A vs B
+    Marked: t = 2.51, ns, welch, groups = A vs B
+    Unnamed: t = 2.51, p = .054, groups = A vs B
+    Exact: t = 2.51, p = .046, welch, groups = A vs B
+    Pooled: t = 2.51, p = .054, student, groups = A vs B
+    Between: t = 2.51, p = .050, welch, groups = A vs B
+    """
+  report = """
+    Queries that would change a conclusion
+
+    1. Pooled: We could not reproduce p = .054. We obtain .0361 to .0367 from
+       Student's test on the reported figures, two-tailed. Could you please check
+       the p-value, and say if it was adjusted?
+
+    Queries that might change a conclusion
+
+    2. Between: We could not reproduce p = .050. We obtain .0457 to .0465 from
+       Welch's test on the reported figures, two-tailed. Could you please check
+       the p-value, and say if it was adjusted?
+
+    For the editor: 10 consistent, 2 inconsistent, 4 unchecked
+
+    Line  Label    Figure     Result
+       1  A        M = 19.80  unchecked: answers aren't marked as whole
+       1  A        SD = 3.49  unchecked: answers aren't marked as whole
+       2  B        M = 24.20  unchecked: answers aren't marked as whole
+       2  B        SD = 1.79  unchecked: answers aren't marked as whole
+       3  Named    t = 2.51   consistent
+       3  Named    p = .054   consistent
+       4  Marked   t = 2.51   consistent
+       4  Marked   ns         consistent
+       5  Unnamed  t = 2.51   consistent
+       5  Unnamed  p = .054   consistent
+       6  Exact    t = 2.51   consistent
+       6  Exact    p = .046   consistent
+       7  Pooled   t = 2.51   consistent
+       7  Pooled   p = .054   inconsistent
+       8  Between  t = 2.51   consistent
+       8  Between  p = .050   inconsistent
+
+    """
+  expect_report("", input, 1, report)
+}
+
 test "rounded-down degrees of freedom explain a figure, but no query shows them" with scenarios {
   input = """
     A: n = 4, M = 5.00, SD = 1.00
