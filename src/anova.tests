@@ -1,25 +1,24 @@
-import ./helpers { exact_group, rounded_group }
+import ./helpers { Tolerance, exact_group, rounded_group }
 import ./t_statistics { student }
 
-fn is_close(a: Interval, b: Interval) -> Bool {
-  (a.low - b.low).abs() <= 1e-8 * b.low and (a.high - b.high).abs() <= 1e-8 * b.high
-}
+// This is ten times the margin on a sum of squares.
+const tolerance = Tolerance { relative: 1e-8 }
 
 test "exact summaries give the textbook value" {
   groups = [exact_group(5, 1.0, 2.0), exact_group(5, 3.0, 2.0), exact_group(10, 4.0, 2.0)]
-  expect is_close(one_way(groups), Interval.at(30.0 / 2.0 / 4.0))
+  expect tolerance.allows_ends(one_way(groups), Interval.at(30.0 / 2.0 / 4.0))
 }
 
 test "for two groups, F is the square of Student's t" (sizes: [u8; 2], means: [u8; 2]) {
   a = rounded_group(Int(sizes[0]) + 2, "{means[0]}", "1.5")
   b = rounded_group(Int(sizes[1]) + 2, "{means[1]}.3", "2")
-  expect is_close(one_way([a, b]), student(a, b).squared())
+  expect tolerance.allows_ends(one_way([a, b]), student(a, b).squared())
 }
 
 test "the spread can be least with a mean in the middle of its range" {
   groups = ["1", "3", "5"].map(mean => rounded_group(2, mean, "1"))
   found = squares_between(groups.map(group => Mean { size: group.size, values: group.mean }))
-  expect is_close(found, Interval { low: 9.0, high: 76.0 / 3.0 })
+  expect tolerance.allows_ends(found, Interval { low: 9.0, high: 76.0 / 3.0 })
 }
 
 data Drawn { size: u8, value: i8, below: u8, above: u8 }

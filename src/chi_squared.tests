@@ -1,18 +1,19 @@
-import ./helpers { is_near }
+import ./helpers { Tolerance, is_near }
 
-fn is_about(found: Interval?, expected: F64) -> Bool {
+// Whether there's a statistic, and both ends of its range are near one value.
+fn is_just(found: Interval?, expected: F64) -> Bool {
   found is some(range) and is_near(range, expected, expected)
 }
 
 test "tables give the textbook values" {
-  expect is_about(independence([[10, 20], [30, 30]], :uncorrected), 2.25)
-  expect is_about(independence([[10, 20], [30, 30]], :yates), 1.625625)
-  expect is_about(independence([[10, 20, 30], [30, 20, 10]], :uncorrected), 20.0)
-  expect is_about(equal_shares([10, 20, 30]), 10.0)
+  expect is_just(independence([[10, 20], [30, 30]], :uncorrected), 2.25)
+  expect is_just(independence([[10, 20], [30, 30]], :yates), 1.625625)
+  expect is_just(independence([[10, 20, 30], [30, 20, 10]], :uncorrected), 20.0)
+  expect is_just(equal_shares([10, 20, 30]), 10.0)
 }
 
 test "Yates's correction stops at the expected count" {
-  expect is_about(independence([[5, 5], [5, 5]], :yates), 0.0)
+  expect is_just(independence([[5, 5], [5, 5]], :yates), 0.0)
 }
 
 test "an empty row or column leaves nothing to test" {
@@ -52,7 +53,7 @@ test "the range for many shares holds every table within them" (numbers: [[u8; 4
 
 test "shares whose counts are certain give one value" {
   shares = [10, 20, 30].map(count => Share { size: 40, fewest: count, most: count })
-  expect is_about(two_shares(shares[0], shares[2], :uncorrected), 20.0)
+  expect is_just(two_shares(shares[0], shares[2], :uncorrected), 20.0)
 
   // A sum of squares between groups has a margin of one part in a billion.
   expect many_shares(shares) is some(range) and is_near(range, 20.0 - 2e-8, 20.0 + 2e-8)
@@ -77,9 +78,8 @@ fn range_of_tables(shares: [Share], rows: [List<Int>] = []) -> Interval {
   hull_of(counts.map(count => range_of_tables(shares, rows + [[count, share.size - count]])))
 }
 
-fn is_close(found: F64, expected: F64) -> Bool {
-  (found - expected).abs() <= 1e-8 * (1.0 + expected)
-}
+// This is ten times the margin on a searched statistic. The fixed amount is for one of zero.
+const tolerance = Tolerance { relative: 1e-8, absolute: 1e-8 }
 
 test "the range for many shares runs from the least table to the greatest, in any order" (
   arms: [Arm; 5],
@@ -92,7 +92,7 @@ test "the range for many shares runs from the least table to the greatest, in an
   }
 
   expected = range_of_tables(shares)
-  expect is_close(range.low, expected.low) and is_close(range.high, expected.high)
+  expect tolerance.allows_ends(range, expected)
   expect many_shares(shares.reversed()) == range and many_shares(shares[1..] + shares[..1]) == range
 }
 
@@ -100,9 +100,7 @@ test "both ends are exact for as many as 10,000 choices of counts" {
   shares =
     [(1, 10), (20, 29), (100, 199)].map(((fewest, most)) => Share { size: 9000, fewest, most })
   expected = range_of_tables(shares)
-  expect many_shares(shares) is some(range)
-    and is_close(range.low, expected.low)
-    and is_close(range.high, expected.high)
+  expect many_shares(shares) is some(range) and tolerance.allows_ends(range, expected)
 }
 
 test "beyond that, the range still holds every table, and ends at the greatest" {
@@ -111,7 +109,7 @@ test "beyond that, the range still holds every table, and ends at the greatest" 
   expected = range_of_tables(shares)
   expect many_shares(shares) is some(range)
     and range.low <= expected.low
-    and is_close(range.high, expected.high)
+    and tolerance.allows(range.high, expected.high)
 }
 
 test "it may end higher only with over 12 groups, and never above their total size" {
@@ -122,7 +120,7 @@ test "it may end higher only with over 12 groups, and never above their total si
   // It's greatest if one group has five cases that differ from everyone else.
   greatest = F64(5 * (count - 1) * 1000 * count) / F64(1000 * count - 5)
   expect range.low == 0.0 and greatest <= range.high <= F64(1000 * count)
-  expect count > 12 or is_close(range.high, greatest)
+  expect count > 12 or tolerance.allows(range.high, greatest)
 }
 
 test "groups that differ completely give their total size, and no more" {

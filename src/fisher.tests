@@ -1,4 +1,4 @@
-import ./helpers { is_near }
+import ./helpers { is_near, share_from }
 
 fn exactly(events: Int, others: Int) -> Share {
   Share { size: events + others, fewest: events, most: events }
@@ -32,11 +32,6 @@ fn choose(n: Int, k: Int) -> Int {
 }
 
 type Few = Int where 0 <= it <= 24
-
-fn share_from(numbers: [Few; 3]) -> Share {
-  sorted = numbers.sorted()
-  Share { size: max(sorted[2], 1), fewest: sorted[0], most: sorted[1] }
-}
 
 test "the range is that of every table, counted in whole numbers" (xs: [Few; 3], ys: [Few; 3]) {
   (a, b) = (share_from(xs), share_from(ys))

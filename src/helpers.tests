@@ -5,6 +5,7 @@ import ./hypothesis { Test }
 import ./hypothesis_checks { check_test }
 import ./interval { Interval }
 import ./manuscript { read_entries }
+import ./share { Share }
 import ./significance { Alpha, Policy }
 import ./spread { Spread }
 import ./t_statistics { Group }
@@ -70,6 +71,26 @@ pub fn rounded_group(size: Int, mean: Str, deviation: Str) -> Group {
   }
 }
 
+// Makes a share from three numbers in any order. The two least bound its count, and the greatest is
+// its size, apart from any spare cases that never have the outcome.
+pub fn share_from(numbers: [Int], spare_cases: Int = 0) -> Share {
+  [fewest, most, largest] = numbers.sorted() else panic("there are three")
+  Share { size: max(largest + spare_cases, 1), fewest, most }
+}
+
+// How far a float may be from the expected one: a share of that, and a fixed amount on top.
+pub data Tolerance { relative: F64, absolute: F64 = 0.0 }
+
+pub fn Tolerance.allows(self, found: F64, expected: F64) -> Bool {
+  (found - expected).abs() <= @relative * expected + @absolute
+}
+
+pub fn Tolerance.allows_ends(self, found: Interval, expected: Interval) -> Bool {
+  @allows(found.low, expected.low) and @allows(found.high, expected.high)
+}
+
+// Whether a range has these ends to nine places. It's for values that were worked out by hand,
+// which are all small. Drawn ones may be of any size, so they need a Tolerance.
 pub fn is_near(range: Interval, low: F64, high: F64) -> Bool {
   (range.low - low).abs() < 1e-9 and (range.high - high).abs() < 1e-9
 }

@@ -1,14 +1,9 @@
 import ./figure { Rounding }
-import ./helpers { printed }
+import ./helpers { printed, share_from }
 
 type Few = Int where 1 <= it <= 40
 type Thousandths = Int where 0 <= it <= 4000
 type Places = Int where 0 <= it <= 3
-
-fn share_from(numbers: [Few; 3]) -> Share {
-  sorted = numbers.sorted()
-  Share { size: sorted[2] + 1, fewest: sorted[0], most: sorted[1] }
-}
 
 test "a figure is reached exactly when trying every count finds it" (
   xs: [Few; 3],
@@ -17,7 +12,9 @@ test "a figure is reached exactly when trying every count finds it" (
   places: Places,
   rounding: Rounding,
 ) {
-  (a, b, measure) = (share_from(xs), share_from(ys), each(Measure.odds_ratio, Measure.risk_ratio))
+  // No cell of a Ratio may be zero.
+  (a, b) = (share_from(xs, spare_cases: 1), share_from(ys, spare_cases: 1))
+  measure = each(Measure.odds_ratio, Measure.risk_ratio)
   figure = printed((F64(value) / 1000.0).to_fixed(places))
   var is_found = false
   for x in a.fewest..=a.most {

@@ -1,3 +1,4 @@
+import ./helpers { Tolerance }
 import ./interval { hull_of }
 
 // Returns the logarithm of a ratio and its standard error, as a textbook gives them.
@@ -10,15 +11,15 @@ fn textbook(measure: Measure, x: Int, m: Int, y: Int, n: Int) -> (F64, F64) {
   }
 }
 
-fn is_close(found: F64, expected: F64) -> Bool {
-  (found - expected).abs() <= 1e-6 * expected + 1e-12
-}
+// The program finds z from p-values that it has widened, and an end grows exponentially with z. The
+// fixed amount is for a z² of zero.
+const tolerance = Tolerance { relative: 1e-6, absolute: 1e-12 }
 
 type Few = Int where 1 <= it <= 30
 type Room = Int where 0 <= it <= 3
 
 // Each cell is near zero or near `small_cell`, or else it's large.
-fn share_from(numbers: [Few; 3], room: [Room; 2]) -> Share {
+fn share_around_small_cell(numbers: [Few; 3], room: [Room; 2]) -> Share {
   extra = room.map(choice => [0, 0, 785, 5000][choice])
   fewest = numbers[0] + extra[0]
   most = fewest + numbers[1] - 1
@@ -30,7 +31,7 @@ test "the ranges are those of trying every count" (
   ys: [Few; 3],
   room: [[Room; 2]; 2],
 ) {
-  (a, b) = (share_from(xs, room[0]), share_from(ys, room[1]))
+  (a, b) = (share_around_small_cell(xs, room[0]), share_around_small_cell(ys, room[1]))
   measure = each(Measure.odds_ratio, Measure.risk_ratio)
   (alpha, z) = each((0.05, 1.959963984540054), (1e-10, 6.466951087240516))
   var lows = List<Interval>(), highs = List<Interval>(), scores = List<Interval>()
@@ -50,7 +51,7 @@ test "the ranges are those of trying every count" (
     (high, hull_of(highs)),
     (squared, hull_of(scores).squared()),
   ] {
-    expect is_close(found.low, expected.low) and is_close(found.high, expected.high)
+    expect tolerance.allows_ends(found, expected)
   }
 }
 
@@ -64,5 +65,5 @@ test "the test is made on whichever counts it's defined for" {
 
   (log, error) = textbook(:risk_ratio, 9, 9, 1, 9)
   expect statistics(:risk_ratio, all_of_9, some_of_9) is some(found)
-    and is_close(found.low, (log / error).powi(2))
+    and tolerance.allows(found.low, (log / error).powi(2))
 }
