@@ -35,22 +35,24 @@ const groups = """
 
   """
 
-fn judged(line: Str, rounding: Rounding = :nearest) -> Text {
+// Returns the verdicts on just the estimate and any interval.
+fn estimate_verdicts(line: Str, rounding: Rounding = :nearest) -> Text {
   verdicts(check_estimate(test_in(groups + line), rounding))
 }
 
 test "a difference passes if the means give it, in either order" {
   (sign, design) = (each("", "-"), each("groups = A vs B", "groups = B vs A"))
-  expect judged("diff = {sign}{each("0.60", "0.62", "0.6", "0.600", "0.620")}, {design}")
+  expect estimate_verdicts("diff = {sign}{each("0.60", "0.62", "0.6", "0.600", "0.620")}, {design}")
     == "consistent"
-  expect judged("diff = {sign}{each("0.59", "0.63", "0.599", "0.621")}, {design}") == "none_seen"
+  expect estimate_verdicts("diff = {sign}{each("0.59", "0.63", "0.599", "0.621")}, {design}")
+    == "none_seen"
 }
 
 test "no float decides whether a difference is reached" {
-  expect judged("diff = 0.620000000000000000000, groups = A vs B") == "consistent"
-  expect judged("diff = 0.620000000000000000001, groups = A vs B") == "none_seen"
-  expect judged("diff = 0.63, groups = A vs B", :any) == "consistent"
-  expect judged("diff = 0.64, groups = A vs B", :any) == "none_seen"
+  expect estimate_verdicts("diff = 0.620000000000000000000, groups = A vs B") == "consistent"
+  expect estimate_verdicts("diff = 0.620000000000000000001, groups = A vs B") == "none_seen"
+  expect estimate_verdicts("diff = 0.63, groups = A vs B", :any) == "consistent"
+  expect estimate_verdicts("diff = 0.64, groups = A vs B", :any) == "none_seen"
 }
 
 test "a query about a difference gives both orders" {
@@ -61,30 +63,30 @@ test "a query about a difference gives both orders" {
 }
 
 test "what a difference needs" {
-  expect judged("diff = 0.6, groups = A vs No SD") == "consistent"
-  expect judged("diff = 0.6, groups = A vs Bare") == "no_mean"
-  expect judged("diff = 0.6, groups = A vs No n") == "no_sample_size"
+  expect estimate_verdicts("diff = 0.6, groups = A vs No SD") == "consistent"
+  expect estimate_verdicts("diff = 0.6, groups = A vs Bare") == "no_mean"
+  expect estimate_verdicts("diff = 0.6, groups = A vs No n") == "no_sample_size"
 }
 
 test "complete pairs may have other means than groups of unequal size" {
-  expect judged("diff = 0.61, paired, groups = A vs B") == "consistent"
-  expect judged("diff = 0.91, paired, groups = A vs B") == "unequal_pairs"
-  expect judged("diff = 0.91, paired, groups = A vs No SD") == "none_seen"
+  expect estimate_verdicts("diff = 0.61, paired, groups = A vs B") == "consistent"
+  expect estimate_verdicts("diff = 0.91, paired, groups = A vs B") == "unequal_pairs"
+  expect estimate_verdicts("diff = 0.91, paired, groups = A vs No SD") == "none_seen"
 }
 
 test "a ratio passes if a table gives it in either order, with a tie going either way" {
   counts = each("table = 25 75 / 20 80", "table = 20 80 / 25 75")
-  expect judged("RR = {each("1.2", "1.3", "1.250", "0.80")}, {counts}") == "consistent"
-  expect judged("OR = {each("1.33", "0.75")}, {counts}") == "consistent"
-  expect judged("{each("RR = 1.30", "RR = 1.33", "OR = 1.25")}, {counts}") == "none_seen"
+  expect estimate_verdicts("RR = {each("1.2", "1.3", "1.250", "0.80")}, {counts}") == "consistent"
+  expect estimate_verdicts("OR = {each("1.33", "0.75")}, {counts}") == "consistent"
+  expect estimate_verdicts("{each("RR = 1.30", "RR = 1.33", "OR = 1.25")}, {counts}") == "none_seen"
 }
 
 test "a ratio has to come from whole counts that the percentages allow" {
   // These allow 49 to 51 cases against 25, so the risk ratio is 1.96, 2 or 2.04.
   shares = "C: n = 200, 25%\nD: n = 200, 12.5%\ngroups = {each("C vs D", "D vs C")}"
-  expect judged("{shares}, RR = {each("1.96", "2.00", "2.04", "0.49")}") == "consistent"
-  expect judged("{shares}, RR = {each("1.98", "2.05")}") == "none_seen"
-  expect judged("{shares.replace("25%", "25%, count = 50")}, RR = 1.96") == "none_seen"
+  expect estimate_verdicts("{shares}, RR = {each("1.96", "2.00", "2.04", "0.49")}") == "consistent"
+  expect estimate_verdicts("{shares}, RR = {each("1.98", "2.05")}") == "none_seen"
+  expect estimate_verdicts("{shares.replace("25%", "25%, count = 50")}, RR = 1.96") == "none_seen"
 }
 
 test "a query about a ratio gives the range of both orders" {
@@ -94,13 +96,13 @@ test "a query about a ratio gives the range of both orders" {
 
 test "what a ratio needs" {
   counts = each("0 40 / 6 34", "40 0 / 6 34", "6 34 / 0 0")
-  expect judged("{each("OR", "RR")} = 9, table = {counts}") == "empty_cell"
+  expect estimate_verdicts("{each("OR", "RR")} = 9, table = {counts}") == "empty_cell"
 
   design = "OR = 9, groups = {each("C vs D", "D vs C")}"
-  expect judged("C: n = 300, 0%\nD: n = 20, 25%\n{design}") == "empty_cell"
-  expect judged("C: n = 20, 26%\nD: n = 20, 25%\n{design}") == "percent_queried"
-  expect judged("C: n = 20, 26%\nD: n = 20\n{design}") == "no_percent"
-  expect judged("C: 26%\nD: n = 20\n{design}") == "no_sample_size"
+  expect estimate_verdicts("C: n = 300, 0%\nD: n = 20, 25%\n{design}") == "empty_cell"
+  expect estimate_verdicts("C: n = 20, 26%\nD: n = 20, 25%\n{design}") == "percent_queried"
+  expect estimate_verdicts("C: n = 20, 26%\nD: n = 20\n{design}") == "no_percent"
+  expect estimate_verdicts("C: 26%\nD: n = 20\n{design}") == "no_sample_size"
 }
 
 // Returns the verdicts on a paired result, whose first group is always the same.

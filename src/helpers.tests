@@ -1,6 +1,6 @@
 // Helpers that several test files share.
 import ./figure { Figure }
-import ./finding { Finding }
+import ./finding { Finding, Subject }
 import ./hypothesis { Test }
 import ./hypothesis_checks { check_test }
 import ./interval { Interval }
@@ -58,6 +58,18 @@ pub fn test_in(text: Str) -> Test {
 pub fn usual_policy() -> Policy { Policy { rounding: :nearest, alpha: Alpha.usual() } }
 
 pub fn checked_test(text: Str) -> List<Finding> { check_test(test_in(text), usual_policy()) }
+
+// Returns the verdict on every figure of a test, in the record's order. The test may name any of
+// the summaries.
+pub fn judged(summaries: Str, line: Str) -> Text { verdicts(checked_test(summaries + line)) }
+
+// Returns the verdict on just one figure of the test on the last line.
+pub fn verdict_on(subject: Subject, text: Str) -> Text {
+  verdicts(checked_test(text).filter(found => found.subject == subject))
+}
+
+// The same for its last figure, which is its p-value or ns.
+pub fn p_verdict(text: Str) -> Text { verdicts(checked_test(text).last_items(1)) }
 
 pub fn exact_group(size: Int, mean: F64, deviation: F64) -> Group {
   Group { size, mean: Interval.at(mean), deviation: Interval.at(deviation) }

@@ -1,4 +1,4 @@
-import ./helpers { checked_test, queries, verdicts }
+import ./helpers { checked_test, judged, p_verdict, queries }
 
 // A against B has p = .129 by Student's test, .023 by Welch's, .042 by Pearson's and .097 by
 // Yates's.
@@ -13,84 +13,85 @@ const groups = """
 
   """
 
-fn judged(line: Str) -> Text { verdicts(checked_test(groups + line)) }
-
 test "a p with no statistic may come from any test that its figures allow" {
-  expect judged("p = {each(".129", ".023", ".042", ".097")}, groups = A vs B") == "consistent"
-  expect judged("p = .09, groups = A vs B vs C") == "consistent"
-  expect judged("p = .001, group = A, mu = 4") == "consistent"
-  expect judged("p = .134, table = 10 20 / 30 30") == "consistent"
-  expect judged("p = .007, table = 10 20 30") == "consistent"
-  expect judged("ns, p > .1, groups = A vs B") == "consistent, consistent"
+  expect judged(groups, "p = {each(".129", ".023", ".042", ".097")}, groups = A vs B")
+    == "consistent"
+  expect judged(groups, "p = .09, groups = A vs B vs C") == "consistent"
+  expect judged(groups, "p = .001, group = A, mu = 4") == "consistent"
+  expect judged(groups, "p = .134, table = 10 20 / 30 30") == "consistent"
+  expect judged(groups, "p = .007, table = 10 20 30") == "consistent"
+  expect judged(groups, "ns, p > .1, groups = A vs B") == "consistent, consistent"
 }
 
 test "a p that fits none of them is ranked by them all" {
-  expect judged("p = .50, groups = A vs B") == "may_change"
-  expect judged("p = .50, groups = A vs B vs C") == "none_seen"
-  expect judged("ns, groups = A vs C") == "changes"
-  expect judged("ns, alpha = .001, groups = A vs C") == "consistent"
+  expect judged(groups, "p = .50, groups = A vs B") == "may_change"
+  expect judged(groups, "p = .50, groups = A vs B vs C") == "none_seen"
+  expect judged(groups, "ns, groups = A vs C") == "changes"
+  expect judged(groups, "ns, alpha = .001, groups = A vs C") == "consistent"
   expect queries(checked_test("{groups}p = .50, group = A, mu = 4"))
     == "We could not reproduce p = .50. We obtain .000997 to .00111 from a one-sample test on the "
       + "reported figures. Could you please check the p-value, and say which test was used?"
 }
 
 test "a kind of t-test that's named is the only one tried" {
-  expect judged("p = .129, student, groups = A vs B") == "consistent"
-  expect judged("p = {each(".023", ".042")}, student, groups = A vs B") == "changes"
-  expect judged("p = .129, welch, groups = A vs B") == "changes"
-  expect judged("p = .020, paired, groups = A vs C") == "consistent"
-  expect judged("p = .020, groups = A vs C") == "none_seen"
-  expect judged("p = .020, paired, groups = A vs B") == "unequal_pairs"
+  expect judged(groups, "p = .129, student, groups = A vs B") == "consistent"
+  expect judged(groups, "p = {each(".023", ".042")}, student, groups = A vs B") == "changes"
+  expect judged(groups, "p = .129, welch, groups = A vs B") == "changes"
+  expect judged(groups, "p = .020, paired, groups = A vs C") == "consistent"
+  expect judged(groups, "p = .020, groups = A vs C") == "none_seen"
+  expect judged(groups, "p = .020, paired, groups = A vs B") == "unequal_pairs"
 }
 
 test "Welch's degrees of freedom may have been rounded down" {
   // The unrounded 5.9 give .048, and 5 give .055.
   small = "E: n = 4, M = 5.00, SD = 1.00\nF: n = 4, M = 3.10, SD = 1.15\n"
-  expect judged("{small}p = {each(".048", ".055")}, welch, groups = E vs F") == "consistent"
-  expect judged("{small}p = .052, welch, groups = E vs F") == "changes"
+  expect judged(groups, "{small}p = {each(".048", ".055")}, welch, groups = E vs F") == "consistent"
+  expect judged(groups, "{small}p = .052, welch, groups = E vs F") == "changes"
 }
 
 test "one tail is taken of any test that has a direction" {
-  expect judged("p = {each(".064", ".936", ".021")}, one-tailed, groups = A vs B") == "consistent"
-  expect judged("p = .129, one-tailed, groups = A vs B") == "may_change"
-  expect judged("p = .09, one-tailed, groups = A vs B vs C") == "consistent"
-  expect judged("p = .046, one-tailed, groups = A vs B vs C") == "changes"
+  expect judged(groups, "p = {each(".064", ".936", ".021")}, one-tailed, groups = A vs B")
+    == "consistent"
+  expect judged(groups, "p = .129, one-tailed, groups = A vs B") == "may_change"
+  expect judged(groups, "p = .09, one-tailed, groups = A vs B vs C") == "consistent"
+  expect judged(groups, "p = .046, one-tailed, groups = A vs B vs C") == "changes"
 }
 
 test "a p is unchecked if a test that it may be from lacks a figure" {
-  expect judged("p = .042, groups = A vs No SD") == "consistent"
-  expect judged("p = .50, groups = {each("A vs No SD", "No SD vs A", "C vs No SD")}")
+  expect judged(groups, "p = .042, groups = A vs No SD") == "consistent"
+  expect judged(groups, "p = .50, groups = {each("A vs No SD", "No SD vs A", "C vs No SD")}")
     == "no_deviation"
-  expect judged("p = .50, groups = A vs D") == "may_change"
-  expect judged("p = .50, groups = C vs Bare") == "no_mean"
-  expect judged("p = .50, groups = D vs Bare") == "no_percent"
-  expect judged("p = .50, table = 1 2 0 / 3 4 0") == "empty_category"
-  expect judged("p = .50, ns, {each("groups = A vs No n", "group = No n, mu = 1")}")
+  expect judged(groups, "p = .50, groups = A vs D") == "may_change"
+  expect judged(groups, "p = .50, groups = C vs Bare") == "no_mean"
+  expect judged(groups, "p = .50, groups = D vs Bare") == "no_percent"
+  expect judged(groups, "p = .50, table = 1 2 0 / 3 4 0") == "empty_category"
+  expect judged(groups, "p = .50, ns, {each("groups = A vs No n", "group = No n, mu = 1")}")
     == "no_sample_size, no_sample_size"
-  expect judged("p = .50, ns") == "no_data, no_data"
+  expect judged(groups, "p = .50, ns") == "no_data, no_data"
 }
 
 test "Fisher's exact test is tried on 2 by 2 counts" {
-  expect judged("p = .028, table = {each("9 51 / 2 60", "2 60 / 9 51")}") == "consistent"
-  expect judged("p = .066, groups = {each("A vs D", "D vs A")}") == "consistent"
-  expect judged("p = {each(".0235", ".9964")}, one-tailed, table = 9 51 / 2 60") == "consistent"
-  expect judged("chi2 = 5.15, p = .028, table = 9 51 / 2 60") == "consistent, none_seen"
+  expect judged(groups, "p = .028, table = {each("9 51 / 2 60", "2 60 / 9 51")}") == "consistent"
+  expect judged(groups, "p = .066, groups = {each("A vs D", "D vs A")}") == "consistent"
+  expect judged(groups, "p = {each(".0235", ".9964")}, one-tailed, table = 9 51 / 2 60")
+    == "consistent"
+  expect judged(groups, "chi2 = 5.15, p = .028, table = 9 51 / 2 60") == "consistent, none_seen"
 }
 
 test "with no events at all, only Fisher's test applies" {
-  expect judged("p = 1.00, table = 0 40 / 0 30") == "consistent"
-  expect judged("p = .03, table = 0 40 / 0 30") == "changes"
-  expect judged("p = .03, table = 0 0 / 10 30") == "empty_category"
+  expect judged(groups, "p = 1.00, table = 0 40 / 0 30") == "consistent"
+  expect judged(groups, "p = .03, table = 0 40 / 0 30") == "changes"
+  expect judged(groups, "p = .03, table = 0 0 / 10 30") == "empty_category"
 }
 
 test "beyond the limit of Fisher's test, a p that nothing else fits is unchecked" {
-  expect judged("p = .9, table = 9 49991 / 2 49998") == "may_change"
-  expect judged("p = .9, table = 9 49992 / 2 49998") == "too_many_cases"
-  expect judged("p = .035, table = 9 49992 / 2 49998") == "consistent"
+  expect judged(groups, "p = .9, table = 9 49991 / 2 49998") == "may_change"
+  expect judged(groups, "p = .9, table = 9 49992 / 2 49998") == "too_many_cases"
+  expect judged(groups, "p = .035, table = 9 49992 / 2 49998") == "consistent"
 }
 
 // Returns the verdict on a p-value beside an interval, with no groups or table.
-fn beside(interval: Str, p: Str) -> Text { verdicts(checked_test("{interval}, {p}").last_items(1)) }
+fn beside(interval: Str, p: Str) -> Text { p_verdict("{interval}, {p}") }
 
 test "an interval that includes the null value contradicts a small p" {
   interval = each("HR = 0.80, 95% CI 0.62 to 1.04", "diff = 0.5, 95% CI -0.1 to 1.1")
@@ -123,16 +124,17 @@ test "an interval says nothing if an end may be the null value, or of another ki
 }
 
 test "the Wald test is tried beside the ratio that it's of" {
-  expect judged("OR = 5.29, p = .038, table = 9 51 / 2 60") == "consistent, consistent"
-  expect judged("RR = 4.65, p = .043, table = 9 51 / 2 60") == "consistent, consistent"
-  expect judged("RR = 4.65, p = .038, table = 9 51 / 2 60") == "consistent, may_change"
-  expect judged("p = .038, table = 9 51 / 2 60") == "may_change"
-  expect judged("OR = 5.29, p = .019, one-tailed, table = 9 51 / 2 60") == "consistent, consistent"
+  expect judged(groups, "OR = 5.29, p = .038, table = 9 51 / 2 60") == "consistent, consistent"
+  expect judged(groups, "RR = 4.65, p = .043, table = 9 51 / 2 60") == "consistent, consistent"
+  expect judged(groups, "RR = 4.65, p = .038, table = 9 51 / 2 60") == "consistent, may_change"
+  expect judged(groups, "p = .038, table = 9 51 / 2 60") == "may_change"
+  expect judged(groups, "OR = 5.29, p = .019, one-tailed, table = 9 51 / 2 60")
+    == "consistent, consistent"
 }
 
 test "an estimate says which of its groups' figures a p is about" {
-  expect judged("OR = 4.67, p = .50, groups = A vs No SD") == "consistent, may_change"
-  expect judged("diff = 1.5, p = .50, groups = A vs D") == "no_mean, no_mean"
+  expect judged(groups, "OR = 4.67, p = .50, groups = A vs No SD") == "consistent, may_change"
+  expect judged(groups, "diff = 1.5, p = .50, groups = A vs D") == "no_mean, no_mean"
 }
 
 type Tens = Int where 1 <= it <= 5
@@ -161,11 +163,11 @@ test "another outcome changes nothing that's said of a result with an estimate" 
 }
 
 test "a kind of t-test that's named is tried even beside a ratio" {
-  expect judged("OR = 4.67, p = .129, student, groups = A vs B") == "consistent, consistent"
-  expect judged("OR = 4.67, p = .129, groups = A vs B") == "consistent, may_change"
+  expect judged(groups, "OR = 4.67, p = .129, student, groups = A vs B") == "consistent, consistent"
+  expect judged(groups, "OR = 4.67, p = .129, groups = A vs B") == "consistent, may_change"
 }
 
 test "groups that share just one outcome may explain a p beside any estimate" {
-  expect judged("OR = 2, p = .002, groups = A vs C") == "no_percent, consistent"
-  expect judged("diff = 1.5, p = .042, groups = A vs D") == "no_mean, consistent"
+  expect judged(groups, "OR = 2, p = .002, groups = A vs C") == "no_percent, consistent"
+  expect judged(groups, "diff = 1.5, p = .042, groups = A vs D") == "no_mean, consistent"
 }

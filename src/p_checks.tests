@@ -1,7 +1,4 @@
-import ./helpers { checked_test, queries, verdicts }
-
-// Returns the verdict on the last figure, which is the p-value.
-fn p_verdict(text: Str) -> Text { verdicts(checked_test(text).last_items(1)) }
+import ./helpers { checked_test, p_verdict, queries }
 
 test "the statistic's rounding and the p-value's both count" {
   // Exactly 2 would give .0553, and 2.05 gives .0498.

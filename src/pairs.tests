@@ -1,4 +1,4 @@
-import ./helpers { checked_test, test_in, verdicts }
+import ./helpers { judged, test_in, verdict_on }
 
 const summaries = """
   A: n = 20, M = 5.00, SD = 1.00, 50%
@@ -20,11 +20,11 @@ test "N doesn't count pairs unless the test may be of means" {
 
 test "a t that may be paired leaves the interval of a difference unchecked, but not a ratio's" {
   start = "{summaries}t(19) = 4.10, groups = A vs B, 95% CI 0.64 to 8.54"
-  expect verdicts(checked_test("{start}, diff = 1.00").last_items(1)) == "no_correlation"
-  expect verdicts(checked_test("{start}, OR = 2.33").last_items(1)) == "consistent"
+  expect verdict_on(:interval, "{start}, diff = 1.00") == "no_correlation"
+  expect verdict_on(:interval, "{start}, OR = 2.33") == "consistent"
 }
 
 test "a paired difference still says if a mean is missing" {
-  expect verdicts(checked_test("{summaries}diff = 1, 95% CI 0 to 2, paired, groups = A vs No mean"))
+  expect judged(summaries, "diff = 1, 95% CI 0 to 2, paired, groups = A vs No mean")
     == "no_mean, no_mean"
 }
