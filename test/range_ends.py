@@ -34,9 +34,9 @@ class Trial:
     def draw_group(self, size, cases=None):
         label = f"G{len(self.lines)}"
         name, factor = draw_spread(size)
-        mean, spread = show(random.uniform(-3, 3)), show(random.uniform(2, 5))
+        mean, spread = coarsely(random.uniform(-3, 3)), coarsely(random.uniform(2, 5))
         cases = cases or range(size // 10 + 1, size * 8 // 10 + 1)
-        percent = show(100 * random.choice(cases) / size)
+        percent = coarsely(100 * random.choice(cases) / size)
         self.lines.append(f"{label}: n = {size}, M = {mean}, {name} = {spread}, {percent}%")
         low, high = (end * size / 100 for end in self.ends(percent))
         counts = [
@@ -81,7 +81,8 @@ class Trial:
             assert min(tried[kind, "consistent"], tried[kind, "inconsistent"]) >= 50, tried
 
 
-def show(value):
+def coarsely(value):
+    """Prints 0 to 2 places. These figures stand for no data, so how they're rounded doesn't matter."""
     return f"{value:.{random.randrange(3)}f}"
 
 
@@ -231,7 +232,7 @@ def try_counts(trial):
 
 def try_p(trial):
     first, second = random.randint(2, 6), random.choice([3, 10, 60])
-    statistic, rounded = show(random.uniform(1, 4)), f"{second}.3"
+    statistic, rounded = coarsely(random.uniform(1, 4)), f"{second}.3"
     for name, df_text, df, clause in [
         ("t", second, [[second]], "student"),
         ("t", second, [[second]], "paired, one-tailed"),

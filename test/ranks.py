@@ -6,6 +6,7 @@ from statistics import mean, stdev
 
 from program import review
 from reference import anova, draw_scores, one_sample, pearson, student, tail, welch
+from reporting import table_of
 
 STUDIES = 150
 
@@ -32,13 +33,12 @@ def draw_study(study):
     ]
 
     rows = [random.choices(range(5, 30), k=2) for _ in range(2)]
-    table = " / ".join(f"{yes} {no}" for yes, no in rows)
     return summaries, [
         (f"groups = {labels[0]} vs {labels[1]}, student", [student(*groups[:2])]),
         (f"groups = {labels[0]} vs {labels[1]}, welch", [welch(*groups[:2])]),
         (f"group = {labels[0]}, mu = 3", [one_sample(groups[0], 3)]),
         (f"groups = {' vs '.join(labels)}", [anova(groups)]),
-        (f"table = {table}", [pearson(rows, 0), pearson(rows, 0.5)]),
+        (table_of(rows), [pearson(rows, 0), pearson(rows, 0.5)]),
     ]
 
 

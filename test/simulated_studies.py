@@ -11,6 +11,7 @@ from statistics import mean, variance
 from program import review
 from reference import anova, draw_scores, one_sample, pearson, student, welch, welch_anova
 from reference import spread_clause, tail
+from reporting import printer, table_of
 
 STUDIES = 400
 
@@ -42,7 +43,7 @@ def draw_study(study, show):
         (pearson(rows, 0), every),
         (pearson(rows[:2], 0), two),
         (pearson(rows[:2], 0.5), two),
-        (pearson(rows, 0), "table = " + " / ".join(f"{yes} {no}" for yes, no in rows)),
+        (pearson(rows, 0), table_of(rows)),
     ]
 
     # Whoever has only one of the two scores drops out. N may count the pairs or the people.
@@ -126,11 +127,8 @@ def without_some_sizes(line):
     return re.sub(r": n = \d+,", lambda size: random.choice([size[0], ":", ": n = ?,"]), line)
 
 
-def check_correct_reports(rounding, modes, alpha):
-    def show(value):
-        places = random.randrange(4)
-        return f"{random.choice(modes)(round(value * 10**places, 8)) / 10**places:.{places}f}"
-
+def check_correct_reports(rounding, alpha):
+    show = printer(rounding)
     lines = []
     for study in range(STUDIES):
         summaries, tests = draw_study(study, show)
@@ -171,6 +169,6 @@ def check_misprints():
 
 
 random.seed(1)
-check_correct_reports("nearest", [lambda x: math.floor(x + 0.5), lambda x: math.ceil(x - 0.5)], 0.05)
-check_correct_reports("any", [math.floor, math.ceil], 0.01)
+check_correct_reports("nearest", 0.05)
+check_correct_reports("any", 0.01)
 check_misprints()

@@ -14,6 +14,7 @@ from statistics import NormalDist, mean
 from program import review
 from reference import anova, critical_t, fisher, one_sample, pearson, student, welch
 from reference import ratio, spread_clause, wald_interval, wald_p
+from reporting import printer, table_of
 
 TRIALS = 150
 INTERVAL = r"([\d.]+)% CI [\[(]?([-\d.]+)(?: to|,) ([-\d.]+)"
@@ -107,10 +108,6 @@ def draw_matched_trial(trial, show):
     return summaries, results
 
 
-def table_of(rows):
-    return "table = " + " / ".join(f"{yes} {no}" for yes, no in rows)
-
-
 def interval_text(level, low, high):
     form = random.choice(["{}% CI {} to {}", "{}% CI [{}, {}]", "{}% CI ({}, {})"])
     return form.format(level, low, high)
@@ -150,10 +147,8 @@ def review_both_orders(lines, *options):
     return results
 
 
-def check_correct_reports(rounding, modes):
-    def show(value):
-        places = random.randrange(4)
-        return f"{random.choice(modes)(round(value * 10**places, 8)) / 10**places:.{places}f}"
+def check_correct_reports(rounding):
+    show = printer(rounding)
 
     def garble(value):
         return show(value * random.choice([0.1, 0.9, 1]))
@@ -224,6 +219,6 @@ def check_misprints():
 
 
 random.seed(4)
-check_correct_reports("nearest", [lambda x: math.floor(x + 0.5), lambda x: math.ceil(x - 0.5)])
-check_correct_reports("any", [math.floor, math.ceil])
+check_correct_reports("nearest")
+check_correct_reports("any")
 check_misprints()
