@@ -144,7 +144,7 @@ def try_f(trial):
         level = grand_mean(closest)
         closest = [sorted([*group.means, level])[1] for group in groups]
 
-    # NOTES.md allows a wider range for so many groups, which comes of holding the grand mean still.
+    # README.md allows a wider range for so many groups, which comes of holding the grand mean still.
     if len(sizes) > 12:
         middle = grand_mean([sum(group.means) / 2 for group in groups])
         farthest = [max(group.means, key=lambda mean: abs(mean - middle)) for group in groups]
